@@ -4,7 +4,6 @@ import server/two_worlds
 import ./account { treasurer }
 import ./main { play }
 import ./people { invited }
-import ./households
 
 // This fails if someone can see or change what's another household's, or use what's only for the
 // treasurer. It finds each export by itself, so it covers those that are added later.
@@ -19,11 +18,12 @@ test "only the treasurer can tell what a member's email address is" with scenari
   set_time_limit(5m)
   two_worlds.run(play, worlds => {
     (office, (bo, _)) = (treasurer(), invited("bo"))
+    rabbi = people.Profile { name: "Ann", role: :rabbi }
     _ = worlds.secretly_either(
       owner: office,
       outsiders: [bo, anonymous()],
-      () => office.post_call(Server.people.invite("Ann", "ann@example.com", :member)),
-      () => office.post_call(Server.people.invite("Ann", "amy@example.com", :member)),
+      () => office.post_call(Server.people.invite(rabbi, "ann@example.com")),
+      () => office.post_call(Server.people.invite(rabbi, "amy@example.com")),
     )
   })
 }
@@ -31,7 +31,6 @@ test "only the treasurer can tell what a member's email address is" with scenari
 // This is called for each of two households, on one server.
 fn set_up_household(name: Str) -> Customer {
   office = treasurer()
-  _ = office.send(Server.households.add(name))
   ((member, _), (signed_out, _)) = (invited(name), invited("old-{name}"))
   expect signed_out.post("/_calls/sign_out", "").status() == 204
   (leaver, leaver_id) = invited("left-{name}", :treasurer)

@@ -1,19 +1,20 @@
-// What the treasurer does to other people's accounts. Treasurers can demote or disable each other.
-// Nobody can change their own role, so a treasurer is always left.
+// What the treasurer does to people's accounts. Treasurers can demote or disable each other. Nobody
+// can change their own role, so a treasurer is always left.
 //
-// Nothing here sets a password or an address, since whoever can do that can sign in as anyone, and
-// read what's private to them. People choose their own passwords, by a link that's mailed to them.
+// Nothing here sets a password or an address, since whoever can do that can sign in as anyone.
+// People choose their own passwords, by a link that's mailed to them.
+import calls { Edit }
+import fields
 import server/backend { After, Staff, Tx }
 import server/members
 import server/password_reset
-import ./account
 import ./account_mail
 import ./roles
 import ./roles { Role }
-import ./state { database, Name, State }
+import ./state { database, Name, Person, State }
 
-// If the role went to whoever joined first, a stranger could take over a new server. If no
-// treasurer can sign in, a new TREASURER_EMAIL adds another, who can then disable the old ones.
+// If the role went to whoever came first, a stranger could take over a new server. If no treasurer
+// can sign in, a new TREASURER_EMAIL adds another, who can then disable the old ones.
 pub fn add_first_treasurer() {
   members.add_admin_from_env_with(
     "TREASURER_EMAIL",
@@ -21,48 +22,121 @@ pub fn add_first_treasurer() {
     database,
     Role.treasurer.rank(),
     (draft, added) => {
-      draft.state.people.insert(added.id, state.Person { name: "Treasurer" })
+      draft.state.people.insert(added.id, Person { name: "Treasurer" })
     },
   )
 }
 
-pub data Person {
+pub data Profile { name: Name, role: Role = :member, household_id: Text? = none }
+
+pub type Status = active | invited | disabled
+
+pub data Listed {
   key id: Text,
-  name: Text,
+  profile: Profile,
   email: Text,
-  role: Role,
-  is_invited: Bool,
-  is_disabled: Bool,
-  may_change: Bool,
+  household: Text,
+  status: Status,
+  is_me: Bool,
 }
 
-export query list(staff: Staff) -> List<Person> {
-  database.members().list().items.map(member => Person {
-    id: member.id,
-    name: account.name_of(database.state(), member.id),
-    email: member.name,
-    role: roles.with_rank(member.role),
-    is_invited: member.invited,
-    is_disabled: member.disabled,
-    may_change: member.id != staff.id,
+pub Profile is fields.Fields
+pub Listed is fields.Fields
+
+export query list(staff: Staff) -> List<Listed> {
+  db = database.state()
+  database.members().list().items.map(account => {
+    profile = profile_of(db, account)
+    Listed {
+      id: account.id,
+      household: db.households.get(profile.household_id else "")?.name else "",
+      profile,
+      email: account.name,
+      status: if account.disabled {
+        :disabled
+      } else if account.invited {
+        :invited
+      } else {
+        :active
+      },
+      is_me: account.id == staff.id,
+    }
   })
 }
 
-// Adds a member, and mails them a link. Until they've used it, inviting them again sends a new one.
-// Checking the mail settings needs a port, which a transaction can't use. So this returns `After`,
-// and Invitation's `save` is the transaction.
-export mutation invite(_: Staff, name: Name, email: Text, role: Role) -> After<Invitation, ()> {
-  account_mail.check_can_send()
-  After(Invitation { name, email, role })
+fn profile_of(db: State, account: members.Member) -> Profile {
+  person = db.people.get(account.id) else panic("every account is saved with a person")
+  Profile {
+    name: person.name,
+    role: roles.with_rank(account.role),
+    household_id: person.household_id,
+  }
 }
 
-data Invitation { name: Name, email: Text, role: Role }
+// Adds someone, and mails them a link.
+// Checking the mail settings needs a port, which a transaction can't use. So this returns `After`,
+// and Invitation's `save` is the transaction.
+export mutation invite(_: Staff, profile: Profile, email: Text) -> After<Invitation, ()> {
+  account_mail.check_can_send()
+  After(Invitation { profile, email })
+}
+
+data Invitation { profile: Profile, email: Text }
 
 Invitation is backend.Change {
   fn save(self, staff: Staff, edit db: State, edit tx: Tx) {
-    member = password_reset.invite(edit tx, @email, members.as_staff(staff), database)
-    members.set_role(edit tx, member.id, @role.rank(), members.as_staff(staff), database)
-    db.people.put(member.id, state.Person { name: @name })
+    add_invitee(staff, edit db, edit tx, @profile, @email)
+  }
+}
+
+fn add_invitee(staff: Staff, edit db: State, edit tx: Tx, profile: Profile, email: Str) {
+  account = password_reset.invite(edit tx, email, members.as_staff(staff), database)
+  members.set_role(edit tx, account.id, profile.role.rank(), members.as_staff(staff), database)
+  save_person(edit db, account.id, profile)
+}
+
+// Sends a new link, which ends the old one.
+export mutation invite_again(staff: Staff, edit _db: State, edit tx: Tx, id: Text) {
+  account = account_with_id(tx, id)
+  if not account.invited {
+    fail calls.invalid("They've already accepted their invitation.")
+  }
+
+  _ = password_reset.invite(edit tx, account.name, members.as_staff(staff), database)
+}
+
+fn account_with_id(tx: Tx, id: Str) -> members.Member {
+  tx.members.get(id) else fail calls.not_found("That invitation has been withdrawn.")
+}
+
+export mutation update(
+  staff: Staff,
+  edit db: State,
+  edit tx: Tx,
+  id: Text,
+  change: Edit<Profile>,
+) -> Profile {
+  saved = profile_of(db, account_with_id(tx, id))
+  profile = change.over(saved)
+  if profile.role != saved.role {
+    if id == staff.id {
+      fail calls.forbidden("You can't change your own role. Ask the next treasurer to.")
+    }
+
+    members.set_role(edit tx, id, profile.role.rank(), members.as_staff(staff), database)
+  }
+
+  save_person(edit db, id, profile)
+  profile
+}
+
+fn save_person(edit db: State, id: Str, profile: Profile) {
+  match (profile.role, profile.household_id) {
+    (:member, none) => fail calls.invalid("Choose the household that they belong to.")
+    (:rabbi, some(_)) => fail calls.invalid("The rabbi doesn't pledge, so has no household.")
+    (_, some(chosen)) if not db.households.has(chosen) =>
+      fail calls.invalid("Choose a household from the list.")
+    else => db.people.put(id, Person { name: profile.name, household_id: profile.household_id })
   }
 }
 
@@ -72,11 +146,7 @@ export mutation withdraw(staff: Staff, edit db: State, edit tx: Tx, id: Text) {
   db.people.remove(id)
 }
 
-export mutation set_role(staff: Staff, edit _db: State, edit tx: Tx, id: Text, role: Role) {
-  members.set_role(edit tx, id, role.rank(), members.as_staff(staff), database)
-}
-
-// For someone who has left. They're signed out and can't sign in, and their rows stay.
+// Someone who is disabled is signed out and can't sign in. Their household's pledge stays.
 export mutation set_disabled(
   staff: Staff,
   edit _db: State,

@@ -1,58 +1,118 @@
-import test_tabs { open_tab }
+import test_tabs { css }
 import server/scenarios { TestClient, anonymous, checkpoint }
 import ./account { mailed_code, signed_in, treasurer }
+import ./households
 import ./main { play }
 import ./people
 import ./reset
-import ./roles { Role }
 
-// Returns someone whom the treasurer has invited, and their account's id.
-pub fn invited(name: Str, role: Role = :member) -> (TestClient, Text) {
-  (office, since) = (treasurer(), checkpoint())
-  office.send(Server.people.invite(name, "{name}@example.com", role))
-  anonymous().send(Server.reset.set_password(mailed_code(name, since), "a-password"))
-  (signed_in(name), id_of(office, name))
+with scenarios
+
+// Returns someone whom the treasurer has invited, and their account's id. A member gets a household
+// of their own, which has their name.
+pub fn invited(name: Name, role: Role = :member) -> (TestClient, Text) {
+  household_id: Text? = if role is :member {
+    treasurer().send(Server.households.add(name))
+  } else {
+    none
+  }
+
+  (invited_as(Profile { name, role, household_id }), listed(name).id)
 }
 
-fn id_of(staff: TestClient, name: Str) -> Text {
-  everyone = staff.send(Server.people.list())
-  copy (everyone.first_where(it => it.email == "{name}@example.com") else panic("not listed")).id
+pub fn invited_as(profile: Profile) -> TestClient {
+  since = checkpoint()
+  treasurer().send(Server.people.invite(profile, "{profile.name}@example.com"))
+  anonymous().send(Server.reset.set_password(mailed_code(profile.name, since), "a-password"))
+  signed_in(profile.name)
 }
 
-test "the treasurer invites another, demotes them, and disables them" with scenarios, test_tabs {
+// What the treasurer's list says of someone.
+pub fn listed(name: Str) -> Listed {
+  everyone = treasurer().send(Server.people.list())
+  copy (everyone.first_where(it => it.email == "{name}@example.com") else panic("not listed"))
+}
+
+test "the treasurer invites someone to a household, changes their role, and disables them"
+    with test_tabs {
   play(() => {
-    (office, since) = (treasurer().open_tab("/account"), checkpoint())
-    office.click("People")
-    office.type("Their name", "ann")
-    office.type("Their email", "ann@example.com")
-    office.type("Their role", "treasurer")
-    office.click("Invite")
-    anonymous().send(Server.reset.set_password(mailed_code("ann", since), "a-password"))
+    _ = treasurer().send(Server.households.add("Adler"))
+    (office, since) = (treasurer().open_tab("/people"), checkpoint())
+    office.click("Invite someone")
+    office.type(css("dialog [type=email]"), "ann@example.com")
+    office.type(test_tabs.role(:field, "Name"), "Ann")
+    office.click("Send invitation")
+    expect office.is_visible("Choose the household that they belong to.")
+    office.type(css("dialog [role=combobox]"), "adl")
+    office.click(test_tabs.role(:option, "Adler"))
+    office.click("Send invitation")
+    expect office.texts(css("tbody td"))[..5]
+      == ["Ann", "ann@example.com", "Adler", "Member", "Invited"]
 
+    anonymous().send(Server.reset.set_password(mailed_code("ann", since), "a-password"))
     ann = signed_in("ann")
-    expect ann.send(Server.people.list()).size == 2
-    office.click("Make ann@example.com member")
-    expect ann.send(Server.people.list()) fails e and e.kind is :forbidden
-    office.click("Disable ann@example.com")
-    expect ann.send(Server.people.list()) fails e and e.kind is :signed_out
+    office.reload()
+    office.click("Actions for Ann")
+    office.click("Edit")
+    office.type(css("dialog select"), "rabbi")
+    office.click("Save")
+    expect office.texts(css("tbody td"))[2..5] == ["", "Rabbi", "Active"]
+    expect ann.send(Server.account.me()).role is :rabbi
+
+    office.click("Actions for Ann")
+    office.click("Disable account")
+    expect ann.send(Server.account.me()) fails e and e.kind is :signed_out
   })
 }
 
-test "nobody else can invite someone, give a role or disable an account" with scenarios {
+test "a new invitation ends the old link, and so does withdrawing it" {
   play(() => {
-    ((ann, _), (_, bo_id)) = (invited("ann", each(:member, :rabbi)), invited("bo"))
-    inviting = Server.people.invite("cy", "cy@example.com", :member)
-    expect ann.send(inviting) fails e and e.kind is :forbidden
-    expect ann.send(Server.people.set_role(bo_id, :treasurer)) fails e and e.kind is :forbidden
+    (office, start) = (treasurer(), checkpoint())
+    office.send(Server.people.invite(Profile { name: "Ann", role: :rabbi }, "ann@example.com"))
+    first_code = mailed_code("ann", start)
+    since = checkpoint()
+    office.send(Server.people.invite_again(listed("ann").id))
+    second_code = mailed_code("ann", since)
+    expect anonymous().send(Server.reset.set_password(first_code, "a-password")) fails _
+    office.send(Server.people.withdraw(listed("ann").id))
+    expect anonymous().send(Server.reset.set_password(second_code, "a-password")) fails _
+  })
+}
+
+test "a member needs a real household, and the rabbi can't have one" {
+  play(() => {
+    office = treasurer()
+    adler = office.send(Server.households.add("Adler"))
+    profile = each(
+      Profile { name: "Ann" },
+      Profile { name: "Ann", household_id: "nowhere" },
+      Profile { name: "Ann", role: :rabbi, household_id: adler },
+    )
+    expect office.send(Server.people.invite(profile, "ann@example.com")) fails e
+      and e.kind is :invalid
+    expect office.send(Server.people.list()).size == 1
+  })
+}
+
+test "nobody else can invite someone, give a role or disable an account" {
+  play(() => {
+    ((ann, ann_id), (_, bo_id)) = (invited("ann", each(:member, :rabbi)), invited("bo"))
+    promoted = Profile { name: "ann", role: :treasurer }
+    expect ann.send(Server.people.invite(promoted, "cy@example.com")) fails e
+      and e.kind is :forbidden
+    expect ann.send(Server.people.update(ann_id, Edit.of(listed("ann").profile, promoted))) fails e
+      and e.kind is :forbidden
     expect ann.send(Server.people.set_disabled(bo_id, true)) fails e and e.kind is :forbidden
   })
 }
 
-test "a treasurer can disable another, even the first, but not themselves" with scenarios {
+test "a treasurer can disable another, even the first, but can't disable or demote themselves" {
   play(() => {
     ((ann, ann_id), first) = (invited("ann", :treasurer), treasurer())
-    ann.send(Server.people.set_disabled(id_of(ann, "treasurer"), true))
+    demotion = Edit.of(listed("ann").profile, Profile { name: "ann", role: :rabbi })
+    ann.send(Server.people.set_disabled(listed("treasurer").id, true))
     expect first.send(Server.people.list()) fails e and e.kind is :signed_out
     expect ann.send(Server.people.set_disabled(ann_id, true)) fails e and e.kind is :forbidden
+    expect ann.send(Server.people.update(ann_id, demotion)) fails e and e.kind is :forbidden
   })
 }

@@ -12,7 +12,8 @@ pub type Name = Text
 // A household that has left is kept, since its pledges are part of past rounds.
 pub data Household { name: Name, has_left: Bool = false }
 
-pub data Person { name: Name }
+// The rabbi has no household, and a treasurer needn't have one.
+pub data Person { name: Name, household_id: Text? = none }
 
 pub type State {
   pub people: store.Table<Text, Person> = store.Table(),         // by account id

@@ -1,72 +1,80 @@
-// The treasurer's list of accounts. For anyone else the query is refused, and they get the error
-// page.
-import ../../src/people { Person }
-import ../../src/roles { Role }
-import ./layout { Field, Shell }
+// The treasurer's list of accounts. For anyone else the query is refused.
+import icons { Icon }
+import extra/data_table { DataTable }
+import widgets/menus
+import widgets/toasts
+import ../../src/people { Listed }
+import ./layout { Shell }
+import ./person_forms { InviteDialog, PersonDialog, role_name }
 
 view PeopleScreen() at "/people" in Shell {
   live everyone = await Server.people.list()
+  live columns = [
+    data_table.column("profile.name", "Name"),
+    data_table.column("email", "Email"),
+    data_table.column("household", "Household"),
+    data_table.column("profile.role", "Role"),
+    data_table.column("status", "Account"),
+    data_table.actions_column("Actions"),
+  ]
+  live table = data_table.table(@everyone, it => it.id, @columns, default_sort: "profile.name")
+  var is_inviting = false
+  var editing_id = ""
 
   <title>"People"</title>
-  <h1>"People"</h1>
-  <ul class="list">
-    for person in @everyone { <PersonRow person={person}/> }
-  </ul>
-  <h2>"Invite someone"</h2>
-  <form
-    class="card"
-    on.submit={
-      await Server.people.invite(form)
-      form.reset()
+  <header>
+    <hgroup>
+      <h1>"People"</h1>
+      <p>"Everyone who can sign in. The people in a household share its pledge."</p>
+    </hgroup>
+    <button class="primary" on.click={@is_inviting = true}>"Invite someone"</button>
+  </header>
+  <DataTable table={@table} label="People">
+    view cell(person, field) {
+      match field {
+        "profile.role" => "{role_name(person.profile.role)}"
+        "status" => <AccountStatus status={person.status}/>
+        "actions" => <PersonMenu person={person} on.edit={@editing_id = person.id}/>
+        else => "{@table.cell_text(person, field)}"
+      }
     }
-  >
-    <Field label="Their name" name="name" required autocomplete="off"/>
-    <Field label="Their email" name="email" type="email" required autocomplete="off"/>
-    <label>
-      "Their role"
-      <select name="role">
-        for role in Role.all key role {
-          <option value={role}>{role.name}</option>
-        }
-      </select>
-    </label>
-    <button class="primary">"Invite"</button>
-  </form>
+  </DataTable>
+  if @is_inviting { <InviteDialog on.close={@is_inviting = false}/> }
+  if @everyone.first_where(it => it.id == @editing_id) is some(person) {
+    <PersonDialog person={person} on.close={@editing_id = ""}/>
+  }
 }
 
-view PersonRow(person: Person) {
-  <li tabindex="-1">
-    <div>
-      "{person.name} ({person.email})"
-      <small>
-        {person.role.name}
-        if person.is_invited { ", invited" }
-      </small>
-    </div>
-    if person.may_change {
-      for role in Role.all.filter(it => it != person.role) key role {
-        <button
-          aria-label="Make {person.email} {role.name}"
-          on.click={await Server.people.set_role(person.id, role)}
-        >
-          "Make {role.name}"
-        </button>
-      }
-      verb = if person.is_disabled { "Enable" } else { "Disable" }
-      <button
-        aria-label="{verb} {person.email}"
-        on.click={await Server.people.set_disabled(person.id, not person.is_disabled)}
+view AccountStatus(status: people.Status) {
+  match status {
+    :active => <span class="status success">"Active"</span>
+    :invited => <span class="status warning">"Invited"</span>
+    :disabled => <span class="status">"Disabled"</span>
+  }
+}
+
+view PersonMenu(person: Listed, on.edit) {
+  live is_disabled = person.status is :disabled
+
+  <menus.Menu class="ghost icon small" aria-label="Actions for {person.profile.name}">
+    view label() { <Icon name={icons.ellipsis}/> }
+    <menus.MenuItem on.click={on.edit()}>"Edit"</menus.MenuItem>
+    if person.status is :invited {
+      <menus.MenuItem
+        on.click={
+          await Server.people.invite_again(person.id)
+          toasts.show("A new invitation is on its way.", kind: :success)
+        }
       >
-        {verb}
-      </button>
-      if person.is_invited {
-        <button
-          aria-label="Delete {person.email}"
-          on.click={await Server.people.withdraw(person.id)}
-        >
-          "Delete"
-        </button>
-      }
+        "Invite again"
+      </menus.MenuItem>
+      <menus.MenuItem on.click={await Server.people.withdraw(person.id)}>
+        "Withdraw invitation"
+      </menus.MenuItem>
+    } else if not person.is_me {
+      <menus.MenuItem on.click={await Server.people.set_disabled(person.id, not @is_disabled)}>
+        if @is_disabled { "Enable account" } else { "Disable account" }
+      </menus.MenuItem>
     }
-  </li>
+  </menus.Menu>
 }
