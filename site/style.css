@@ -14,3 +14,7 @@
 .sign-in-again[open] { display: grid; gap: 1rem }
 .sign-in-again > .row { order: -1 }
 .sign-in-again::backdrop { background: var(--background) }
+
+/* A track, and the part of it that's filled. */
+.bar { display: flex; overflow: hidden; border-radius: 1rem; background: var(--muted) }
+.bar > * { background: var(--primary); print-color-adjust: exact }

@@ -37,7 +37,10 @@ fn set_up_household(name: Str) -> Customer {
   Customer {
     people: [member],
     staff: [copy office],
-    staff_only: ["/_calls/people/*", "/_calls/households/*"],
+    staff_only: [
+      "/_calls/people/*", "/_calls/households/*", "/_calls/budget/start_year",
+      "/_calls/budget/revise",
+    ],
     refused: [(signed_out, "/_calls/account/me")],
     leavers: [(leaver, office.new_call(Server.people.set_disabled(leaver_id, true)))],
   }

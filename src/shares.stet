@@ -1,9 +1,5 @@
 // The arithmetic of a round: adding up the pledges, and sharing out the gap.
-
-// The limit is far above any synagogue's budget. It keeps a gap times a pledge inside an Int.
-pub const max_dollars = 1_000_000_000
-
-pub type Dollars = Int where 0 <= it <= max_dollars, "Enter whole dollars, from 0 to 1,000,000,000."
+import ../share/money { Dollars }
 
 pub type Stretch = can_stretch | cannot_stretch
 

@@ -37,6 +37,7 @@ pub view Shell(children: view()) in Layout {
       <a class="brand" href="/"><Icon name={icons.hand_heart}/>"Dues We Choose"</a>
       <nav>
         <NavLink section=""><Icon name={icons.gauge}/>"Overview"</NavLink>
+        <NavLink section="budget"><Icon name={icons.scroll_text}/>"Budget"</NavLink>
         if @me.role is :treasurer {
           <NavLink section="households"><Icon name={icons.house}/>"Households"</NavLink>
           <NavLink section="people"><Icon name={icons.users}/>"People"</NavLink>

@@ -1,0 +1,69 @@
+import test_tabs { css }
+import server/scenarios
+import ./account { treasurer }
+import ./main { play }
+import ./people { invited }
+import ../share/money { Dollars, Label, Line }
+
+with scenarios
+
+pub fn budget_of(amount: Dollars, name: Label = "5788") -> Budget {
+  Budget { name, lines: [Line { id: 0, label: "Everything", amount }] }
+}
+
+test "the treasurer enters a budget, and a member reads it, largest line first" with test_tabs {
+  play(() => {
+    (office, member) = (treasurer().open_tab("/budget"), invited("ann").0.open_tab("/budget"))
+    expect member.is_visible("There's no budget yet") and not member.is_visible("Enter the budget")
+    office.click("Enter the budget")
+    office.type("Year", "5788")
+    office.type("Line 1", "Kiddush")
+    office.type("Amount 1", "1,500")
+    office.click("Add a line")
+    office.type("Line 2", "Building")
+    office.type("Amount 2", "6000")
+    expect office.texts(css("output")) == ["Total $7,500"]
+    office.click("Start the year")
+
+    member.reload()
+    expect member.is_visible("Together, our pledges need to cover $7,500.")
+    expect member.texts(css(".budget-lines li > span")) == ["Building", "Kiddush"]
+    expect member.texts(css(".budget-lines strong")) == ["$6,000", "$1,500"]
+    expect not member.is_visible("Revise")
+  })
+}
+
+test "a revised budget has to come to something" with test_tabs {
+  play(() => {
+    treasurer().send(Server.budget.start_year(1, budget_of(900)))
+    tab = treasurer().open_tab("/budget/revise")
+    tab.type("Amount 1", "0")
+    tab.click("Save the budget")
+    expect tab.has_text(css("form"), "The budget has to come to between $1 and $1,000,000,000.")
+    tab.type("Amount 1", "800")
+    tab.click("Save the budget")
+    expect tab.is_visible("Together, our pledges need to cover $800.")
+  })
+}
+
+test "only the treasurer can start a year or revise its budget" {
+  play(() => {
+    (other, _) = invited("ann", each(:member, :rabbi))
+    expect other.send(Server.budget.start_year(1, budget_of(900))) fails e and e.kind is :forbidden
+    treasurer().send(Server.budget.start_year(1, budget_of(900)))
+    expect other.send(Server.budget.revise(1, Edit.of(budget_of(900), budget_of(1)))) fails e
+      and e.kind is :forbidden
+  })
+}
+
+test "a screen that's out of date can't start a year twice, or undo a revision" {
+  play(() => {
+    office = treasurer()
+    office.send(Server.budget.start_year(1, budget_of(900)))
+    expect office.send(Server.budget.start_year(1, budget_of(700))) fails e
+      and e.message == "That year has already been started."
+    _ = office.send(Server.budget.revise(1, Edit.of(budget_of(900), budget_of(800))))
+    expect office.send(Server.budget.revise(1, Edit.of(budget_of(900), budget_of(700)))) fails e
+      and e.code == "changed_elsewhere"
+  })
+}
