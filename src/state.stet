@@ -1,10 +1,13 @@
 // What the server saves. Rows are held in memory, and each change is synced to a log on disk before
 // the reply is sent.
 import server/members
+import server/private_rows { Private }
 import server/saved_state
 import server/store
-import ../share/money { Budget }
+import ../share/money { Budget, Dollars }
 import ./roles { Role }
+import ./rules
+import ./shares { Figures, Totals }
 
 // A form shows the message that follows each `where`.
 pub type Name = Text
@@ -18,10 +21,31 @@ pub data Person { name: Name, household_id: Text? = none }
 
 pub data Year { budget: Budget }
 
+// Each year's rounds are numbered from 1.
+pub data RoundId { year: Int, number: Size }
+pub RoundId is Ordered
+
+// This keeps the budget that it was opened with, since that may be revised after it has closed.
+pub data Round { budget: Dollars, closes_at: Moment, outcome: Outcome? = none }
+
+// No total exists until a round closes, so no query can give one away early.
+pub data Outcome { closed_at: Moment, totals: Totals, households: Size }
+
+// The deadline counts even if the job that closes the round is running late.
+pub fn Round.takes_answers(self, now: Moment) -> Bool { @outcome is none and now < @closes_at }
+
+// A household's pledge in one round. It owns the figures. Opening a round copies each pledge from
+// the round before, with no `answer`, and that copy stands unless the household replaces it.
+pub data Pledge { figures: Private<Figures>, answer: Answer? }
+
+pub data Answer { person_id: Text, at: Moment }
+
 pub type State {
   pub people: store.Table<Text, Person> = store.Table(),         // by account id
   pub households: store.Table<Text, Household> = store.Table(),  // by id
   pub years: store.Table<Int, Year> = store.Table(),             // by number, counting from 1
+  pub rounds: store.Table<RoundId, Round> = store.Table(),
+  pub pledges: store.Table<(RoundId, Text), Pledge> = store.Table(),  // by round and household
 }
 
 pub State is store.Tables
@@ -31,6 +55,16 @@ pub fn State.current_year(self) -> Int { @years.size() }
 
 pub fn State.still_belongs(self, household_id: Str) -> Bool {
   @households.get(household_id)?.has_left == false
+}
+
+// Only the newest round can be open.
+pub fn State.open_round(self) -> RoundId? {
+  id = try @rounds.all().reversed().limit(1).keys().first()
+  if @rounds.get(id)?.outcome is none { id } else { none }
+}
+
+pub fn RoundId.previous(self) -> RoundId? {
+  if @number > 1 { RoundId { year: @year, number: @number - 1 } } else { none }
 }
 
 pub const database = saved_state.Database<State>.new()
@@ -49,18 +83,57 @@ pub State is saved_state.Stored {
   keeps_jobs = true
   staff_role = Role.treasurer.rank()
 
-  // This runs after every change, whichever mutation or job made it. If a rule is broken, nothing
-  // is saved. state.tests breaks each one on purpose.
+  // This runs after every change, whichever mutation or job made it, and nothing is saved if a rule
+  // is broken. `stet prove` also shows that no change can break one that has a `proved require`.
   fn rules(before: State, after: State, edit tx: saved_state.Tx) {
-    State { people, households, years } = after
+    State { people: _, households: _, years: _, rounds, pledges } = after
     is_treasurer = tx.role >= Role.treasurer.rank()
 
-    same_setup = years.all_changes(before.years, (_, _, _) => false)
-      and people.all_changes(before.people, (_, _, _) => false)
-      and households.all_changes(before.households, (_, _, _) => false)
     tx.guard_rule(
       "only the treasurer changes people, households and budgets",
-      is_treasurer or same_setup,
+      is_treasurer or rules.setup_is_unchanged(before, after),
     )
+    tx.guard_rule(
+      "only the treasurer or the deadline changes a round",
+      is_treasurer or rules.only_deadlines_close_rounds(before, after, tx.now),
+    )
+    tx.guard_rule(
+      "rounds go one at a time, until the budget is covered",
+      rules.rounds_are_in_turn(before, after),
+    )
+    tx.guard_rule(
+      "the budget doesn't change during a round",
+      rules.budget_holds_still(before, after),
+    )
+    tx.guard_rule("a new round keeps every last pledge", rules.last_pledges_are_kept(before, after))
+
+    stays_closed =
+      tx.keeps_rule("a closed round never changes", rules.closed_rounds_stay(before, after, tx.now))
+    proved require stays_closed
+
+    in_time =
+      tx.keeps_rule("a late change is refused", rules.pledges_are_in_time(before, after, tx.now))
+    proved require in_time
+
+    own_pledge = tx.keeps_rule(
+      "only a household changes its pledge",
+      rules.pledges_are_their_own(before, after, tx.user_id, tx.role),
+    )
+    proved require own_pledge
+
+    // This one is written here because it has to look inside the pledges (see main.stet).
+    totals_add_up = rounds.all_changes(before.rounds, (id, _, round) => {
+      totals = round?.outcome?.totals else return true
+      var pledged = 0, stretchable = 0
+      for pledge in pledges.all().under(id).values() {
+        figures = pledge.figures.read(private_rows.read_as(pledge.figures.owner)) else return false
+        pledged += figures.amount
+        if figures.stretch is :can_stretch { stretchable += figures.amount }
+      }
+
+      totals.pledged == pledged and totals.stretchable == stretchable
+    })
+
+    tx.guard_rule("a round's total is the sum of its pledges", totals_add_up)
   }
 }

@@ -1,22 +1,146 @@
 // These tests break each rule in `State.rules` on purpose. The mutations never do, so nothing else
 // would notice if a rule were weakened or removed.
 import ./budget { budget_of }
+import ./shares { at_limit, stretching }
 
-const setup_rule = "only the treasurer changes people, households and budgets"
+const first = RoundId { year: 1, number: 1 }
+const second = RoundId { year: 1, number: 2 }
+const deadline = Moment.epoch() + 24h
 
-// Returns the rule that stops someone in this role from making the edit, if one does.
-fn broken_rule(role: Role, make_edit: fn(edit State)) -> Text? {
-  before = State {}
-  var after = copy before, tx = saved_state.fake_tx("ann", Moment.epoch(), role.rank())
+// The budget is $900, and the first round is open. Ann's household has pledged $300.
+fn open_state() -> State {
+  var db = State {}
+  for (person_id, household_id) in [("ann", "adler"), ("bo", "baum")] {
+    db.households.put(household_id, Household { name: "A household" })
+    db.people.put(person_id, Person { name: "Someone", household_id })
+  }
+
+  db.years.put(1, Year { budget: budget_of(900) })
+  db.rounds.put(first, Round { budget: 900, closes_at: deadline })
+  answer(edit db, "adler", 300)
+  db
+}
+
+fn closed_state() -> State {
+  var db = open_state()
+  close(edit db, 300, 300)
+  db
+}
+
+fn answer(edit db: State, household_id: Str, amount: Dollars) {
+  given = Answer { person_id: "", at: Moment.epoch() }
+  db.pledges.put((first, household_id), Pledge {
+    figures: Private(household_id, stretching(amount)),
+    answer: given,
+  })
+}
+
+fn close(edit db: State, pledged: Size, stretchable: Size) {
+  outcome = Outcome { closed_at: deadline, totals: Totals { pledged, stretchable }, households: 2 }
+  db.rounds.put(first, Round { budget: 900, closes_at: deadline, outcome })
+}
+
+fn open_second(edit db: State, carried: Figures?, budget: Dollars = 900) {
+  db.rounds.put(second, Round { budget, closes_at: deadline })
+  if carried is some(figures) {
+    db.pledges.put((second, "adler"), Pledge { figures: Private("adler", figures), answer: none })
+  }
+}
+
+// Returns the name of the rule that stops Ann from making the edit, or "" if none does.
+fn broken_rule(
+  before: State,
+  role: Role,
+  make_edit: fn(edit State),
+  now: Moment = Moment.epoch(),
+) -> Text {
+  var after = copy before, tx = saved_state.fake_tx("ann", now, role.rank())
   make_edit(edit after)
   saved_state.run_rules(before, after, edit tx)
-  tx.broken_rule.map(error => "{error.text()}")
+  if tx.broken_rule is some(error) { "{error.text()}" } else { "" }
 }
 
 test "only the treasurer changes people, households and budgets" {
-  role = each(Role.member, Role.rabbi, Role.treasurer)
-  expected: Text? = if role is :treasurer { none } else { setup_rule }
-  expect broken_rule(role, db => db.households.put("1", Household { name: "Adler" })) == expected
-  expect broken_rule(role, db => db.people.put("ann", Person { name: "Ann" })) == expected
-  expect broken_rule(role, db => db.years.put(1, Year { budget: budget_of(900) })) == expected
+  (db, role) = (closed_state(), each(Role.member, Role.rabbi, Role.treasurer))
+  rule = if role is :treasurer {
+    ""
+  } else {
+    "only the treasurer changes people, households and budgets"
+  }
+
+  expect broken_rule(db, role, it => it.households.put("1", Household { name: "Adler" })) == rule
+  expect broken_rule(db, role, it => it.people.put("ann", Person { name: "Ann" })) == rule
+  expect broken_rule(db, role, it => it.years.put(1, Year { budget: budget_of(1) })) == rule
+}
+
+test "only the treasurer or the deadline changes a round" {
+  rule = "only the treasurer or the deadline changes a round"
+  expect broken_rule(open_state(), :member, it => close(edit it, 300, 300)) == rule
+  expect broken_rule(open_state(), :member, it => close(edit it, 300, 300), now: deadline) == ""
+  expect broken_rule(open_state(), :treasurer, it => close(edit it, 300, 300)) == ""
+  expect broken_rule(closed_state(), :rabbi, it => open_second(edit it, stretching(300))) == rule
+}
+
+test "rounds go one at a time, until the budget is covered" {
+  rule = "rounds go one at a time, until the budget is covered"
+  expect broken_rule(open_state(), :treasurer, it => open_second(edit it, stretching(300))) == rule
+  expect broken_rule(open_state(), :treasurer, it => it.rounds.remove(first)) == rule
+  expect broken_rule(
+    closed_state(),
+    :treasurer,
+    it => open_second(edit it, stretching(300), budget: 901),
+  ) == rule
+
+  var covered = closed_state()
+  covered.years.put(1, Year { budget: budget_of(300) })
+  expect broken_rule(covered, :treasurer, it => open_second(edit it, stretching(300), budget: 300))
+    == rule
+}
+
+test "the budget doesn't change during a round" {
+  year = each(1, 2)
+  expect broken_rule(open_state(), :treasurer, it => it.years.put(year, Year {
+    budget: budget_of(1),
+  })) == "the budget doesn't change during a round"
+}
+
+test "a new round keeps every last pledge, just as it was" {
+  expect broken_rule(closed_state(), :treasurer, it => open_second(edit it, stretching(300))) == ""
+  expect broken_rule(closed_state(), :treasurer, it => open_second(edit it, none))
+    == "a new round keeps every last pledge"
+  altered = each(stretching(900), at_limit(300))
+  expect broken_rule(closed_state(), :treasurer, it => open_second(edit it, altered))
+    == "only a household changes its pledge"
+}
+
+test "a closed round never changes, and a deadline that has passed stays put" {
+  rule = "a closed round never changes"
+  extended = Round { budget: 900, closes_at: deadline + 24h }
+  expect broken_rule(open_state(), :treasurer, it => it.rounds.put(first, extended)) == ""
+  expect broken_rule(open_state(), :treasurer, it => it.rounds.put(first, extended), now: deadline)
+    == rule
+  expect broken_rule(closed_state(), :treasurer, it => it.rounds.put(first, extended)) == rule
+}
+
+test "a late change is refused" {
+  rule = "a late change is refused"
+  expect broken_rule(open_state(), :member, it => answer(edit it, "adler", 1), now: deadline - 1ms)
+    == ""
+  expect broken_rule(open_state(), :member, it => answer(edit it, "adler", 1), now: deadline)
+    == rule
+  expect broken_rule(closed_state(), :member, it => answer(edit it, "adler", 1)) == rule
+}
+
+test "only a household changes its pledge" {
+  rule = "only a household changes its pledge"
+  expect broken_rule(open_state(), each(:member, :treasurer), it => answer(edit it, "baum", 1))
+    == rule
+  expect broken_rule(open_state(), :rabbi, it => answer(edit it, "adler", 1)) == rule
+  expect broken_rule(open_state(), :treasurer, it => it.pledges.remove((first, "adler"))) == rule
+}
+
+test "a round's total is the sum of its pledges" {
+  (pledged, stretchable) = each((301, 300), (300, 0))
+  expect broken_rule(open_state(), :treasurer, it => close(edit it, pledged, stretchable))
+    == "a round's total is the sum of its pledges"
 }

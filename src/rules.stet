@@ -1,0 +1,79 @@
+// The tests behind `State.rules`. Each compares the data before a change with the data after it.
+// In `all_changes`, a row is none before it's added and after it's removed.
+import ./roles { Role }
+import ./state { Pledge, Round, RoundId, State }
+
+pub fn setup_is_unchanged(before: State, after: State) -> Bool {
+  after.people.all_changes(before.people, (_, _, _) => false)
+    and after.households.all_changes(before.households, (_, _, _) => false)
+    and after.years.all_changes(before.years, (_, _, _) => false)
+}
+
+pub fn only_deadlines_close_rounds(before: State, after: State, now: Moment) -> Bool {
+  after.rounds.all_changes(before.rounds, (_, old_round, new_round) => {
+    (some(was), some(closed)) = (old_round, new_round) else return false
+    now >= was.closes_at and closed == Round { ..was, outcome: closed.outcome }
+  })
+}
+
+// A deadline that has passed can't be moved either, since that would let a late change in.
+pub fn closed_rounds_stay(before: State, after: State, now: Moment) -> Bool {
+  after.rounds.all_changes(before.rounds, (_, old_round, new_round) => {
+    was = old_round else return true
+    was.outcome is none and (now < was.closes_at or new_round?.closes_at == was.closes_at)
+  })
+}
+
+pub fn rounds_are_in_turn(before: State, after: State) -> Bool {
+  after.rounds.all_changes(before.rounds, (id, old_round, new_round) => {
+    round = new_round else return false
+    if old_round is some(was) { return round.budget == was.budget }
+    before.open_round() is none
+      and id.year == before.current_year()
+      and before.years.get(id.year)?.budget.total() == round.budget
+      and (id.number == 1 or follows_a_short_round(before, id, round))
+  })
+}
+
+fn follows_a_short_round(before: State, id: RoundId, round: Round) -> Bool {
+  previous = id.previous() else return false
+  before.rounds.get(previous)?.outcome is some(outcome) and outcome.totals.pledged < round.budget
+}
+
+pub fn budget_holds_still(before: State, after: State) -> Bool {
+  after.years.all_changes(before.years, (_, _, _) => before.open_round() is none)
+}
+
+// A household that has left is the only one whose pledge is dropped.
+pub fn last_pledges_are_kept(before: State, after: State) -> Bool {
+  after.rounds.all_changes(before.rounds, (id, old_round, _) => {
+    if old_round is not none { return true }
+    previous = id.previous() else return true
+    before.pledges.all().under(previous).keys().all(((_, household_id)) => {
+      after.pledges.has((id, household_id)) == before.still_belongs(household_id)
+    })
+  })
+}
+
+pub fn pledges_are_in_time(before: State, after: State, now: Moment) -> Bool {
+  after.pledges.all_changes(before.pledges, ((id, _), _, _) => {
+    after.rounds.get(id) is some(round) and round.outcome is none and now < round.closes_at
+  })
+}
+
+// Each change is a household's own answer, or an exact copy of its last one in a new round.
+pub fn pledges_are_their_own(before: State, after: State, user_id: Str, rank: Int) -> Bool {
+  after.pledges.all_changes(before.pledges, ((id, household_id), _, new_pledge) => {
+    pledge = new_pledge else return false
+    if pledge.answer is none { return is_carried_over(before, id, household_id, pledge) }
+    pledge.figures.owner == household_id
+      and before.people.get(user_id)?.household_id == household_id
+      and rank != Role.rabbi.rank()
+  })
+}
+
+fn is_carried_over(before: State, id: RoundId, household_id: Str, pledge: Pledge) -> Bool {
+  previous = id.previous() else return false
+  not before.rounds.has(id)
+    and before.pledges.get((previous, household_id))?.figures == pledge.figures
+}
