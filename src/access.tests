@@ -9,7 +9,10 @@ import ./people { invited }
 // treasurer. It finds each export by itself, so it covers those that are added later.
 test "each route keeps households apart" with scenarios {
   set_time_limit(5m)
-  access_test.run(play, set_up_household, [:shared("/_calls/reset/*")])
+  access_test.run(play, set_up_household, [
+    :shared("/_calls/reset/*"),
+    :shared_reply("/_calls/progress/* /_calls/budget/current"),
+  ])
 }
 
 // The test above lets a `:shared` route send anything. This one plays a scene twice, changing only
@@ -38,7 +41,7 @@ fn set_up_household(name: Str) -> Customer {
     people: [member],
     staff: [copy office],
     staff_only: [
-      "/_calls/people/*", "/_calls/households/*", "/_calls/budget/start_year",
+      "/_calls/people/*", "/_calls/households/*", "/_calls/rounds/*", "/_calls/budget/start_year",
       "/_calls/budget/revise",
     ],
     refused: [(signed_out, "/_calls/account/me")],

@@ -17,10 +17,12 @@ export query current(user: User, db: State) -> Year? {
 // The page sends the number that it expects the year to get, so two people can't both start it.
 export mutation start_year(_: Staff, edit db: State, number: Int, budget: Budget) {
   if number != db.current_year() + 1 { fail calls.invalid("That year has already been started.") }
+  check_between_rounds(db)
   db.years.insert(number, state.Year { budget })
 }
 
 export mutation revise(_: Staff, edit db: State, year: Int, change: Edit<Budget>) -> Budget {
+  check_between_rounds(db)
   budget = change.over(current_budget(db, year))
   db.years.put(year, state.Year { budget })
   budget
@@ -29,4 +31,11 @@ export mutation revise(_: Staff, edit db: State, year: Int, change: Edit<Budget>
 pub fn current_budget(db: State, year: Int) -> Budget {
   if year == db.current_year() and db.years.get(year) is some(saved) { return saved.budget }
   fail calls.invalid("That's no longer the current year.")
+}
+
+// Households answer a round with its budget in mind.
+fn check_between_rounds(db: State) {
+  if db.open_round() is not none {
+    fail calls.invalid("The budget can't change while a round is open.")
+  }
 }

@@ -6,7 +6,9 @@ import ./account_mail
 import ./budget
 import ./households
 import ./people
+import ./progress
 import ./reset
+import ./rounds
 import ./state { database }
 
 // To keep one user from filling the server, add `calls_per_tenant` (`stet doc OVERLOAD`).
@@ -22,8 +24,11 @@ pub fn add(edit router: backend.Router) {
   budget.add_routes(edit router)
   households.add_routes(edit router)
   people.add_routes(edit router)
+  progress.add_routes(edit router)
   reset.add_routes(edit router)
+  rounds.add_routes(edit router)
   backend.add_sign_out(edit router, database)
+  router.background(() => rounds.close_at_deadlines())
   router.background(() => account_mail.send_links(database))
 }
 

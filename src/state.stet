@@ -34,6 +34,14 @@ pub data Outcome { closed_at: Moment, totals: Totals, households: Size }
 // The deadline counts even if the job that closes the round is running late.
 pub fn Round.takes_answers(self, now: Moment) -> Bool { @outcome is none and now < @closes_at }
 
+pub data RoundIndexes { closing: store.Due }
+
+pub RoundIndexes is store.Indexes<RoundId, Round> {
+  fn add_keys(edit self, _id: RoundId, round: Round) {
+    if round.outcome is none { @closing.add(round.closes_at) }
+  }
+}
+
 // A household's pledge in one round. It owns the figures. Opening a round copies each pledge from
 // the round before, with no `answer`, and that copy stands unless the household replaces it.
 pub data Pledge { figures: Private<Figures>, answer: Answer? }
@@ -44,7 +52,7 @@ pub type State {
   pub people: store.Table<Text, Person> = store.Table(),         // by account id
   pub households: store.Table<Text, Household> = store.Table(),  // by id
   pub years: store.Table<Int, Year> = store.Table(),             // by number, counting from 1
-  pub rounds: store.Table<RoundId, Round> = store.Table(),
+  pub rounds: store.Table<RoundId, Round, store.InMemory, RoundIndexes> = store.Table(),
   pub pledges: store.Table<(RoundId, Text), Pledge> = store.Table(),  // by round and household
 }
 
@@ -55,6 +63,23 @@ pub fn State.current_year(self) -> Int { @years.size() }
 
 pub fn State.still_belongs(self, household_id: Str) -> Bool {
   @households.get(household_id)?.has_left == false
+}
+
+pub fn State.household_count(self) -> Size {
+  @households.all().values().count(it => not it.has_left)
+}
+
+pub fn State.round_ids(self, year: Int) -> List<RoundId> {
+  @rounds.all().keys().filter(id => id.year == year)
+}
+
+// The year's last closed round, and what came of it.
+pub fn State.last_outcome(self, year: Int) -> (RoundId, Outcome)? {
+  for id in @round_ids(year).reversed() {
+    if @rounds.get(id)?.outcome is some(outcome) { return (id, outcome) }
+  }
+
+  none
 }
 
 // Only the newest round can be open.

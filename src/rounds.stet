@@ -1,0 +1,99 @@
+// Opening and closing rounds. The treasurer does both, and a round also closes at its deadline.
+import calls { Seen }
+import server/backend { Staff, Tx }
+import server/jobs
+import server/private_rows
+import ./budget
+import ./progress { NextRound, OpenRound }
+import ./shares
+import ./state { database, Outcome, Pledge, Round, RoundId, State }
+
+export mutation open(
+  _: Staff,
+  edit db: State,
+  edit tx: Tx,
+  seen: Seen<NextRound>,
+  closes_at: Moment,
+) {
+  year = seen.value.year
+  next = match progress.stage_of(db, year, budget.current_budget(db, year).total()) {
+    :awaiting(next) => next
+    :open(round) => fail calls.invalid("Round {round.number} is already open.")
+    :covered => fail calls.invalid("The budget is covered, so there's no need for another round.")
+  }
+
+  seen.check_unchanged(next)
+  check_in_future(closes_at, tx.now)
+  if db.household_count() == 0 {
+    fail calls.invalid("Add some households before you open a round.")
+  }
+
+  begin(edit db, edit tx, next.id(), Round { budget: next.budget, closes_at })
+}
+
+// Copies each household's last pledge into the new round, where it stands unless they answer.
+fn begin(edit db: State, edit tx: Tx, id: RoundId, round: Round) {
+  if round.outcome is not none or round.closes_at <= tx.now { panic("a new round is open") }
+  db.rounds.insert(id, round)
+  previous = id.previous() else return
+  for (_, household_id) in db.pledges.all().under(previous).keys() {
+    last = db.pledges.get((previous, household_id)) else continue
+    if db.still_belongs(household_id) {
+      db.pledges.put((id, household_id), Pledge { figures: last.figures, answer: none })
+    }
+  }
+}
+
+export mutation move_deadline(
+  _: Staff,
+  edit db: State,
+  edit tx: Tx,
+  seen: Seen<OpenRound>,
+  closes_at: Moment,
+) {
+  round = still_open(db, seen, tx.now)
+  check_in_future(closes_at, tx.now)
+  db.rounds.put(seen.value.id(), Round { ..round, closes_at })
+}
+
+export mutation close_now(_: Staff, edit db: State, edit tx: Tx, seen: Seen<OpenRound>) {
+  _ = still_open(db, seen, tx.now)
+  close(edit db, edit tx, seen.value.id())
+}
+
+// Runs until the server stops. A deadline that passed while it was down is acted on at its start.
+pub fn close_at_deadlines() {
+  jobs.when_due(database, db => db.rounds.times(it => it.closing), close)
+}
+
+// This reads everyone's figures, and all that comes of it is the closed round's totals.
+pub fn close(edit db: State, edit tx: Tx, id: RoundId) {
+  round = db.rounds.get(id) else return
+  if round.outcome is not none { return }
+  figures = db.pledges.all().under(id).values().map(pledge => {
+    copy (pledge.figures.read(private_rows.read_as(pledge.figures.owner))
+      else panic("that's its owner"))
+  })
+
+  outcome = Outcome {
+    closed_at: min(tx.now, round.closes_at),
+    totals: shares.add_up(figures),
+    households: db.household_count(),
+  }
+
+  db.rounds.put(id, Round { ..round, outcome })
+}
+
+fn still_open(db: State, seen: Seen<OpenRound>, now: Moment) -> Round {
+  id = seen.value.id()
+  round = db.rounds.get(id) else fail calls.not_found("There's no such round.")
+  if not round.takes_answers(now) { fail calls.invalid("Round {id.number} has already closed.") }
+  seen.check_unchanged(OpenRound { year: id.year, number: id.number, closes_at: round.closes_at })
+  round
+}
+
+fn check_in_future(closes_at: Moment, now: Moment) {
+  if closes_at <= now {
+    fail calls.invalid("That time has already passed. Choose a later one.", field: "closes_at")
+  }
+}
