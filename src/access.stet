@@ -2,9 +2,11 @@
 // one about the dues begins here.
 import calls
 import server/backend { User }
+import server/private_rows
 import ./roles
 import ./roles { Role }
-import ./state { State }
+import ./shares { Figures }
+import ./state { Pledge, State }
 
 // Someone who may see the budget and the overall progress. Only this module can make one.
 pub check Viewer { pub readonly role: Role, pub readonly household_id: Text? }
@@ -28,4 +30,19 @@ pub fn household_of(db: State, user_id: Str, rank: Int) -> Text? {
   if roles.with_rank(rank) is :rabbi { return none }
   id = try db.people.get(user_id)?.household_id
   if db.still_belongs(id) { id } else { none }
+}
+
+// Returns none if these figures aren't for this person to see. Every query gets figures this way.
+pub fn figures(db: State, user: User, pledge: Pledge) -> Figures? {
+  claim if result is not none and user.role < Role.treasurer.rank() {
+    user.role != Role.rabbi.rank() and db.people.row(user.id)?.household_id == pledge.figures.owner
+  }
+
+  reading_for: Text = if roles.with_rank(user.role) is :treasurer {
+    pledge.figures.owner
+  } else {
+    try household_of(db, user.id, user.role)
+  }
+
+  pledge.figures.read(private_rows.read_as(reading_for))
 }

@@ -10,10 +10,17 @@ import server/compression
 import server/config
 import server/earlier_pages
 import server/http
+import server/private_rows
 import server/saved_state
+import ./access
 import ./people
+import ./rounds
 import ./routes
 import ./state { database }
+
+// Nothing else can look inside a saved pledge. `access.figures` decides who sees one, and the other
+// two only add them up as a round closes.
+claim never uses private_rows.read_as except [access.figures, rounds.close, state.State.rules]
 
 fn main() {
   system.private_file_modes()  // so that this machine's other users can't read what it saves

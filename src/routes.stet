@@ -6,6 +6,7 @@ import ./account_mail
 import ./budget
 import ./households
 import ./people
+import ./pledges
 import ./progress
 import ./reset
 import ./rounds
@@ -24,6 +25,7 @@ pub fn add(edit router: backend.Router) {
   budget.add_routes(edit router)
   households.add_routes(edit router)
   people.add_routes(edit router)
+  pledges.add_routes(edit router)
   progress.add_routes(edit router)
   reset.add_routes(edit router)
   rounds.add_routes(edit router)

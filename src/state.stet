@@ -19,6 +19,14 @@ pub data Household { name: Name, has_left: Bool = false }
 // The rabbi has no household, and a treasurer needn't have one.
 pub data Person { name: Name, household_id: Text? = none }
 
+pub data PersonIndexes { household: store.Index<Text> }
+
+pub PersonIndexes is store.Indexes<Text, Person> {
+  fn add_keys(edit self, _id: Text, person: Person) {
+    if person.household_id is some(household_id) { @household.add(household_id) }
+  }
+}
+
 pub data Year { budget: Budget }
 
 // Each year's rounds are numbered from 1.
@@ -49,7 +57,8 @@ pub data Pledge { figures: Private<Figures>, answer: Answer? }
 pub data Answer { person_id: Text, at: Moment }
 
 pub type State {
-  pub people: store.Table<Text, Person> = store.Table(),         // by account id
+  // By account id.
+  pub people: store.Table<Text, Person, store.InMemory, PersonIndexes> = store.Table(),
   pub households: store.Table<Text, Household> = store.Table(),  // by id
   pub years: store.Table<Int, Year> = store.Table(),             // by number, counting from 1
   pub rounds: store.Table<RoundId, Round, store.InMemory, RoundIndexes> = store.Table(),
@@ -67,6 +76,10 @@ pub fn State.still_belongs(self, household_id: Str) -> Bool {
 
 pub fn State.household_count(self) -> Size {
   @households.all().values().count(it => not it.has_left)
+}
+
+pub fn State.people_in(self, household_id: Str) -> List<Text> {
+  @people.all_with_key(it => it.household, household_id).keys()
 }
 
 pub fn State.round_ids(self, year: Int) -> List<RoundId> {

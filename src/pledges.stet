@@ -1,0 +1,107 @@
+// A household's own pledge: what it has said so far, what's suggested to it, and its answer.
+import calls { Edit }
+import server/backend { Tx, User }
+import server/private_rows { Private }
+import ./access
+import ./account
+import ./shares
+import ./shares { Figures }
+import ./state { Answer, Pledge, RoundId, State }
+
+pub data AnsweredBy { name: Text, at: Moment }
+
+// `answered_by` is none for a pledge that was kept from the round before.
+pub data RoundPledge { key round: Int, figures: Figures, answered_by: AnsweredBy? }
+
+pub data OurPledges {
+  household: Text,
+  people: List<Text>,
+  rounds: List<RoundPledge>,  // this year's, oldest first
+  latest: RoundPledge?,       // in the newest round
+  suggestion: Int?,
+  last_year: Int?,
+}
+
+// This is none for someone who has no household.
+export query ours(user: User, db: State) -> OurPledges? {
+  household_id = try access.viewer(db, user).household_id
+  year = db.current_year()
+  OurPledges {
+    household: try db.households.get(household_id)?.name,
+    people: db.people_in(household_id).map(id => account.name_of(db, id)),
+    rounds: db.round_ids(year).filter_map(id => in_round(db, user, id, household_id)),
+    latest: newest_in_year(db, user, year, household_id),
+    suggestion: suggestion(db, user, household_id),
+    last_year: newest_in_year(db, user, year - 1, household_id)?.figures.amount,
+  }
+}
+
+pub fn in_round(db: State, user: User, id: RoundId, household_id: Str) -> RoundPledge? {
+  pledge = try db.pledges.get((id, household_id))
+  RoundPledge {
+    round: id.number,
+    figures: try access.figures(db, user, pledge),
+    answered_by: pledge.answer.map(it => AnsweredBy {
+      name: account.name_of(db, it.person_id),
+      at: it.at,
+    }),
+  }
+}
+
+pub fn newest_in_year(db: State, user: User, year: Int, household_id: Str) -> RoundPledge? {
+  in_round(db, user, try db.round_ids(year).last(), household_id)
+}
+
+// What's suggested to a household now. It comes from the last closed round, so nothing that other
+// households say in the open one can move it.
+pub fn suggestion(db: State, user: User, household_id: Str) -> Int? {
+  year = db.current_year()
+  (closed_id, outcome) = try db.last_outcome(year)
+  shares.suggestion(
+    (try in_round(db, user, closed_id, household_id)).figures,
+    (try newest_in_year(db, user, year, household_id)).figures.stretch,
+    (try db.years.get(year)).budget.total(),
+    outcome.totals,
+  )
+}
+
+// The page names the round, so an answer that's delayed can't land in the next one. `change` has
+// what the form began from, so it can't undo what a partner has saved since.
+export mutation answer(
+  user: User,
+  edit db: State,
+  edit tx: Tx,
+  year: Int,
+  round: Size,
+  change: Edit<Figures?>,
+) -> Figures? {
+  id = RoundId { year, number: round }
+  household_id = check_may_answer(db, tx.user_id, tx.role, id, tx.now)
+  figures = change.over(in_round(db, user, id, household_id)?.figures)
+    else fail calls.invalid("Enter a pledge. It can be $0.")
+  db.pledges.put((id, household_id), Pledge {
+    figures: Private(household_id, figures),
+    answer: Answer { person_id: tx.user_id, at: tx.now },
+  })
+
+  figures
+}
+
+// Returns the household to answer for. The rules would all hold if every answer were refused, so
+// this claims exactly when one is allowed.
+fn check_may_answer(db: State, user_id: Str, rank: Int, id: RoundId, now: Moment) -> Text {
+  claim succeeds
+    == (access.household_of(db, user_id, rank) is not none
+      and db.rounds.row(id) is some(saved)
+      and saved.outcome is none
+      and now < saved.closes_at)
+
+  household_id = access.household_of(db, user_id, rank)
+    else fail calls.forbidden("Only someone in a household can pledge.")
+  round = db.rounds.get(id) else fail calls.invalid("That round hasn't opened yet.")
+  if not round.takes_answers(now) {
+    fail calls.invalid("Round {id.number} has closed, so this change wasn't saved.")
+  }
+
+  household_id
+}
