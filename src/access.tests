@@ -1,33 +1,34 @@
+import calls { Edit, Seen }
 import server/access_test { Customer }
-import server/scenarios { anonymous }
+import server/scenarios { TestClient, anonymous }
 import server/two_worlds
 import ./account { treasurer }
+import ./budget { budget_of }
 import ./main { play }
 import ./people { invited }
+import ./pledges { answering, pledge, three_pledges }
+import ./progress { NextRound }
+import ./rounds { close_round, day, open_round }
+import ./shares { at_limit, stretching }
+
+with scenarios
 
 // This fails if someone can see or change what's another household's, or use what's only for the
 // treasurer. It finds each export by itself, so it covers those that are added later.
-test "each route keeps households apart" with scenarios {
+test "each route keeps households apart" {
   set_time_limit(5m)
-  access_test.run(play, set_up_household, [
+  access_test.run(play_with_open_round, set_up_household, [
     :shared("/_calls/reset/*"),
     :shared_reply("/_calls/progress/* /_calls/budget/current"),
   ])
 }
 
-// The test above lets a `:shared` route send anything. This one plays a scene twice, changing only
-// a secret, and fails if any route then sends an outsider something different.
-test "only the treasurer can tell what a member's email address is" with scenarios {
-  set_time_limit(5m)
-  two_worlds.run(play, worlds => {
-    (office, (bo, _)) = (treasurer(), invited("bo"))
-    rabbi = people.Profile { name: "Ann", role: :rabbi }
-    _ = worlds.secretly_either(
-      owner: office,
-      outsiders: [bo, anonymous()],
-      () => office.post_call(Server.people.invite(rabbi, "ann@example.com")),
-      () => office.post_call(Server.people.invite(rabbi, "amy@example.com")),
-    )
+fn play_with_open_round(scene: fn()) {
+  play(() => {
+    _ = three_pledges()
+    close_round()
+    open_round()
+    scene()
   })
 }
 
@@ -36,15 +37,102 @@ fn set_up_household(name: Str) -> Customer {
   office = treasurer()
   ((member, _), (signed_out, _)) = (invited(name), invited("old-{name}"))
   expect signed_out.post("/_calls/sign_out", "").status() == 204
-  (leaver, leaver_id) = invited("left-{name}", :treasurer)
+  ((rabbi, _), (leaver, leaver_id)) =
+    (invited("rabbi-{name}", :rabbi), invited("left-{name}", :treasurer))
+  pledge(member, Figures { amount: 1_800, stretch: :can_stretch, note: "A note from {name}" })
   Customer {
     people: [member],
     staff: [copy office],
     staff_only: [
-      "/_calls/people/*", "/_calls/households/*", "/_calls/rounds/*", "/_calls/budget/start_year",
+      "/_calls/people/*",
+      "/_calls/households/*",
+      "/_calls/rounds/*",
+      "/_calls/budget/start_year",
       "/_calls/budget/revise",
     ],
-    refused: [(signed_out, "/_calls/account/me")],
+    refused: [(signed_out, "/_calls/account/me"), (rabbi, "/_calls/pledges/answer")],
     leavers: [(leaver, office.new_call(Server.people.set_disabled(leaver_id, true)))],
+  }
+}
+
+// The tests below play a scene twice, changing only a secret. Then the outsiders try every route,
+// and the test fails if any of them is sent anything different.
+
+test "while a round is open, no other household or the rabbi can tell what's been pledged" {
+  set_time_limit(5m)
+  is_second_round = each(true, false)
+  two_worlds.run(play, worlds => {
+    ((ann, bo, cy), (rabbi, _)) = (three_pledges(), invited("di", :rabbi))
+    if is_second_round {
+      close_round()
+      open_round()
+    }
+
+    (little, plenty) = (answering(ann, at_limit(5)), answering(ann, stretching(50_000)))
+    _ = worlds.secretly_either(
+      owner: ann,
+      outsiders: [copy bo, copy cy, copy rabbi, anonymous()],
+      () => ann.post_call(little),
+      () => ann.post_call(plenty),
+    )
+    try_writes([bo, cy, rabbi])
+  })
+}
+
+test "once a round has closed, they can tell the total but not who gave what" {
+  set_time_limit(5m)
+  two_worlds.run(play, worlds => {
+    ((ann, bo, cy), (rabbi, _)) = (three_pledges(), invited("di", :rabbi))
+    both_pledge = [
+      (answering(ann, stretching(1_000)), answering(bo, at_limit(4_000))),
+      (answering(ann, at_limit(4_000)), answering(bo, stretching(1_000))),
+    ]
+    _ = worlds.secretly_either(
+      owner: ann,
+      outsiders: [copy cy, copy rabbi, anonymous()],
+      () => {
+        _ = bo.send(both_pledge[0].1)
+        ann.post_call(both_pledge[0].0)
+      },
+      () => {
+        _ = bo.send(both_pledge[1].1)
+        ann.post_call(both_pledge[1].0)
+      },
+    )
+    close_round()
+    try_writes([cy, rabbi])
+  })
+}
+
+test "only the treasurer can tell what someone's email address is" {
+  set_time_limit(5m)
+  two_worlds.run(play, worlds => {
+    (office, (bo, _, _)) = (treasurer(), three_pledges())
+    rabbi = people.Profile { name: "Rabbi", role: :rabbi }
+    _ = worlds.secretly_either(
+      owner: office,
+      outsiders: [copy bo, anonymous()],
+      () => office.post_call(Server.people.invite(rabbi, "abe@example.com")),
+      () => office.post_call(Server.people.invite(rabbi, "amy@example.com")),
+    )
+    try_writes([bo])
+  })
+}
+
+// `two_worlds` can't make up these calls by itself, but compares the replies if a scene sends them.
+fn try_writes(outsiders: [TestClient]) {
+  for outsider in outsiders {
+    _ = outsider.post_call(Server.budget.revise(1, Edit.of(budget_of(10_000), budget_of(1))))
+    next = NextRound { year: 1, number: 2, budget: 10_000 }
+    _ = outsider.post_call(Server.rounds.open(Seen.of(next), day(9)))
+    for round in 1..=2 {
+      guess = Edit.of(some(at_limit(5)), some(stretching(1)))
+      _ = outsider.post_call(Server.pledges.answer(1, round, guess))
+    }
+
+    if outsider.send(Server.pledges.ours())?.latest is some(latest) {
+      change = Edit.of(some(latest.figures), some(stretching(1)))
+      _ = outsider.post_call(Server.pledges.answer(1, latest.round, change))
+    }
   }
 }

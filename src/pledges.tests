@@ -1,3 +1,4 @@
+import calls { ExportCall, Seen }
 import server/scenarios { TestClient, wait }
 import ./account { treasurer }
 import ./budget { budget_of }
@@ -15,7 +16,7 @@ pub fn ours_of(member: TestClient) -> OurPledges {
 }
 
 // The call that the member's form would send to the open round.
-pub fn answering(member: TestClient, figures: Figures) -> calls.ExportCall<Figures?> {
+pub fn answering(member: TestClient, figures: Figures) -> ExportCall<Figures?> {
   round = current_round()
   Server.pledges.answer(
     round.year,
@@ -61,7 +62,7 @@ test "rounds repeat until the pledges cover the budget" {
     close_round()
     expect overall().stage is :covered and ours_of(cy).suggestion is none
     fourth = progress.NextRound { year: 1, number: 4, budget: 10_000 }
-    expect treasurer().send(Server.rounds.open(calls.Seen.of(fourth), day(7))) fails e
+    expect treasurer().send(Server.rounds.open(Seen.of(fourth), day(7))) fails e
       and e.message == "The budget is covered, so there's no need for another round."
   })
 }
