@@ -5,7 +5,7 @@ import server/private_rows { Private }
 import ./access
 import ./account
 import ./shares
-import ./shares { Figures }
+import ./shares { Figures, Suggestion }
 import ./state { Answer, Pledge, RoundId, State }
 
 pub data AnsweredBy { name: Text, at: Moment }
@@ -18,7 +18,7 @@ pub data OurPledges {
   people: List<Text>,
   rounds: List<RoundPledge>,  // this year's, oldest first
   latest: RoundPledge?,       // in the newest round
-  suggestion: Int?,
+  suggestion: Suggestion?,
   last_year: Int?,
 }
 
@@ -54,7 +54,7 @@ pub fn newest_in_year(db: State, user: User, year: Int, household_id: Str) -> Ro
 
 // What's suggested to a household now. It comes from the last closed round, so nothing that other
 // households say in the open one can move it.
-pub fn suggestion(db: State, user: User, household_id: Str) -> Int? {
+pub fn suggestion(db: State, user: User, household_id: Str) -> Suggestion? {
   year = db.current_year()
   (closed_id, outcome) = try db.last_outcome(year)
   shares.suggestion(

@@ -1,4 +1,5 @@
 import calls { ExportCall, Seen }
+import test_tabs { css }
 import server/scenarios { TestClient, wait }
 import ./account { treasurer }
 import ./budget { budget_of }
@@ -7,13 +8,15 @@ import ./people { invited }
 import ./pledges
 import ./rounds { close_round, current_round, day, open_round, overall, start_year }
 import ./shares { at_limit, stretching }
-import ./progress
+import ./progress { comes_to_show }
 
 with scenarios
 
 pub fn ours_of(member: TestClient) -> OurPledges {
   member.send(Server.pledges.ours()) else panic("they have no household")
 }
+
+fn suggested(member: TestClient) -> Int? { ours_of(member).suggestion?.amount }
 
 // The call that the member's form would send to the open round.
 pub fn answering(member: TestClient, figures: Figures) -> ExportCall<Figures?> {
@@ -42,11 +45,10 @@ pub fn three_pledges() -> (TestClient, TestClient, TestClient) {
 test "rounds repeat until the pledges cover the budget" {
   play(() => {
     (ann, bo, cy) = three_pledges()
-    expect (overall().pledged, overall().answered) == (0, 3) and ours_of(ann).suggestion is none
+    expect (overall().pledged, overall().answered) == (0, 3) and suggested(ann) is none
     close_round()
     expect (overall().pledged, overall().gap) == (8_000, 2_000)
-    expect [copy ann, copy bo, copy cy].map(it => ours_of(it).suggestion)
-      == [some(1_500), none, some(4_500)]
+    expect [copy ann, copy bo, copy cy].map(it => suggested(it)) == [some(1_500), none, some(4_500)]
 
     // Cy doesn't answer, and keeps $3,000. That's also all that is left to stretch.
     open_round()
@@ -54,13 +56,12 @@ test "rounds repeat until the pledges cover the budget" {
     close_round()
     expect overall().closed.map(it => (it.pledged, it.gap, it.answered))
       == [(8_000, 2_000, 3), (8_400, 1_600, 1)]
-    expect [copy ann, copy bo, copy cy].map(it => ours_of(it).suggestion)
-      == [none, none, some(4_600)]
+    expect [copy ann, copy bo, copy cy].map(it => suggested(it)) == [none, none, some(4_600)]
 
     open_round()
     pledge(cy, stretching(4_600))
     close_round()
-    expect overall().stage is :covered and ours_of(cy).suggestion is none
+    expect overall().stage is :covered and suggested(cy) is none
     fourth = progress.NextRound { year: 1, number: 4, budget: 10_000 }
     expect treasurer().send(Server.rounds.open(Seen.of(fourth), day(7))) fails e
       and e.message == "The budget is covered, so there's no need for another round."
@@ -74,10 +75,9 @@ test "a suggestion goes as soon as a household says that it can't stretch" {
     open_round()
     pledge(ann, at_limit(900))
     pledge(bo, stretching(4_000))
-    expect [copy ann, copy bo, copy cy].map(it => ours_of(it).suggestion)
-      == [none, none, some(4_500)]
+    expect [copy ann, copy bo, copy cy].map(it => suggested(it)) == [none, none, some(4_500)]
     close_round()
-    expect [ann, bo, cy].map(it => ours_of(it).suggestion) == [none, some(5_200), some(3_900)]
+    expect [ann, bo, cy].map(it => suggested(it)) == [none, some(5_200), some(3_900)]
   })
 }
 
@@ -86,10 +86,9 @@ test "the gap and the suggestions follow a revised budget, and a closed round do
     (ann, _, _) = three_pledges()
     close_round()
     _ = treasurer().send(Server.budget.revise(1, Edit.of(budget_of(10_000), budget_of(8_400))))
-    expect (overall().gap, overall().closed[0].gap) == (400, 2_000)
-      and ours_of(ann).suggestion == 1_100
+    expect (overall().gap, overall().closed[0].gap) == (400, 2_000) and suggested(ann) == 1_100
     _ = treasurer().send(Server.budget.revise(1, Edit.of(budget_of(8_400), budget_of(8_000))))
-    expect overall().stage is :covered and ours_of(ann).suggestion is none
+    expect overall().stage is :covered and suggested(ann) is none
   })
 }
 
@@ -124,5 +123,68 @@ test "a new year starts afresh" {
     expect ours_of(bo).latest is none and ours_of(bo).last_year == 4_000
     close_round()
     expect (overall().pledged, overall().gap) == (0, 5_000)
+  })
+}
+
+// ## Through the page
+
+test "a household makes its first pledge, and has to say whether it could stretch" with test_tabs {
+  play(() => {
+    (ann, _, _) = (invited("ann").0, invited("bo"), invited("cy"))
+    start_year(10_000)
+    tab = ann.open_tab("/")
+    expect tab.is_visible("You can pledge when round 1 opens.")
+    open_round()
+    expect comes_to_show(tab, "Shared evenly, the budget would be $3,334 a household.")
+    expect tab.is_visible("Private to ann and the treasurer")
+
+    tab.type("Our pledge for the year", each("-5", "12.50", "lots"))
+    tab.click("Send our pledge")
+    expect tab.count(css("label + .field-error, label .field-error")) >= 1
+    tab.type("Our pledge for the year", "1,800")
+    expect tab.is_visible("That's about $150 a month.")
+    tab.click("Send our pledge")
+    expect ours_of(ann).latest is none
+
+    tab.click("No, this is our limit")
+    tab.type("A note for the treasurer (optional)", "A hard year.")
+    tab.click("Send our pledge")
+    expect tab.is_visible("Thank you. ann answered round 1 on Mar 1.") and tab.is_visible("$1,800")
+    expect ours_of(ann).latest?.figures
+      == Figures { amount: 1_800, stretch: :cannot_stretch, note: "A hard year." }
+  })
+}
+
+test "a household is shown its share of the gap, and takes it or stays where it is" with test_tabs {
+  play(() => {
+    (ann, _, _) = three_pledges()
+    close_round()
+    tab = ann.open_tab("/")
+    expect tab.is_visible("Could you stretch to $1,500?")
+    expect tab.has_text(
+      css(".suggestion"),
+      "That's $500 more, which is your share of the $2,000 gap.",
+    )
+    open_round()
+    expect comes_to_show(tab, "Send our pledge") and tab.value("Our pledge for the year") == "1000"
+
+    (button, amount) = each(("Stretch to $1,500", "$1,500"), ("Stay at $1,000", "$1,000"))
+    tab.click(button)
+    tab.click("Send our pledge")
+    expect tab.is_visible("Thank you. ann answered round 2 on Mar 1.") and overall().answered == 1
+    tab.click(css("summary"))
+    expect tab.texts(css("details .number")) == ["$1,000", amount]
+  })
+}
+
+test "a household that can't stretch sees no suggestion and no form" with test_tabs {
+  play(() => {
+    (_, bo, _) = three_pledges()
+    close_round()
+    if each(true, false) { open_round() }
+    tab = bo.open_tab("/")
+    expect tab.texts(css(".figure")) == ["$8,000", "$4,000"]
+    expect tab.has_text(css("main"), "you won't be asked for more")
+    expect tab.count(css(".suggestion, form")) == 0
   })
 }

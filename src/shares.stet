@@ -48,22 +48,35 @@ pub fn share(pledge: Figures, shortfall: Dollars, stretchable: Size) -> Int {
   if stretchable == 0 { 0 } else { (shortfall * weight(pledge)).ceil_div(stretchable) }
 }
 
+// `amount` is a new pledge, which is the old one plus `share`.
+pub data Suggestion { amount: Int, share: Int }
+
 // The new figure to suggest to a household, if it's to be asked for more. `counted` is its pledge
 // in the round that gave `totals`, and `stretch_now` is what it said last, which may have been
 // since.
-pub fn suggestion(counted: Figures, stretch_now: Stretch, budget: Dollars, totals: Totals) -> Int? {
+pub fn suggestion(
+  counted: Figures,
+  stretch_now: Stretch,
+  budget: Dollars,
+  totals: Totals,
+) -> Suggestion? {
   claim (result is not none)
     == (counted.stretch is :can_stretch
       and stretch_now is :can_stretch
       and counted.amount > 0
       and totals.stretchable > 0
       and totals.pledged < budget)
-  claim if result is some(amount) {
-    amount == counted.amount + share(counted, gap(budget, totals.pledged), totals.stretchable)
+  claim if result is some(it) {
+    it.amount == counted.amount + it.share
+      and it.share == share(counted, gap(budget, totals.pledged), totals.stretchable)
   }
 
   extra = share(counted, gap(budget, totals.pledged), totals.stretchable)
-  if extra > 0 and stretch_now is :can_stretch { counted.amount + extra } else { none }
+  if extra > 0 and stretch_now is :can_stretch {
+    Suggestion { amount: counted.amount + extra, share: extra }
+  } else {
+    none
+  }
 }
 
 // If every household takes its suggestion, the gap is closed, with under a dollar a household over.

@@ -1,0 +1,125 @@
+// A household's own card: where its pledge stands, and what's suggested to it.
+import icons { Icon }
+import locale
+import ../../src/pledges { OurPledges, RoundPledge }
+import ../../src/progress { OpenRound, Progress }
+import ./amounts { dollars }
+import ./pledge_form { PledgeForm }
+
+pub view PledgeCard(ours: OurPledges, overall: Progress) {
+  <section class="card stack" aria-label="Your pledge">
+    <hgroup>
+      <h2>{ours.household}</h2>
+      <p class="private">
+        <Icon name={icons.lock}/>"Private to {locale.list(ours.people + ["the treasurer"])}"
+      </p>
+    </hgroup>
+    if overall.stage is :open(round) {
+      <DuringRound key={(round.year, round.number)} ours={ours} overall={overall} round={round}/>
+    } else {
+      <BetweenRounds ours={ours} overall={overall}/>
+    }
+    if ours.rounds.size > 1 { <History rounds={ours.rounds}/> }
+  </section>
+}
+
+// The form only opens by itself for a household that has something to answer. One that can't
+// stretch isn't even shown an empty field, since that would be asking.
+view DuringRound(ours: OurPledges, overall: Progress, round: OpenRound) {
+  var is_editing =
+    ours.latest is none or (ours.latest?.answered_by is none and ours.suggestion is not none)
+
+  if not @is_editing and ours.latest is some(pledge) {
+    <Standing pledge={pledge}/>
+    if pledge.answered_by is some(by) {
+      <p class="alert success" role="status">
+        "Thank you. {by.name} answered round {round.number} on {locale.moment_date(by.at, :month_and_day)}."
+      </p>
+    } else {
+      <p>"This is your last pledge. It stands in round {round.number} unless you change it."</p>
+    }
+    <div class="row"><button on.click={@is_editing = true}>"Change our pledge"</button></div>
+  } else {
+    if ours.latest is none {
+      <Guidance ours={ours} overall={overall}/>
+    } else {
+      <Suggestion ours={ours} overall={overall}/>
+    }
+    <PledgeForm ours={ours} round={round} on.done={@is_editing = false}/>
+  }
+}
+
+view BetweenRounds(ours: OurPledges, overall: Progress) {
+  if ours.latest is some(pledge) {
+    <Standing pledge={pledge}/>
+    if overall.stage is :covered { <p>"These are your dues for {overall.name}. Thank you."</p> }
+    <Suggestion ours={ours} overall={overall}/>
+  } else if not overall.closed.is_empty() {
+    <p>"Your household hasn't made a pledge for {overall.name}."</p>
+  }
+  if overall.stage is :awaiting(next) {
+    <p class="muted">
+      if ours.latest is none {
+        "You can pledge when round {next.number} opens."
+      } else {
+        "Your pledge stays as it is unless you change it in round {next.number}, which hasn't opened yet."
+      }
+    </p>
+  }
+}
+
+view Standing(pledge: RoundPledge) {
+  <hgroup>
+    <p class="figure">{dollars(pledge.figures.amount)}</p>
+    <p>
+      match pledge.figures.stretch {
+        :can_stretch => "for the year. You said that you could stretch."
+        :cannot_stretch => "for the year. You said that you can't stretch, so you won't be asked for more."
+      }
+    </p>
+  </hgroup>
+  if not pledge.figures.note.is_blank() { <blockquote>{pledge.figures.note}</blockquote> }
+}
+
+view Guidance(ours: OurPledges, overall: Progress) {
+  <p>
+    "Name the dues that are right for you. Shared evenly, the budget would be "
+    <strong>{dollars(overall.budget.ceil_div(max(1, overall.households)))}</strong>
+    " a household. Some of us will give more, and some less."
+    if ours.last_year is some(amount) { " Last year you pledged {dollars(amount)}." }
+  </p>
+}
+
+view Suggestion(ours: OurPledges, overall: Progress) {
+  if ours.suggestion is some(suggestion) {
+    <div class="suggestion">
+      <p>"Could you stretch to " <strong>{dollars(suggestion.amount)}</strong> "?"</p>
+      <small>
+        "That's {dollars(suggestion.share)} more, which is your share of the {dollars(overall.gap)} gap. It's only a suggestion."
+      </small>
+    </div>
+  }
+}
+
+view History(rounds: List<RoundPledge>) {
+  <details>
+    <summary>"Your pledge, round by round"</summary>
+    <ul class="list">
+      for pledge in rounds {
+        <li>
+          <div>
+            "Round {pledge.round}"
+            <small>
+              if pledge.answered_by is some(by) {
+                "Answered by {by.name}"
+              } else {
+                "Kept from the round before"
+              }
+            </small>
+          </div>
+          <span class="number">{dollars(pledge.figures.amount)}</span>
+        </li>
+      }
+    </ul>
+  </details>
+}

@@ -1,0 +1,84 @@
+// The form in which a household answers a round.
+import editing { Draft }
+import ../../share/money { Dollars }
+import ../../src/pledges { OurPledges }
+import ../../src/progress { OpenRound }
+import ./amounts { DollarsInput, dollars }
+
+// It begins with the last pledge, and never with the suggestion, which has to be chosen. What's
+// typed is kept off the device, which may be the synagogue's.
+pub view PledgeForm(ours: OurPledges, round: OpenRound, on.done) {
+  var draft = Draft.of(ours.latest?.figures)
+
+  <form
+    data-never-store=""
+    edits={edit @draft}
+    key={round.number}
+    on.submit={
+      await Server.pledges.answer(round.year, round.number, form)
+      on.done()
+    }
+  >
+    if ours.suggestion is some(suggestion) {
+      <div class="row" role="group" aria-label="Quick choices">
+        for (verb, choice) in [
+          ("Stretch to", suggestion.amount),
+          ("Stay at", suggestion.amount - suggestion.share),
+        ]
+            key verb {
+          amount = Dollars.of(choice) else continue
+          <button
+            type="button"
+            aria-pressed={@draft.amount.value() == amount}
+            on.click={@draft.amount.set(amount)}
+          >
+            "{verb} {dollars(amount)}"
+          </button>
+        }
+      </div>
+    }
+    <div>
+      <label>
+        "Our pledge for the year"
+        <DollarsInput aria-label="Our pledge for the year" amount={edit @draft.amount}/>
+        if @draft.amount.value() is some(amount) and amount >= 12 {
+          <small>"That's about {dollars((amount + 6) / 12)} a month."</small>
+        }
+      </label>
+    </div>
+    <fieldset class="choices">
+      <legend>"If we're short, could you stretch further?"</legend>
+      <label>
+        <input
+          type="radio"
+          name="stretch"
+          value="can_stretch"
+          required
+          checked={edit @draft.stretch}
+        />
+        "Yes, suggest a new figure"
+      </label>
+      <label>
+        <input
+          type="radio"
+          name="stretch"
+          value="cannot_stretch"
+          required
+          checked={edit @draft.stretch}
+        />
+        "No, this is our limit"
+      </label>
+    </fieldset>
+    <div>
+      <label>
+        "A note for the treasurer (optional)" <textarea value={edit @draft.note}></textarea>
+      </label>
+    </div>
+    <footer>
+      if ours.latest is not none {
+        <button type="button" on.click={on.done()}>"Cancel"</button>
+      }
+      <button class="primary">"Send our pledge"</button>
+    </footer>
+  </form>
+}

@@ -1,0 +1,105 @@
+// The treasurer's card, which opens a round, moves its deadline or closes it.
+import calls
+import locale
+import time
+import widgets/dialog
+import ../../src/progress { NextRound, OpenRound, Progress }
+import ../../src/rounds
+import ./layout { DialogButtons }
+
+pub view RoundControls(overall: Progress) {
+  <section class="card stack" aria-label="Treasurer">
+    match overall.stage {
+      :awaiting(next) => <Opening next={next} households={overall.households}/>
+      :open(round) => <Running round={round} silent={overall.households - overall.answered}/>
+      :covered => {
+        <h2>"No more rounds are needed"</h2>
+        <p>"The pledges cover the budget, so they're final."</p>
+      }
+    }
+  </section>
+}
+
+view Opening(next: NextRound, households: Int) {
+  live decision = calls.deciding_on(next)
+
+  <h2>"Open round {next.number}"</h2>
+  if households == 0 {
+    <p>"First " <a href="/households">"add the households"</a> " that will pledge."</p>
+  } else {
+    <form on.submit={await Server.rounds.open(@decision.seen, form)}>
+      <DeadlineField/>
+      <button class="primary">"Open round {next.number}"</button>
+    </form>
+  }
+}
+
+view Running(round: OpenRound, silent: Int) {
+  live decision = calls.deciding_on(round)
+  var is_moving = false
+
+  <h2>"Running round {round.number}"</h2>
+  <p>
+    if silent == 0 {
+      "Every household has answered. You can close the round now, or leave it to close by itself."
+    } else {
+      "{silent.with_noun("household has", "households have")} yet to answer. The round will close by itself."
+    }
+  </p>
+  <div class="row">
+    <button on.click={@is_moving = true}>"Move the deadline"</button>
+    <button
+      on.click={
+        detail = "Everyone will see the total. A household that hasn't answered keeps its last pledge, if it has one. This can't be undone."
+        if await dialog.confirm(
+          "Close round {round.number} now?",
+          detail: detail,
+          accept: "Close the round",
+        ) {
+          await Server.rounds.close_now(@decision.seen)
+        }
+      }
+    >
+      "Close now"
+    </button>
+  </div>
+  if @is_moving {
+    <dialog.Dialog aria-label="Move the deadline" on.close={@is_moving = false}>
+      <h2>"Move the deadline"</h2>
+      <form
+        on.submit={
+          await Server.rounds.move_deadline(@decision.seen, form)
+          @is_moving = false
+        }
+      >
+        <DeadlineField initial={round.closes_at}/>
+        <DialogButtons accept="Save" on.cancel={@is_moving = false}/>
+      </form>
+    </dialog.Dialog>
+  }
+}
+
+view DeadlineField(initial: Moment? = none) {
+  var deadline: Moment? = if initial is none { usual_deadline(Clock.now()) } else { initial }
+  live weekday = if @deadline is some(moment) {
+    locale.local_date(moment)?.weekday() else 0
+  } else {
+    0
+  }
+
+  <div>
+    <label>
+      "Closes at"
+      <input name="closes_at" type="datetime-local" required value={edit @deadline}/>
+    </label>
+  </div>
+  if @weekday is 5 | 6 {
+    <p class="alert warning">"That's a Friday or a Saturday. Check that it's clear of Shabbat."</p>
+  }
+}
+
+// Eight in the evening, on the Sunday that ends next week.
+fn usual_deadline(now: Moment) -> Moment? {
+  sunday = try (try locale.local_date(now)).monday().plus_days(13)
+  locale.moment_at(sunday, try time.TimeOfDay.read("20:00"))
+}

@@ -1,0 +1,91 @@
+// The first screen, as the treasurer and the rabbi use it.
+import test_tabs { BrowserTab, css, open_blank_tab }
+import server/scenarios { becomes_true }
+import ./account { sign_in_by_form, treasurer }
+import ./main { play }
+import ./people { invited }
+import ./pledges { pledge, three_pledges }
+import ./rounds { close_round, current_round, day, open_round, start_year }
+import ./shares { stretching }
+
+with scenarios, test_tabs
+
+// Waits for the page to catch up with someone else's change.
+pub fn comes_to_show(tab: BrowserTab, text: Str) -> Bool {
+  becomes_true(15s, () => tab.has_text(css("body"), text))
+}
+
+test "the rabbi follows the rounds, and sees each total only once its round has closed" {
+  play(() => {
+    (ann, _, _) = three_pledges()
+    _ = invited("silent")
+    tab = invited("di", :rabbi).0.open_tab("/")
+    expect tab.is_visible("3 of 4 households answered so far in round 1")
+    expect tab.is_visible("It closes on Monday, March 8, 2027 at 9:00 AM.")
+    expect tab.texts(css(".figure")) == ["$10,000"] and not tab.received_text().contains("8000")
+
+    close_round()
+    expect comes_to_show(tab, "pledged after round 1, which is 80% of the budget.")
+    open_round()
+    pledge(ann, stretching(2_999))
+    expect comes_to_show(tab, "1 of 4 households answered so far in round 2")
+    expect tab.texts(css(".figure, .ends dd")) == ["$8,000", "$10,000", "$2,000"]
+
+    close_round()
+    expect comes_to_show(tab, "pledged after round 2, which is 99% of the budget.")
+    expect tab.attribute(css(".total > div"), "style")?.contains("99%") == true
+    expect tab.texts(css("tbody td")) == [
+      "Round 1", "Mar 1, 2027", "3 of 4", "$8,000", "$2,000",
+      "Round 2", "Mar 1, 2027", "1 of 4", "$9,999", "$1",
+    ]
+    expect not tab.is_visible("Open round 3") and not tab.is_visible("Households")
+
+    open_round()
+    pledge(ann, stretching(3_500))
+    close_round()
+    expect comes_to_show(tab, "The budget is covered")
+    expect tab.texts(css(".figure, .ends dd")) == ["$10,500", "$10,000", "$0"]
+  })
+}
+
+test "the treasurer opens a round, moves its deadline and closes it" {
+  play(() => {
+    start_year(900)
+    tab = treasurer().open_tab("/")
+    expect tab.is_visible("First add the households that will pledge.")
+    _ = invited("ann")
+    tab.reload()
+    expect tab.value("Closes at") == "2027-03-14T20:00"
+    tab.type("Closes at", "2027-02-27T10:00")
+    expect tab.is_visible("That's a Friday or a Saturday. Check that it's clear of Shabbat.")
+    tab.click(css("form button"))
+    expect tab.is_visible("That time has already passed. Choose a later one.")
+    tab.type("Closes at", "2027-03-02T09:00")
+    tab.click(css("form button"))
+    expect current_round().closes_at == day(1)
+    expect tab.has_text(css("main"), "1 household has yet to answer.")
+
+    tab.click(css("button", text: "Move the deadline"))
+    tab.type("Closes at", "2027-03-04T09:00")
+    tab.click("Save")
+    expect current_round().closes_at == day(3)
+    tab.click("Close now")
+    tab.click("Close the round")
+    expect tab.is_visible("Waiting for round 2")
+  })
+}
+
+test "a deadline is typed and shown in each person's own time zone" {
+  play(() => {
+    (ann, _) = invited("ann")
+    start_year(900)
+    office = open_blank_tab()
+    office.set_time_zone("America/New_York")
+    office.visit("/")
+    sign_in_by_form(office, "treasurer", "a-password")
+    office.type("Closes at", "2027-03-02T04:00")
+    office.click(css("form button"))
+    expect current_round().closes_at == day(1)
+    expect ann.open_tab("/").is_visible("It closes on Tuesday, March 2, 2027 at 9:00 AM.")
+  })
+}
