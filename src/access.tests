@@ -47,6 +47,8 @@ fn set_up_household(name: Str) -> Customer {
       "/_calls/people/*",
       "/_calls/households/*",
       "/_calls/rounds/*",
+      "/_calls/ledger/*",
+      "/downloads/*",
       "/_calls/budget/start_year",
       "/_calls/budget/revise",
     ],

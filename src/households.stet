@@ -1,18 +1,20 @@
 // The treasurer's list of households. A household is what pledges, however many people it has.
-import calls
+import calls { Edit }
 import fields
 import unicode
 import server/backend { Staff, Tx }
-import ./state { Household, State }
+import ./account
+import ./state { Household, Name, State }
 
-pub type Name = state.Name
-
-pub data Listed { key id: Text, name: Name, has_left: Bool }
+pub data Listed { key id: Text, name: Name, people: Text, has_left: Bool }
 pub Listed is fields.Fields
 
 export query list(_: Staff, db: State) -> List<Listed> {
-  db.households.all().map(row => {
-    Listed { id: row.key(), name: row.value().name, has_left: row.value().has_left }
+  db.households.all().map(row => Listed {
+    id: row.key(),
+    name: row.value().name,
+    people: db.people_in(row.key()).map(id => account.name_of(db, id)).join(", "),
+    has_left: row.value().has_left,
   })
 }
 
@@ -21,6 +23,30 @@ export mutation add(_: Staff, edit db: State, edit tx: Tx, name: Name) -> Text {
   id = tx.new_id()
   db.households.insert(id, Household { name })
   id
+}
+
+export mutation rename(_: Staff, edit db: State, id: Text, change: Edit<Name>) -> Name {
+  household = with_id(db, id)
+  name = change.over(household.name)
+  if find_by_name(db, name) is some(other) and other != id { fail name_taken(name) }
+  db.households.put(id, Household { ..household, name })
+  name
+}
+
+// A household that has left isn't carried into the next round, and its people see nothing more.
+export mutation set_left(_: Staff, edit db: State, id: Text, has_left: Bool) {
+  household = with_id(db, id)
+  if has_left and db.open_round() is some(round) and db.pledges.has((round, id)) {
+    fail calls.invalid(
+      "{household.name} has a pledge in the open round. Wait until that has closed."
+    )
+  }
+
+  db.households.put(id, Household { ..household, has_left })
+}
+
+fn with_id(db: State, id: Str) -> Household {
+  db.households.get(id) else fail calls.not_found("There's no such household.")
 }
 
 fn find_by_name(db: State, name: Str) -> Text? {
@@ -35,7 +61,6 @@ fn find_by_name(db: State, name: Str) -> Text? {
 // With two of the same name, someone could be put in the wrong one and see its figures.
 fn name_taken(name: Str) -> calls.CallError {
   calls.invalid(
-    "There's already a household called {name}. Add a first name to tell them apart.",
-    field: "name",
+    "There's already a household called {name.trim()}. Add a first name to tell them apart."
   )
 }

@@ -1,28 +1,91 @@
-import test_tabs { css }
+import test_tabs { css, role }
 import server/scenarios
 import ./account { treasurer }
 import ./main { play }
-import ./people { invited }
+import ./people { invited, listed }
+import ./pledges { answering, ours_of, three_pledges }
+import ./rounds { close_round, open_round, overall }
+import ./ledger
+import ./shares { stretching }
 
 with scenarios
 
-test "the treasurer adds households, but not two of the same name" with test_tabs {
-  play(() => {
-    tab = treasurer().open_tab("/households")
-    for name in ["Levi", "Adler", " levi "] {
-      tab.type("Household name", name)
-      tab.click("Add household")
-    }
+pub fn household_id(person: Str) -> Text {
+  copy (listed(person).profile.household_id else panic("they have none"))
+}
 
-    expect tab.has_text(css("form"), "There's already a household called")
-    expect tab.texts(css("tbody tr")) == ["Adler", "Levi"]
+test "the treasurer adds a household, invites its first person, and renames it" with test_tabs {
+  play(() => {
+    _ = treasurer().send(Server.households.add("Levi"))
+    tab = treasurer().open_tab("/households")
+    tab.click("Add a household")
+    tab.type("Household name", " levi ")
+    tab.click("Add")
+    expect tab.has_text(css("form"), "There's already a household called levi.")
+    tab.type("Household name", "Adler")
+    tab.click("Add")
+    tab.type("Email", "ann@example.com")
+    tab.type("Name", "Ann")
+    tab.click("Send invitation")
+    expect tab.texts(css("tbody td")) == ["Adler", "Ann", "", "Levi", "Nobody invited yet", ""]
+
+    tab.click("Actions for Adler")
+    tab.click("Rename")
+    tab.type("Household name", "Levi")
+    tab.click("Save")
+    expect tab.has_text(css("form"), "There's already a household called Levi.")
+    tab.type("Household name", "Adler-Baum")
+    tab.click("Save")
+    expect listed("ann").household == "Adler-Baum"
   })
 }
 
-test "nobody else can list households or add one" {
+test "a household that leaves stays in the closed rounds, and isn't in the next" with test_tabs {
   play(() => {
-    (other, _) = invited("ann", each(:member, :rabbi))
+    (_, _, cy) = three_pledges()
+    expect treasurer().send(Server.households.set_left(household_id("cy"), true)) fails e
+      and e.message == "cy has a pledge in the open round. Wait until that has closed."
+    close_round()
+    tab = treasurer().open_tab("/households")
+    tab.click("Actions for cy")
+    tab.click("Mark as left")
+    tab.click("Yes, it has left")
+    open_round()
+    expect cy.open_tab("/")
+      .is_visible("Your household is listed as having left. Please speak to the treasurer.")
+    expect cy.send(Server.pledges.answer(1, 2, Edit.of(none, some(stretching(1))))) fails e
+      and e.kind is :forbidden
+
+    close_round()
+    expect overall().closed.map(it => (it.pledged, it.households)) == [(8_000, 3), (5_000, 2)]
+    for (round, count) in [(Size(1), 3), (Size(2), 2)] {
+      expect treasurer().send(Server.ledger.of_round(1, round))?.entries.size == count
+    }
+  })
+}
+
+test "a household that's marked as left by mistake loses nothing if it's back before the next round" {
+  play(() => {
+    (_, _, cy) = three_pledges()
+    close_round()
+    for has_left in [true, false] {
+      treasurer().send(Server.households.set_left(household_id("cy"), has_left))
+    }
+
+    open_round()
+    expect ours_of(cy).latest?.figures == stretching(3_000)
+  })
+}
+
+test "nobody else can list households or change one" {
+  play(() => {
+    ((other, _), _) = (invited("ann", each(:member, :rabbi)), invited("bo"))
+    id = household_id("bo")
     expect other.send(Server.households.list()) fails e and e.kind is :forbidden
+    expect other.send(Server.people.list()) fails e and e.kind is :forbidden
     expect other.send(Server.households.add("Levi")) fails e and e.kind is :forbidden
+    expect other.send(Server.households.rename(id, Edit.of("bo", "Levi"))) fails e
+      and e.kind is :forbidden
+    expect other.send(Server.households.set_left(id, true)) fails e and e.kind is :forbidden
   })
 }

@@ -22,7 +22,7 @@ pub fn invited(name: Name, role: Role = :member) -> (TestClient, Text) {
 
 pub fn invited_as(profile: Profile) -> TestClient {
   since = checkpoint()
-  treasurer().send(Server.people.invite(profile, "{profile.name}@example.com"))
+  treasurer().send(Server.people.invite(profile, "{profile.name.lower_ascii()}@example.com"))
   anonymous().send(Server.reset.set_password(mailed_code(profile.name, since), "a-password"))
   signed_in(profile.name)
 }

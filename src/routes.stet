@@ -5,6 +5,7 @@ import ./account
 import ./account_mail
 import ./budget
 import ./households
+import ./ledger
 import ./people
 import ./pledges
 import ./progress
@@ -24,6 +25,8 @@ pub fn add(edit router: backend.Router) {
   account.add_routes(edit router)
   budget.add_routes(edit router)
   households.add_routes(edit router)
+  ledger.add_routes(edit router)
+  ledger.add_download(edit router)
   people.add_routes(edit router)
   pledges.add_routes(edit router)
   progress.add_routes(edit router)

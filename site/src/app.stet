@@ -5,6 +5,7 @@ import ./account_screen
 import ./budget_screen
 import ./home_screen
 import ./households_screen
+import ./ledger_screen
 import ./people_screen
 import ./reset_screens
 import ./sign_in { SignInForm }

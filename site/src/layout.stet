@@ -39,6 +39,7 @@ pub view Shell(children: view()) in Layout {
         <NavLink section=""><Icon name={icons.gauge}/>"Overview"</NavLink>
         <NavLink section="budget"><Icon name={icons.scroll_text}/>"Budget"</NavLink>
         if @me.role is :treasurer {
+          <NavLink section="pledges"><Icon name={icons.hand_coins}/>"Pledges"</NavLink>
           <NavLink section="households"><Icon name={icons.house}/>"Households"</NavLink>
           <NavLink section="people"><Icon name={icons.users}/>"People"</NavLink>
         }

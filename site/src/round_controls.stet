@@ -3,6 +3,7 @@ import calls
 import locale
 import time
 import widgets/dialog
+import ../../src/ledger
 import ../../src/progress { NextRound, OpenRound, Progress }
 import ../../src/rounds
 import ./layout { DialogButtons }
@@ -14,7 +15,8 @@ pub view RoundControls(overall: Progress) {
       :open(round) => <Running round={round} silent={overall.households - overall.answered}/>
       :covered => {
         <h2>"No more rounds are needed"</h2>
-        <p>"The pledges cover the budget, so they're final."</p>
+        <p>"The pledges cover the budget, so no household will be asked again."</p>
+        <div class="row"><a class="button" href="/pledges">"See the pledges"</a></div>
       }
     }
   </section>
@@ -27,10 +29,31 @@ view Opening(next: NextRound, households: Int) {
   if households == 0 {
     <p>"First " <a href="/households">"add the households"</a> " that will pledge."</p>
   } else {
+    <Outlook/>
     <form on.submit={await Server.rounds.open(@decision.seen, form)}>
       <DeadlineField/>
       <button class="primary">"Open round {next.number}"</button>
     </form>
+  }
+}
+
+view Outlook() {
+  live outlook = Server.ledger.outlook()
+
+  if @outlook is some(some(asked)) {
+    if asked.households > 0 {
+      <p>
+        "{asked.households.with_noun("household", "households")} can stretch. Each is offered a figure about {asked.percent_more.with_commas()}% above its pledge."
+      </p>
+    } else {
+      <p class="alert warning">
+        <span>
+          "No pledge can stretch, so nobody will be asked for more. You could "
+          <a href="/budget/revise">"trim the budget"</a>
+          ", or open a round in case anyone's plans have changed."
+        </span>
+      </p>
+    }
   }
 }
 

@@ -1,0 +1,128 @@
+// Every household's figures, which only the treasurer sees. Even here, an open round has no total.
+import csv
+import error
+import fields
+import server/backend { Request, Router, Staff, User }
+import server/sheets
+import server/verbs { Verbs }
+import ./pledges
+import ./shares { Stretch }
+import ./state { database, RoundId, State }
+
+pub type Status = answered | kept | no_pledge
+
+pub data Entry {
+  key id: Text,
+  household: Text,
+  status: Status,
+  amount: Int?,
+  change: Int?,  // since the round before
+  stretch: Stretch?,
+  suggested: Int?,
+  note: Text,
+}
+
+pub Entry is fields.Fields
+
+pub data Ledger {
+  year: Int,
+  year_name: Text,
+  round: Int,
+  round_count: Int,
+  total: Int?,
+  entries: List<Entry>,
+}
+
+// This is the current year's newest round unless another is named, and none if there's no such
+// round.
+export query of_round(staff: Staff, db: State, year: Int?, round: Size?) -> Ledger? {
+  chosen_year = year else db.current_year()
+  number = round else db.round_ids(chosen_year).size
+  ledger(db, User.of_staff(staff), RoundId { year: chosen_year, number })
+}
+
+fn ledger(db: State, user: User, id: RoundId) -> Ledger? {
+  round = try db.rounds.get(id)
+  Ledger {
+    year: id.year,
+    year_name: (try db.years.get(id.year)).budget.name,
+    round: id.number,
+    round_count: db.round_ids(id.year).size,
+    total: round.outcome?.totals.pledged,
+    entries: db.households.all()
+      .keys()
+      .filter_map(household_id => entry(db, user, id, household_id)),
+  }
+}
+
+// Only the newest round has suggestions, and lists the households that have yet to pledge.
+fn entry(db: State, user: User, id: RoundId, household_id: Str) -> Entry? {
+  is_live = db.round_ids(db.current_year()).last() == id and db.still_belongs(household_id)
+  pledge = pledges.in_round(db, user, id, household_id)
+  if pledge is none and not is_live { return none }
+  Entry {
+    id: household_id,
+    household: try db.households.get(household_id)?.name,
+    status: if pledge is none {
+      :no_pledge
+    } else if pledge?.answered_by is none {
+      :kept
+    } else {
+      :answered
+    },
+    amount: pledge?.figures.amount,
+    change: change_in(db, user, id, household_id),
+    stretch: pledge?.figures.stretch,
+    suggested: if is_live { pledges.suggestion(db, user, household_id)?.amount } else { none },
+    note: pledge?.figures.note else "",
+  }
+}
+
+fn change_in(db: State, user: User, id: RoundId, household_id: Str) -> Int? {
+  earlier = try pledges.in_round(db, user, try id.previous(), household_id)
+  later = try pledges.in_round(db, user, id, household_id)
+  Int(later.figures.amount) - earlier.figures.amount
+}
+
+// What the next round would ask: of how many households, and how much more in percent.
+pub data Outlook { households: Int, percent_more: Int }
+
+export query outlook(staff: Staff, db: State) -> Outlook? {
+  year = db.current_year()
+  totals = (try db.last_outcome(year)).1.totals
+  gap = shares.gap((try db.years.get(year)).budget.total(), totals.pledged)
+  Outlook {
+    households: db.households.all().keys().count(id => {
+      db.still_belongs(id) and pledges.suggestion(db, User.of_staff(staff), id) is not none
+    }),
+    percent_more: if totals.stretchable > 0 { (gap * 100).ceil_div(totals.stretchable) } else { 0 },
+  }
+}
+
+// A closed round's pledges, for billing. It leaves out the notes and who could stretch, since a
+// file gets passed around.
+pub fn add_download(edit router: Router) {
+  router.read(
+    "GET /downloads/:year/:round",
+    (staff: Staff, request: Request, year: Int, round: Size) => {
+      database.read(request, db => {
+        closed = ledger(db, User.of_staff(staff), RoundId { year, number: round })
+          else fail error.not_found()
+        if closed.total is none { fail error.conflict(code: "round_is_open") }
+        sheets.download("pledges-round-{round}.csv", sheet_of(closed))
+      })
+    },
+  )
+}
+
+fn sheet_of(closed: Ledger) -> csv.Writer {
+  var sheet = csv.Writer.for_people(',')
+  sheet.write_row(["Household", "Year", "Pledge"])
+  for row in closed.entries.sorted_by(it => it.household.lower_ascii()) {
+    if row.amount is some(amount) {
+      sheet.write_row([row.household, closed.year_name, "{amount}"])
+    }
+  }
+
+  sheet
+}

@@ -1,0 +1,89 @@
+import test_tabs { BrowserTab, css, role }
+import server/scenarios { anonymous }
+import ./account { treasurer }
+import ./main { play }
+import ./people { invited }
+import ./pledges { pledge, three_pledges }
+import ./progress { comes_to_show }
+import ./rounds { close_round, open_round }
+import ./shares { Figures, at_limit }
+
+with scenarios
+
+fn rows(tab: BrowserTab) -> List<Text> {
+  cells = tab.texts(css("tbody td"))
+  List.filled_by(cells.size / 7, i => cells[i * 7..i * 7 + 7].join("|"))
+}
+
+test "the treasurer sees each household's figures, and no total until the round closes"
+    with test_tabs {
+  play(() => {
+    (ann, bo, _) = three_pledges()
+    _ = invited("di")
+    tab = treasurer().open_tab("/pledges")
+    expect tab.has_text(css("main"), "Round 1 is open, so it has no total yet.")
+    expect not tab.received_text().contains("8000") and not tab.is_visible("Download for billing")
+
+    close_round()
+    open_round()
+    pledge(ann, Figures { amount: 1_200, stretch: :can_stretch, note: "A bit more" })
+    pledge(bo, at_limit(3_500))
+    expect comes_to_show(tab, "$3,500")
+    expect rows(tab) == [
+      "ann|Answered|$1,200|+$200|$1,500|Yes|A bit more",
+      "bo|Answered|$3,500|−$500||No|",
+      "cy|Kept last pledge|$3,000||$4,500|Yes|",
+      "di|No pledge|||||",
+    ]
+
+    tab.click(role(:tab, "Round 1"))
+    expect tab.has_text(css("main"), "Round 1 closed with $8,000 pledged.")
+    expect rows(tab)
+      == ["ann|Answered|$1,000|||Yes|", "bo|Answered|$4,000|||No|", "cy|Answered|$3,000|||Yes|"]
+  })
+}
+
+test "before opening a round, the treasurer is told what it would ask" with test_tabs {
+  play(() => {
+    (ann, _, cy) = three_pledges()
+    close_round()
+    tab = treasurer().open_tab("/")
+    expect tab.is_visible(
+      "2 households can stretch. Each is offered a figure about 50% above its pledge."
+    )
+    open_round()
+    for member in [ann, cy] { pledge(member, at_limit(1_000)) }
+    close_round()
+    expect comes_to_show(tab, "No pledge can stretch, so nobody will be asked for more.")
+  })
+}
+
+test "a closed round can be downloaded, and a name can't run as a formula" {
+  play(() => {
+    _ = three_pledges()
+    pledge(invited("=di").0, at_limit(0))
+    expect treasurer().get("/downloads/1/1").status() == 409
+    close_round()
+    expect treasurer().get("/downloads/1/1").body.lines() == [
+      "Household,Year,Pledge",
+      `"'=di","5788","0"`,
+      "ann,5788,1000",
+      "bo,5788,4000",
+      "cy,5788,3000",
+    ]
+    expect treasurer().get("/downloads/1/2").status() == 404
+  })
+}
+
+test "nobody else can read the ledger or download it" with test_tabs {
+  play(() => {
+    _ = three_pledges()
+    close_round()
+    (other, _) = invited("di", each(:member, :rabbi))
+    expect other.send(Server.ledger.of_round(none, none)) fails e and e.kind is :forbidden
+    expect other.send(Server.ledger.outlook()) fails e and e.kind is :forbidden
+    expect other.get("/downloads/1/1").status() == 403
+    expect anonymous().get("/downloads/1/1").status() == 401
+    expect other.open_tab("/pledges").texts(css("h1")) == ["You don't have permission to do that."]
+  })
+}
