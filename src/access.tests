@@ -48,6 +48,7 @@ fn set_up_household(name: Str) -> Customer {
       "/_calls/households/*",
       "/_calls/rounds/*",
       "/_calls/ledger/*",
+      "/_calls/notices/*",
       "/downloads/*",
       "/_calls/budget/start_year",
       "/_calls/budget/revise",

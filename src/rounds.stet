@@ -4,6 +4,7 @@ import server/backend { Staff, Tx }
 import server/jobs
 import server/private_rows
 import ./budget
+import ./notices
 import ./progress { NextRound, OpenRound }
 import ./shares
 import ./state { database, Outcome, Pledge, Round, RoundId, State }
@@ -29,6 +30,7 @@ export mutation open(
   }
 
   begin(edit db, edit tx, next.id(), Round { budget: next.budget, closes_at })
+  notices.queue(edit tx, :opened, next.id(), db.people.all().keys())
 }
 
 // Copies each household's last pledge into the new round, where it stands unless they answer.
@@ -82,6 +84,7 @@ pub fn close(edit db: State, edit tx: Tx, id: RoundId) {
   }
 
   db.rounds.put(id, Round { ..round, outcome })
+  notices.queue(edit tx, :closed, id, db.people.all().keys())
 }
 
 fn still_open(db: State, seen: Seen<OpenRound>, now: Moment) -> Round {

@@ -6,6 +6,7 @@ import ./account_mail
 import ./budget
 import ./households
 import ./ledger
+import ./notices
 import ./people
 import ./pledges
 import ./progress
@@ -27,12 +28,14 @@ pub fn add(edit router: backend.Router) {
   households.add_routes(edit router)
   ledger.add_routes(edit router)
   ledger.add_download(edit router)
+  notices.add_routes(edit router)
   people.add_routes(edit router)
   pledges.add_routes(edit router)
   progress.add_routes(edit router)
   reset.add_routes(edit router)
   rounds.add_routes(edit router)
   backend.add_sign_out(edit router, database)
+  router.background(() => notices.send_queued())
   router.background(() => rounds.close_at_deadlines())
   router.background(() => account_mail.send_links(database))
 }

@@ -34,7 +34,12 @@ pub data RoundId { year: Int, number: Size }
 pub RoundId is Ordered
 
 // This keeps the budget that it was opened with, since that may be revised after it has closed.
-pub data Round { budget: Dollars, closes_at: Moment, outcome: Outcome? = none }
+pub data Round {
+  budget: Dollars,
+  closes_at: Moment,
+  reminded_at: Moment? = none,
+  outcome: Outcome? = none,
+}
 
 // No total exists until a round closes, so no query can give one away early.
 pub data Outcome { closed_at: Moment, totals: Totals, households: Size }

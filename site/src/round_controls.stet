@@ -3,7 +3,9 @@ import calls
 import locale
 import time
 import widgets/dialog
+import widgets/toasts
 import ../../src/ledger
+import ../../src/notices
 import ../../src/progress { NextRound, OpenRound, Progress }
 import ../../src/rounds
 import ./layout { DialogButtons }
@@ -70,6 +72,9 @@ view Running(round: OpenRound, silent: Int) {
     }
   </p>
   <div class="row">
+    if silent > 0 {
+      <button on.click={await remind()}>"Send a reminder"</button>
+    }
     <button on.click={@is_moving = true}>"Move the deadline"</button>
     <button
       on.click={
@@ -99,6 +104,18 @@ view Running(round: OpenRound, silent: Int) {
         <DialogButtons accept="Save" on.cancel={@is_moving = false}/>
       </form>
     </dialog.Dialog>
+  }
+}
+
+fn remind() {
+  count = await Server.notices.remind()
+  if count == 0 {
+    toasts.show("No reminder was sent, since nothing more is asked of those who haven't answered.")
+  } else {
+    toasts.show(
+      "A reminder is on its way to {count.with_noun("household", "households")}.",
+      kind: :success,
+    )
   }
 }
 

@@ -1,0 +1,110 @@
+// The mail about rounds. It never has a figure in it, since mail gets forwarded and read over
+// shoulders.
+import calls
+import json { Json }
+import smtp
+import server/backend { Staff, Tx, User }
+import server/jobs
+import server/mail
+import ./access
+import ./mail_settings { Mailer }
+import ./pledges
+import ./roles
+import ./state { database, Round, RoundId, State }
+
+pub type Topic = opened | reminder | closed
+
+data Notice { topic: Topic, year: Int, round: Size, person_id: Text }
+Notice is Json { is_saved = true }
+
+data Notices {}
+
+Notices is jobs.Queue {
+  name = "notices"
+  Value = Notice
+}
+
+// Queues a mail for each of these people, in the change that it's about.
+pub fn queue(edit tx: Tx, topic: Topic, id: RoundId, person_ids: [Text]) {
+  for person_id in person_ids {
+    Notices {}.add(edit tx, "rounds", Notice { topic, year: id.year, round: id.number, person_id })
+  }
+}
+
+// Nudges the households that have something to answer, and returns how many there are. One that
+// can't stretch has no suggestion, so it's left in peace.
+export mutation remind(staff: Staff, edit db: State, edit tx: Tx) -> Int {
+  id = db.open_round() else fail calls.invalid("No round is open.")
+  round = db.rounds.get(id) else panic("it's open")
+  if not round.takes_answers(tx.now) { fail calls.invalid("No round is open.") }
+  if round.reminded_at is some(last) and tx.now < last + 24h {
+    fail calls.invalid("A reminder has already gone out in the last 24 hours.")
+  }
+
+  waiting = db.households.all().keys().filter(household_id => {
+    db.still_belongs(household_id)
+      and has_something_to_answer(db, User.of_staff(staff), id, household_id)
+  })
+
+  for household_id in waiting { queue(edit tx, :reminder, id, db.people_in(household_id)) }
+  if not waiting.is_empty() { db.rounds.put(id, Round { ..round, reminded_at: tx.now }) }
+  waiting.size
+}
+
+fn has_something_to_answer(db: State, user: User, id: RoundId, household_id: Str) -> Bool {
+  pledge = db.pledges.get((id, household_id)) else return true
+  pledge.answer is none and pledges.suggestion(db, user, household_id) is not none
+}
+
+// Runs until the server stops. `account_mail.send_links` logs what's wrong with the settings.
+pub fn send_queued() {
+  (mailer, site_url) = (mail_settings.mailer(), mail_settings.site_url()) catch _ { return }
+  Notices {}.run_calls(database, :one_peer, job => send(mailer, site_url, job.value))
+}
+
+fn send(mailer: Mailer, site_url: Href, notice: Notice) {
+  account = database.members().get(notice.person_id) else return
+  if account.disabled or account.invited { return }
+  (subject, body) = wording(database.state(), notice, account.role, Clock.now()) else return
+  address = smtp.Address.parse_international(account.name) else return
+  message = smtp.Mail {
+    sender: smtp.Mailbox { name: "", address: mailer.sender },
+    to: [smtp.Mailbox { name: "", address }],
+    subject,
+    text: "{body}\n\n{site_url}\n",
+  }
+
+  with mail.Transport = mailer.relay { jobs.require_sent(mail.try_send("", message)) }
+}
+
+// Returns the subject and the text, or none if the notice isn't for this person. That's decided as
+// it's sent, since a mail that was held up may no longer be true.
+fn wording(db: State, notice: Notice, rank: Int, now: Moment) -> (Text, Text)? {
+  id = RoundId { year: notice.year, number: notice.round }
+  round = try db.rounds.get(id)
+  title = "Round {id.number} of the dues for {(try db.years.get(id.year)).budget.name}"
+  household_id = access.household_of(db, notice.person_id, rank)
+  if notice.topic is :closed {
+    if household_id is none and roles.with_rank(rank) is :member { return none }
+    return ("{title} has closed", "Sign in to see the total, and whether it covers the budget.")
+  }
+
+  pledge = db.pledges.get((id, try household_id))
+  if not round.takes_answers(now) or pledge?.answer is not none { return none }
+  closing = "The round closes in {time_left(round.closes_at - now)}."
+  body: Text = if pledge is none {
+    "Your household can now privately pledge what it's able to give. {closing}"
+  } else {
+    "Your last pledge stands unless you change it. {closing}"
+  }
+
+  (if notice.topic is :opened { "{title} is open" } else { "{title} is still open" }, body)
+}
+
+// The server doesn't know its readers' time zone, so it says how long is left. That's rounded down,
+// so that nobody who goes by it is late.
+fn time_left(left: Duration) -> Text {
+  hours = left.ms() / 3_600_000
+  if hours >= 48 { return "{hours / 24} days" }
+  if hours >= 2 { "{hours} hours" } else { "under two hours" }
+}

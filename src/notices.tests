@@ -1,0 +1,64 @@
+import test_tabs { css }
+import server/scenarios { Checkpoint, checkpoint, last_as_reply, wait }
+import ./account { treasurer }
+import ./main { play }
+import ./notices
+import ./people { invited }
+import ./pledges { pledge, three_pledges }
+import ./rounds { close_round, open_round }
+import ./shares { stretching }
+
+with scenarios
+
+// Who has had a mail since then.
+fn mailed(since: Checkpoint) -> List<Text> {
+  wait(1m)
+  everyone: List<Text> = ["ann", "bo", "cy", "di", "rabbi", "treasurer"]
+  everyone.filter(name => not since.outgoing_calls("MAIL {name}@example.com").is_empty())
+}
+
+fn last_mail(since: Checkpoint, name: Str) -> Text {
+  copy last_as_reply(since.outgoing_calls("MAIL {name}@example.com")).body
+}
+
+test "everyone hears that a round has closed, and each household that the next is open" {
+  play(() => {
+    _ = (three_pledges(), invited("di"), invited("rabbi", :rabbi))
+    wait(1m)
+    closing = checkpoint()
+    close_round()
+    expect mailed(closing) == ["ann", "bo", "cy", "di", "rabbi", "treasurer"]
+    expect last_mail(closing, "rabbi").lines()[0]
+      == "Sign in to see the total, and whether it covers the budget."
+
+    opening = checkpoint()
+    open_round()
+    expect mailed(opening) == ["ann", "bo", "cy", "di"]
+    expect last_mail(opening, "bo").lines()[0]
+      == "Your last pledge stands unless you change it. The round closes in 6 days."
+    expect last_mail(opening, "di").starts_with("Your household can now privately pledge")
+  })
+}
+
+test "a reminder skips those who have answered or can't stretch, and goes once a day"
+    with test_tabs {
+  play(() => {
+    ((ann, _, _), _) = (three_pledges(), invited("di"))
+    close_round()
+    open_round()
+    pledge(ann, stretching(1_500))
+    wait(1m)
+    expect ann.send(Server.notices.remind()) fails e and e.kind is :forbidden
+
+    (tab, since) = (treasurer().open_tab("/"), checkpoint())
+    tab.click("Send a reminder")
+    expect tab.has_text(css("body"), "A reminder is on its way to 2 households.")
+    expect mailed(since) == ["cy", "di"]
+    expect treasurer().send(Server.notices.remind()) fails e
+      and e.message == "A reminder has already gone out in the last 24 hours."
+    wait(24h)
+    expect treasurer().send(Server.notices.remind()) == 2
+  })
+}
+
+expect [119m, 2h, 47h, 71h].map(time_left) == ["under two hours", "2 hours", "47 hours", "2 days"]
