@@ -10,6 +10,7 @@ import ./pledges { answering, pledge, three_pledges }
 import ./progress { NextRound }
 import ./rounds { close_round, day, open_round }
 import ./shares { at_limit, stretching }
+import ./roster
 
 with scenarios
 
@@ -48,6 +49,7 @@ fn set_up_household(name: Str) -> Customer {
       "/_calls/households/*",
       "/_calls/rounds/*",
       "/_calls/ledger/*",
+      "/_calls/roster/*",
       "/_calls/notices/*",
       "/downloads/*",
       "/_calls/budget/start_year",
@@ -126,6 +128,7 @@ test "only the treasurer can tell what someone's email address is" {
 fn try_writes(outsiders: [TestClient]) {
   for outsider in outsiders {
     _ = outsider.post_call(Server.budget.revise(1, Edit.of(budget_of(10_000), budget_of(1))))
+    _ = outsider.post_call(Server.roster.invite_all("Levi, Abe, abe@example.com"))
     next = NextRound { year: 1, number: 2, budget: 10_000 }
     _ = outsider.post_call(Server.rounds.open(Seen.of(next), day(9)))
     for round in 1..=2 {

@@ -19,6 +19,10 @@ export query list(_: Staff, db: State) -> List<Listed> {
 }
 
 export mutation add(_: Staff, edit db: State, edit tx: Tx, name: Name) -> Text {
+  insert(edit db, edit tx, name)
+}
+
+pub fn insert(edit db: State, edit tx: Tx, name: Name) -> Text {
   if find_by_name(db, name) is not none { fail name_taken(name) }
   id = tx.new_id()
   db.households.insert(id, Household { name })

@@ -89,7 +89,7 @@ Invitation is backend.Change {
   }
 }
 
-fn add_invitee(staff: Staff, edit db: State, edit tx: Tx, profile: Profile, email: Str) {
+pub fn add_invitee(staff: Staff, edit db: State, edit tx: Tx, profile: Profile, email: Str) {
   account = password_reset.invite(edit tx, email, members.as_staff(staff), database)
   members.set_role(edit tx, account.id, profile.role.rank(), members.as_staff(staff), database)
   save_person(edit db, account.id, profile)

@@ -11,6 +11,7 @@ import ./people
 import ./pledges
 import ./progress
 import ./reset
+import ./roster
 import ./rounds
 import ./state { database }
 
@@ -33,6 +34,7 @@ pub fn add(edit router: backend.Router) {
   pledges.add_routes(edit router)
   progress.add_routes(edit router)
   reset.add_routes(edit router)
+  roster.add_routes(edit router)
   rounds.add_routes(edit router)
   backend.add_sign_out(edit router, database)
   router.background(() => notices.send_queued())

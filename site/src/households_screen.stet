@@ -8,8 +8,9 @@ import widgets/menus
 import ../../src/households { Listed }
 import ./layout { DialogButtons, Field, Shell }
 import ./person_forms { InviteDialog }
+import ./roster_dialog { RosterDialog }
 
-type Popup = closed | adding | renaming(id: Text) | inviting(combobox.Option)
+type Popup = closed | adding | pasting | renaming(id: Text) | inviting(combobox.Option)
 
 view HouseholdsScreen() at "/households" in Shell {
   live listed = await Server.households.list()
@@ -27,6 +28,7 @@ view HouseholdsScreen() at "/households" in Shell {
       <h1>"Households"</h1>
       <p>"Each makes one pledge, however many of its people sign in."</p>
     </hgroup>
+    <button on.click={@popup = :pasting}>"Paste a list"</button>
     <button class="primary" on.click={@popup = :adding}>"Add a household"</button>
   </header>
   <DataTable table={@table} label="Households" empty="No households yet.">
@@ -46,6 +48,7 @@ view HouseholdsScreen() at "/households" in Shell {
   </DataTable>
   match @popup {
     :closed => {}
+    :pasting => <RosterDialog on.close={@popup = :closed}/>
     :adding => <AddDialog on.add={@popup = :inviting(value)} on.close={@popup = :closed}/>
     :inviting(household) => <InviteDialog household={household} on.close={@popup = :closed}/>
     :renaming(id) => {

@@ -1,0 +1,94 @@
+// Inviting a whole congregation at once, from rows that are pasted out of a spreadsheet.
+import calls
+import csv
+import email { Email }
+import unicode
+import server/backend { After, Staff, Tx }
+import ./account_mail
+import ./households
+import ./people { Profile }
+import ./state { Name, State }
+
+// Other changes wait while a list is saved, so a longer one has to come in parts.
+const max_rows = 500
+
+data Row { line: Int, household: Name, name: Name, address: Text }
+
+pub data Added { households: Int, people: Int, already_here: Int }
+
+// One bad row refuses the whole list. An address that already has an account is skipped, so it's
+// safe to paste a list again.
+export mutation invite_all(_: Staff, rows: Text) -> After<Roster, Added> {
+  account_mail.check_can_send()
+  After(Roster { rows: parse(rows) })
+}
+
+data Roster { rows: List<Row> }
+
+// A row never joins a household that was already here. If it only had the same surname, a stranger
+// would see that household's figures.
+Roster is backend.Change {
+  fn save(self, staff: Staff, edit db: State, edit tx: Tx) -> Added {
+    var new_ids = Map<Text, Text>(), invited = 0
+    for row in @rows {
+      if tx.members.by_name(row.address) is not none { continue }
+      name_key = unicode.name_key(row.household)
+      if not new_ids.has(name_key) { new_ids[name_key] = add_household(edit db, edit tx, row) }
+      profile = Profile { name: row.name, household_id: new_ids.get(name_key) }
+      people.add_invitee(staff, edit db, edit tx, profile, row.address)
+      invited += 1
+    }
+
+    Added { households: new_ids.size, people: invited, already_here: @rows.size - invited }
+  }
+}
+
+fn add_household(edit db: State, edit tx: Tx, row: Row) -> Text {
+  households.insert(edit db, edit tx, row.household) catch _ {
+    fail refusal(
+      row.line,
+      "{row.household} is already a household. Invite this person from its menu, or use another name.",
+    )
+  }
+}
+
+fn parse(text: Str) -> List<Row> {
+  var rows = List<Row>()
+  for index, line in text.lines() {
+    if not line.is_blank() { rows.push(parse_row(index + 1, line)) }
+  }
+
+  if rows.is_empty() or rows.size > max_rows {
+    fail calls.invalid("Paste from 1 to {max_rows} rows at a time.", field: "rows")
+  }
+
+  rows
+}
+
+// Cells that are copied from a spreadsheet have tabs between them, and typed ones have commas.
+fn parse_row(number: Int, line: Str) -> Row {
+  parsed = csv.rows(line, if line.has('\t') { '\t' } else { ',' }) catch _ {
+    fail refusal(number, "a quotation mark is out of place.")
+  }
+
+  [[household, name, address]] =
+    parsed else fail refusal(number, "give a household, a name and an email address.")
+  if Email.read(address.trim()) is none {
+    fail refusal(number, "“{address.trim()}” isn't an email address.")
+  }
+
+  Row {
+    line: number,
+    household: name_in(number, household),
+    name: name_in(number, name),
+    address: address.trim(),
+  }
+}
+
+fn name_in(number: Int, cell: Str) -> Name {
+  Name.of(unicode.trim(cell)) else fail refusal(number, "a name is blank, or over 100 characters.")
+}
+
+fn refusal(line: Int, problem: Str) -> calls.CallError {
+  calls.invalid("Line {line}: {problem}", field: "rows")
+}

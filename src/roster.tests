@@ -1,0 +1,68 @@
+import test_tabs { css }
+import server/scenarios { checkpoint }
+import ./account { mailed_code, treasurer }
+import ./main { play }
+import ./people { invited }
+import ./roster
+
+with scenarios
+
+test "a pasted list adds households, invites their people, and skips those who are here"
+    with test_tabs {
+  play(() => {
+    _ = invited("ann")
+    (tab, since) = (treasurer().open_tab("/households"), checkpoint())
+    tab.click("Paste a list")
+    rows: List<Text> = [
+      "Levi\tDina\tdina@example.com",
+      "",
+      `"Katz, Sam", Sam, sam@example.com`,
+      "levi, Ori, ori@example.com",
+      "Other, Ann, ANN@example.com",
+      "Levi, Dina, dina@example.com",
+    ]
+    tab.type("Rows", rows.join("\n"))
+    tab.click("Send invitations")
+    expect tab.has_text(
+      css("body"),
+      "Invited 3 people in 2 households. Skipped 2 who already had an account.",
+    )
+    expect tab.texts(css("tbody td")).filter(it => it != "")
+      == ["ann", "ann", "Katz, Sam", "Sam", "Levi", "Dina, Ori"]
+    expect mailed_code("ori", since) != ""
+  })
+}
+
+test "one bad row refuses the whole list, and says which" {
+  play(() => {
+    _ = invited("ann")
+    (row, problem) = each(
+      ("Katz, Sam", "give a household, a name and an email address."),
+      ("Katz, Sam, sam", "“sam” isn't an email address."),
+      (" , Sam, sam@example.com", "a name is blank, or over 100 characters."),
+      (`"Katz, Sam, sam@example.com`, "a quotation mark is out of place."),
+      (
+        "Ann, Sam, sam@example.com",
+        "Ann is already a household. Invite this person from its menu, or use another name.",
+      ),
+    )
+    expect treasurer().send(Server.roster.invite_all("Levi, Dina, dina@example.com\n{row}")) fails e
+      and e.message == "Line 2: {problem}"
+    expect treasurer().send(Server.households.list()).size == 1
+  })
+}
+
+test "only the treasurer can invite a list" {
+  play(() => {
+    (other, _) = invited("ann", each(:member, :rabbi))
+    expect other.send(Server.roster.invite_all("Levi, Dina, dina@example.com")) fails e
+      and e.kind is :forbidden
+  })
+}
+
+test "a list has from 1 to 500 rows" {
+  row = "Levi, Dina, dina@example.com\n"
+  expect parse(row.repeat(500)).size == 500
+  expect parse(row.repeat(each(0, 501))) fails e
+    and e.message == "Paste from 1 to 500 rows at a time."
+}
