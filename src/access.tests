@@ -52,7 +52,9 @@ fn set_up_household(name: Str) -> Customer {
       "/_calls/roster/*",
       "/_calls/notices/*",
       "/downloads/*",
+      "/_calls/budget/to_edit",
       "/_calls/budget/start_year",
+      "/_calls/budget/discard_year",
       "/_calls/budget/revise",
     ],
     refused: [(signed_out, "/_calls/account/me"), (rabbi, "/_calls/pledges/answer")],
@@ -129,6 +131,8 @@ fn try_writes(outsiders: [TestClient]) {
   for outsider in outsiders {
     _ = outsider.post_call(Server.budget.revise(1, Edit.of(budget_of(10_000), budget_of(1))))
     _ = outsider.post_call(Server.roster.invite_all("Levi, Abe, abe@example.com"))
+    year = budget.Year { number: 1, budget: budget_of(10_000), has_rounds: false, is_locked: false }
+    _ = outsider.post_call(Server.budget.discard_year(Seen.of(year)))
     next = NextRound { year: 1, number: 2, budget: 10_000 }
     _ = outsider.post_call(Server.rounds.open(Seen.of(next), day(9)))
     for round in 1..=2 {

@@ -3,6 +3,8 @@ import server/scenarios
 import ./account { treasurer }
 import ./main { play }
 import ./people { invited }
+import ./pledges { three_pledges }
+import ./rounds { close_round, overall }
 import ../share/money { Dollars, Label, Line }
 
 with scenarios
@@ -65,5 +67,47 @@ test "a screen that's out of date can't start a year twice, or undo a revision" 
     _ = office.send(Server.budget.revise(1, Edit.of(budget_of(900), budget_of(800))))
     expect office.send(Server.budget.revise(1, Edit.of(budget_of(900), budget_of(700)))) fails e
       and e.code == "changed_elsewhere"
+  })
+}
+
+test "next year's budget begins from this one, and the old year can still be looked up"
+    with test_tabs {
+  play(() => {
+    (ann, _, _) = three_pledges()
+    tab = treasurer().open_tab("/budget/new")
+    expect tab.texts(css("h1")) == ["The budget can't change while a round is open."]
+    close_round()
+    tab.reload()
+    expect tab.value("Amount 1") == "10000"
+    tab.type("Year", "5789")
+    tab.click("Start the year")
+    expect tab.is_visible("Our dues for 5789")
+
+    member = ann.open_tab("/budget")
+    expect member.is_visible("$8,000 of $10,000, after 1 round")
+      and not member.is_visible("Pledges for 5788")
+    tab.click("Budget")
+    tab.click("Pledges for 5788")
+    expect tab.has_text(css("main"), "Round 1 closed with $8,000 pledged.")
+  })
+}
+
+test "a year that was started by mistake can be discarded, until it has a round" with test_tabs {
+  play(() => {
+    ((ann, _, _), office) = (three_pledges(), treasurer())
+    close_round()
+    office.send(Server.budget.start_year(2, budget_of(1, name: "Oops")))
+    expect office.send(Server.budget.start_year(3, budget_of(1))) fails e and e.kind is :invalid
+    mistake = office.send(Server.budget.current()) else panic("it was just started")
+    expect ann.send(Server.budget.discard_year(Seen.of(mistake))) fails e and e.kind is :forbidden
+    expect ann.send(Server.budget.to_edit()) fails e and e.kind is :forbidden
+
+    tab = office.open_tab("/budget")
+    tab.click("Discard this year")
+    tab.click("Discard")
+    expect (overall().name, overall().gap) == ("5788", 2_000)
+    real = office.send(Server.budget.current()) else panic("it's still there")
+    expect office.send(Server.budget.discard_year(Seen.of(real))) fails e
+      and e.message == "A year can't be discarded once it has had a round."
   })
 }

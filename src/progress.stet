@@ -47,7 +47,17 @@ export query current(user: User, db: State) -> Progress? {
   of_year(db, db.current_year())
 }
 
-pub fn of_year(db: State, year: Int) -> Progress? {
+// Newest first.
+export query past_years(user: User, db: State) -> List<Progress> {
+  _ = access.viewer(db, user)
+  db.years.all()
+    .reversed()
+    .keys()
+    .filter(year => year < db.current_year())
+    .filter_map(year => of_year(db, year))
+}
+
+fn of_year(db: State, year: Int) -> Progress? {
   budget = try db.years.get(year)?.budget
   closed = db.round_ids(year).filter_map(id => closed_round(db, id))
   pledged = db.last_outcome(year)?.1.totals.pledged else 0

@@ -2,6 +2,7 @@
 import calls { CallError }
 import ./layout { Plain }
 import ./account_screen
+import ./budget_forms
 import ./budget_screen
 import ./home_screen
 import ./households_screen

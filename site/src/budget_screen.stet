@@ -1,16 +1,19 @@
-// What the dues pay for, and the treasurer's forms for entering that.
-import editing { Draft }
+// What the dues pay for, and how earlier years ended.
+import calls
 import icons { Icon }
-import router
-import ../../src/account
+import widgets/dialog
 import ../../share/money { Budget }
-import ../../src/budget
-import ./layout { Field, Shell }
-import ./amounts { DollarsInput, dollars, percent }
+import ../../src/account
+import ../../src/budget { Year }
+import ../../src/progress { Progress }
+import ./amounts { dollars, percent }
+import ./layout { Shell }
 
 view BudgetScreen() at "/budget" in Shell {
   live me = await Server.account.me()
   live current = await Server.budget.current()
+  live past = await Server.progress.past_years()
+  live is_treasurer = @me.role is :treasurer
 
   <title>"Budget"</title>
   if @current is some(year) {
@@ -21,14 +24,14 @@ view BudgetScreen() at "/budget" in Shell {
           "Together, our pledges need to cover " <strong>{dollars(year.budget.total())}</strong> "."
         </p>
       </hgroup>
-      if @me.role is :treasurer {
-        <a class="button ghost" href="/budget/new">"Start next year"</a>
-        <a class="button primary" href="/budget/revise">"Revise"</a>
-      }
+      if @is_treasurer { <YearButtons year={year}/> }
     </header>
-    <BudgetLines budget={year.budget}/>
+    <div class="columns">
+      <BudgetLines budget={year.budget}/>
+      if not @past.is_empty() { <PastYears years={@past} is_treasurer={@is_treasurer}/> }
+    </div>
   } else {
-    <NoBudgetYet is_treasurer={@me.role is :treasurer}/>
+    <NoBudgetYet is_treasurer={@is_treasurer}/>
   }
 }
 
@@ -45,119 +48,63 @@ pub view NoBudgetYet(is_treasurer: Bool) {
   </div>
 }
 
-view BudgetLines(budget: Budget) {
-  live largest = budget.lines.map(line => line.amount).max() else 0
+view YearButtons(year: Year) {
+  live decision = calls.deciding_on(year)
 
-  <ul class="card budget-lines" aria-label="Where the money goes">
+  if year.is_locked {
+    <span class="badge"><Icon name={icons.lock}/>"Fixed while a round is open"</span>
+  } else {
+    if year.has_rounds {
+      <a class="button ghost" href="/budget/new">"Start next year"</a>
+    } else {
+      <button
+        class="ghost"
+        on.click={
+          if await dialog.confirm(
+            "Discard the budget for {year.budget.name}?",
+            accept: "Discard",
+            is_destructive: true,
+          ) {
+            await Server.budget.discard_year(@decision.seen)
+          }
+        }
+      >
+        "Discard this year"
+      </button>
+    }
+    <a class="button primary" href="/budget/revise">"Revise"</a>
+  }
+}
+
+view BudgetLines(budget: Budget) {
+  <ul class="card wide budget-lines" aria-label="Where the money goes">
     for line in budget.lines.sorted_by(line => -line.amount) {
       <li>
         <span>{line.label}</span>
         <strong class="number">{dollars(line.amount)}</strong>
-        <div class="bar"><div style.width="{percent(line.amount, @largest)}%"></div></div>
+        <div class="bar"><div style.width="{percent(line.amount, budget.total())}%"></div></div>
       </li>
     }
   </ul>
 }
 
-view NewYearScreen() at "/budget/new" in Shell {
-  live current = await Server.budget.current()
-
-  // Most of a budget is the same from year to year, so the form begins with the last one's lines.
-  var draft = Draft<Budget>.blank().preset((edit new) => {
-    if @current is some(last) {
-      new.lines.set(last.budget.lines)
-    } else {
-      new.lines.add().id.set(0)
-    }
-  })
-
-  var number = (@current?.number else 0) + 1
-
-  <title>"A new year's budget"</title>
-  <hgroup>
-    <h1>"A new year's budget"</h1>
-    if @current is some(last) {
-      <p>"This ends the rounds for {last.budget.name}. Every household will pledge afresh."</p>
-    } else {
-      <p>"Enter what the dues have to cover. Everyone will see these lines."</p>
-    }
-  </hgroup>
-  <form
-    class="card budget-form"
-    edits={edit @draft}
-    key={@number}
-    on.submit={
-      await Server.budget.start_year(@number, form)
-      router.push("/")
-    }
-  >
-    <BudgetFields budget={edit @draft} accept="Start the year"/>
-  </form>
-}
-
-view ReviseScreen() at "/budget/revise" in Shell {
-  live current = await Server.budget.current()
-
-  <title>"Revise the budget"</title>
-  <hgroup>
-    <h1>"Revise the budget"</h1>
-    <p>"The gap and the suggestions will follow the new total."</p>
-  </hgroup>
-  if @current is some(year) { <ReviseForm year={year}/> }
-}
-
-view ReviseForm(year: budget.Year) {
-  var draft = Draft.of(year.budget)
-
-  <form
-    class="card budget-form"
-    edits={edit @draft}
-    key={year.number}
-    on.submit={
-      await Server.budget.revise(year.number, form)
-      router.push("/budget")
-    }
-  >
-    <BudgetFields budget={edit @draft} accept="Save the budget"/>
-  </form>
-}
-
-view BudgetFields(edit budget: Draft<Budget>, accept: Str) {
-  <Field label="Year" value={edit @budget.name} placeholder="5788, or 2027–28" required/>
-  <fieldset>
-    <legend>"What the dues pay for"</legend>
-    for i, _ in @budget.lines {
-      <div class="budget-line">
-        <div>
-          <input
-            aria-label="Line {i + 1}"
-            placeholder="Such as the building"
-            value={edit @budget.lines[i].label}
-            required
-          />
-        </div>
-        <div><DollarsInput aria-label="Amount {i + 1}" amount={edit @budget.lines[i].amount}/></div>
-        <button
-          type="button"
-          class="ghost icon"
-          aria-label="Remove line {i + 1}"
-          on.click={_ = @budget.lines.remove(i)}
-        >
-          <Icon name={icons.x}/>
-        </button>
-      </div>
-    }
-    <div class="row">
-      <button type="button" on.click={@budget.lines.add().id.set(Random.below(1 << 50))}>
-        <Icon name={icons.plus}/>"Add a line"
-      </button>
-      <output class="end">
-        "Total " <strong>{dollars(@budget.lines.sum(line => line.amount.value() else 0))}</strong>
-      </output>
-    </div>
-  </fieldset>
-  <footer>
-    <button type="button" on.click={router.push("/budget")}>"Cancel"</button>
-    <button class="primary">{accept}</button>
-  </footer>
+view PastYears(years: List<Progress>, is_treasurer: Bool) {
+  <section class="card stack">
+    <h2>"Earlier years"</h2>
+    <ul class="list">
+      for past in years {
+        <li>
+          <div>
+            {past.name}
+            <small>
+              "{dollars(past.pledged)} of {dollars(past.budget)}, after {past.closed.size.with_noun("round", "rounds")}"
+            </small>
+          </div>
+          if is_treasurer {
+            <a href="/pledges?year={past.year}" aria-label="Pledges for {past.name}">"Pledges"</a>
+          }
+        </li>
+      }
+    </ul>
+  </section>
 }
