@@ -48,6 +48,7 @@ export mutation discard_year(_: Staff, edit db: State, seen: Seen<Year>) {
     fail calls.invalid("A year can't be discarded once it has had a round.")
   }
 
+  check_between_rounds(db)
   db.years.remove(year.number)
 }
 

@@ -22,6 +22,7 @@ pub fn add_first_treasurer() {
     database,
     Role.treasurer.rank(),
     (draft, added) => {
+      if draft.tx.role < Role.treasurer.rank() { panic("this change is the new treasurer's own") }
       draft.state.people.insert(added.id, Person { name: "Treasurer" })
     },
   )

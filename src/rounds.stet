@@ -16,30 +16,31 @@ export mutation open(
   seen: Seen<NextRound>,
   closes_at: Moment,
 ) {
+  if db.open_round() is some(id) { fail calls.invalid("Round {id.number} is already open.") }
   year = seen.value.year
-  next = match progress.stage_of(db, year, budget.current_budget(db, year).total()) {
-    :awaiting(next) => next
-    :open(round) => fail calls.invalid("Round {round.number} is already open.")
-    :covered => fail calls.invalid("The budget is covered, so there's no need for another round.")
-  }
-
+  :awaiting(next) = progress.stage_of(db, year, budget.current_budget(db, year).total())
+    else fail calls.invalid("The budget is covered, so there's no need for another round.")
   seen.check_unchanged(next)
   check_in_future(closes_at, tx.now)
   if db.household_count() == 0 {
     fail calls.invalid("Add some households before you open a round.")
   }
 
-  begin(edit db, edit tx, next.id(), Round { budget: next.budget, closes_at })
+  begin(edit db, next.id(), Round { budget: next.budget, closes_at })
   notices.queue(edit tx, :opened, next.id(), db.people.all().keys())
 }
 
 // Copies each household's last pledge into the new round, where it stands unless they answer.
-fn begin(edit db: State, edit tx: Tx, id: RoundId, round: Round) {
-  if round.outcome is not none or round.closes_at <= tx.now { panic("a new round is open") }
+fn begin(edit db: State, id: RoundId, round: Round) {
   db.rounds.insert(id, round)
   previous = id.previous() else return
-  for (_, household_id) in db.pledges.all().under(previous).keys() {
-    last = db.pledges.get((previous, household_id)) else continue
+  keys = db.pledges.all().under(previous).keys()
+  for done, (_, household_id) in keys {
+    invariant every i in 0..done {
+      if db.still_belongs(keys[i].1) { db.pledges.row((id, keys[i].1)) is not none }
+    }
+
+    last = db.pledges.get((previous, household_id)) else panic("its key was just listed")
     if db.still_belongs(household_id) {
       db.pledges.put((id, household_id), Pledge { figures: last.figures, answer: none })
     }
@@ -65,7 +66,11 @@ export mutation close_now(_: Staff, edit db: State, edit tx: Tx, seen: Seen<Open
 
 // Runs until the server stops. A deadline that passed while it was down is acted on at its start.
 pub fn close_at_deadlines() {
-  jobs.when_due(database, db => db.rounds.times(it => it.closing), close)
+  jobs.when_due(database, db => db.rounds.times(it => it.closing), close_if_due)
+}
+
+fn close_if_due(edit db: State, edit tx: Tx, id: RoundId) {
+  if db.rounds.get(id) is some(round) and tx.now >= round.closes_at { close(edit db, edit tx, id) }
 }
 
 // This reads everyone's figures, and all that comes of it is the closed round's totals.

@@ -50,7 +50,7 @@ pub fn last_pledges_are_kept(before: State, after: State) -> Bool {
     if old_round is not none { return true }
     previous = id.previous() else return true
     before.pledges.all().under(previous).keys().all(((_, household_id)) => {
-      after.pledges.has((id, household_id)) == before.still_belongs(household_id)
+      after.pledges.has((id, household_id)) or not before.still_belongs(household_id)
     })
   })
 }
@@ -75,5 +75,6 @@ pub fn pledges_are_their_own(before: State, after: State, user_id: Str, rank: In
 fn is_carried_over(before: State, id: RoundId, household_id: Str, pledge: Pledge) -> Bool {
   previous = id.previous() else return false
   not before.rounds.has(id)
+    and before.still_belongs(household_id)
     and before.pledges.get((previous, household_id))?.figures == pledge.figures
 }

@@ -132,23 +132,35 @@ pub State is saved_state.Stored {
     State { people: _, households: _, years: _, rounds, pledges } = after
     is_treasurer = tx.role >= Role.treasurer.rank()
 
-    tx.guard_rule(
+    own_setup = tx.keeps_rule(
       "only the treasurer changes people, households and budgets",
       is_treasurer or rules.setup_is_unchanged(before, after),
     )
-    tx.guard_rule(
+    proved require own_setup
+
+    own_rounds = tx.keeps_rule(
       "only the treasurer or the deadline changes a round",
       is_treasurer or rules.only_deadlines_close_rounds(before, after, tx.now),
     )
-    tx.guard_rule(
+    proved require own_rounds
+
+    in_turn = tx.keeps_rule(
       "rounds go one at a time, until the budget is covered",
       rules.rounds_are_in_turn(before, after),
     )
-    tx.guard_rule(
+    proved require in_turn
+
+    steady = tx.keeps_rule(
       "the budget doesn't change during a round",
       rules.budget_holds_still(before, after),
     )
-    tx.guard_rule("a new round keeps every last pledge", rules.last_pledges_are_kept(before, after))
+    proved require steady
+
+    all_kept = tx.keeps_rule(
+      "a new round keeps every last pledge",
+      rules.last_pledges_are_kept(before, after),
+    )
+    proved require all_kept
 
     stays_closed =
       tx.keeps_rule("a closed round never changes", rules.closed_rounds_stay(before, after, tx.now))

@@ -113,6 +113,14 @@ test "a new round keeps every last pledge, just as it was" {
     == "only a household changes its pledge"
 }
 
+test "the pledge of a household that has left isn't carried over" {
+  var db = closed_state()
+  db.households.put("adler", Household { name: "Adler", has_left: true })
+  expect broken_rule(db, :treasurer, it => open_second(edit it, none)) == ""
+  expect broken_rule(db, :treasurer, it => open_second(edit it, stretching(300)))
+    == "only a household changes its pledge"
+}
+
 test "a closed round never changes, and a deadline that has passed stays put" {
   rule = "a closed round never changes"
   extended = Round { budget: 900, closes_at: deadline + 24h }
