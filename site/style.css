@@ -23,10 +23,16 @@
 /* The one amount that a card is about. */
 .figure { font: 600 clamp(2.25rem, 6vw, 3.25rem) / 1.1 var(--font-heading); color: var(--foreground) }
 
-.overview { display: grid; gap: 1.5rem; align-items: start }
-.overview > * { --gap: 1.5rem; min-width: 0 }
+/* On a phone the three parts stack in the order that they're written. */
+.overview { display: grid; grid-template-columns: minmax(0, 1fr); gap: 1.5rem; align-items: start }
+.overview > .to-do { --gap: 1.5rem }
 .overview .card { --gap: 1rem }
-@media (min-width: 56rem) { .overview { grid-template-columns: 1fr 1fr } }
+@media (min-width: 56rem) {
+  .overview { grid-template: auto 1fr / repeat(2, minmax(0, 1fr)) }
+  .overview > .to-do { grid-area: 1 / 2 / 3 }
+}
 
-.steps { display: grid; gap: 0.75rem; margin: 0; padding-inline-start: 1.5rem }
-.steps ::marker { font: 600 1.1em var(--font-heading); color: var(--primary-text) }
+h2 { font-family: var(--font-heading); font-size: 1.35rem }
+td { vertical-align: middle }
+dialog [role=combobox] { width: 100% }
+.account { max-width: 9rem; overflow: hidden; text-overflow: ellipsis; white-space: nowrap }

@@ -31,6 +31,7 @@ test "the treasurer enters a budget, and a member reads it, largest line first" 
     expect member.is_visible("Together, our pledges need to cover $7,500.")
     expect member.texts(css(".budget-lines li > span")) == ["Building", "Kiddush"]
     expect member.texts(css(".budget-lines strong")) == ["$6,000", "$1,500"]
+    expect member.attribute(css("li:last-child .bar > div"), "style")?.contains("20%") == true
     expect not member.is_visible("Revise")
   })
 }

@@ -172,6 +172,8 @@ test "a household is shown its share of the gap, and takes it or stays where it 
     tab.click(button)
     tab.click("Send our pledge")
     expect tab.is_visible("Thank you. ann answered round 2 on Mar 1.") and overall().answered == 1
+    tab.click("Change our pledge")
+    expect tab.is_visible("Could you stretch to $1,500?") == (amount == "$1,000")
     tab.click(css("summary"))
     expect tab.texts(css("details .number")) == ["$1,000", amount]
   })

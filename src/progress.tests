@@ -21,6 +21,7 @@ test "the rabbi follows the rounds, and sees each total only once its round has 
     _ = invited("silent")
     tab = invited("di", :rabbi).0.open_tab("/")
     expect tab.is_visible("3 of 4 households answered so far in round 1")
+    expect tab.attribute(css(".turnout .bar > div"), "style")?.contains("75%") == true
     expect tab.is_visible("It closes on Monday, March 8, 2027 at 9:00 AM.")
     expect tab.texts(css(".figure")) == ["$10,000"] and not tab.received_text().contains("8000")
 

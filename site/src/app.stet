@@ -1,6 +1,6 @@
 // The page. Each screen is a view with an address.
 import calls { CallError }
-import ./layout { Plain }
+import ./layout { Layout }
 import ./account_screen
 import ./budget_forms
 import ./budget_screen
@@ -9,16 +9,18 @@ import ./households_screen
 import ./ledger_screen
 import ./people_screen
 import ./reset_screens
-import ./sign_in { SignInForm }
+import ./welcome { Welcome }
 
 // This takes a screen's place if there's no such address, or if a query that the screen awaits is
 // refused.
-view ErrorPage(error: CallError) at else in Plain {
+view ErrorPage(error: CallError) at else in Layout {
   // If a session has just ended, the layout is already offering a sign-in.
   if error.kind is :signed_out and not Server.session_ended {
-    <SignInForm/>
+    <main class="flow"><Welcome/></main>
   } else {
-    <h1>{error.message}</h1>
-    <a href="/">"Back to the overview"</a>
+    <div class="empty">
+      <h1>{error.message}</h1>
+      <a href="/">"Back to the overview"</a>
+    </div>
   }
 }

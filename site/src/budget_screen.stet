@@ -77,7 +77,7 @@ view YearButtons(year: Year) {
 }
 
 view BudgetLines(budget: Budget) {
-  <ul class="card wide budget-lines" aria-label="Where the money goes">
+  <ul class="card budget-lines" aria-label="Where the money goes">
     for line in budget.lines.sorted_by(line => -line.amount) {
       <li>
         <span>{line.label}</span>

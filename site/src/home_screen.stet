@@ -7,6 +7,7 @@ import ./layout { Shell }
 import ./pledge_card { PledgeCard }
 import ./progress_card { ProgressCard, RoundsTable, StageBadge }
 import ./round_controls { RoundControls }
+import ./welcome { Steps }
 
 view HomeScreen() at "/" in Shell {
   live me = await Server.account.me()
@@ -20,32 +21,29 @@ view HomeScreen() at "/" in Shell {
       <StageBadge overall={overall}/>
     </header>
     <div class="overview">
-      <div class="stack">
-        <ProgressCard overall={overall}/>
-        if not overall.closed.is_empty() { <RoundsTable rounds={overall.closed}/> }
-      </div>
-      <div class="stack">
+      <ProgressCard overall={overall}/>
+      <div class="stack to-do">
         if @me.role is :treasurer { <RoundControls overall={overall}/> }
-        if @ours is some(ours) {
-          <PledgeCard ours={ours} overall={overall}/>
-        } else if @me.role is :rabbi {
-          <HowItWorks/>
-        }
+        if @ours is some(ours) { <PledgeCard ours={ours} overall={overall}/> }
+        if @me.role is :rabbi { <HowItWorks/> }
       </div>
+      if not overall.closed.is_empty() {
+        <section class="card stack">
+          <h2>"Round by round"</h2>
+          <RoundsTable rounds={overall.closed}/>
+        </section>
+      } else if @me.role is not :rabbi {
+        <HowItWorks/>
+      }
     </div>
   } else {
     <NoBudgetYet is_treasurer={@me.role is :treasurer}/>
   }
 }
 
-pub view HowItWorks() {
+view HowItWorks() {
   <section class="card stack">
     <h2>"How it works"</h2>
-    <ol class="steps">
-      <li>"Each household privately pledges what it can. Only the treasurer sees its figure."</li>
-      <li>"When the round closes, everyone sees the total and the gap."</li>
-      <li>"If we're short, those who said they could stretch are offered a share of the gap."</li>
-      <li>"We go round again, until the budget is covered."</li>
-    </ol>
+    <Steps/>
   </section>
 }

@@ -7,7 +7,7 @@ import ../../src/account
 import ./sign_in { SignInAgain }
 
 // Goes around every screen.
-view Layout(children: view()) {
+pub view Layout(children: view()) {
   <title>"Dues We Choose Ourselves"</title>
   if Server.session_ended { <SignInAgain/> }
 
@@ -34,7 +34,11 @@ pub view Shell(children: view()) in Layout {
 
   <div class="shell">
     <header>
-      <a class="brand" href="/"><Icon name={icons.hand_heart}/>"Dues We Choose"</a>
+      <a class="brand" href="/">
+        <Icon name={icons.hand_heart}/>
+        <span class="wide-only">"Dues We Choose"</span>
+        <span class="narrow-only">"Dues"</span>
+      </a>
       <nav>
         <NavLink section=""><Icon name={icons.gauge}/>"Overview"</NavLink>
         <NavLink section="budget"><Icon name={icons.scroll_text}/>"Budget"</NavLink>
@@ -45,7 +49,7 @@ pub view Shell(children: view()) in Layout {
         }
       </nav>
       <div class="row">
-        <a href="/account">{@me.name}</a>
+        <a class="account" href="/account">{@me.name}</a>
         <button class="ghost small" on.click={Server.sign_out("/")}>"Sign out"</button>
       </div>
     </header>

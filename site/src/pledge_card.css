@@ -9,4 +9,4 @@
 .suggestion p { font: 1.35rem var(--font-heading) }
 .suggestion small { color: inherit }
 
-blockquote { white-space: pre-line; overflow-wrap: anywhere }
+.note { white-space: pre-line; overflow-wrap: anywhere }

@@ -78,7 +78,9 @@ view Standing(pledge: RoundPledge) {
       }
     </p>
   </hgroup>
-  if not pledge.figures.note.is_blank() { <blockquote>{pledge.figures.note}</blockquote> }
+  if not pledge.figures.note.is_blank() {
+    <p class="note muted">"Your note: “{pledge.figures.note}”"</p>
+  }
 }
 
 view Guidance(ours: OurPledges, overall: Progress) {
@@ -91,7 +93,9 @@ view Guidance(ours: OurPledges, overall: Progress) {
 }
 
 view Suggestion(ours: OurPledges, overall: Progress) {
-  if ours.suggestion is some(suggestion) {
+  // A household that has already gone that far isn't asked again.
+  if ours.suggestion is some(suggestion)
+      and suggestion.amount > (ours.latest?.figures.amount else 0) {
     <div class="suggestion">
       <p>"Could you stretch to " <strong>{dollars(suggestion.amount)}</strong> "?"</p>
       <small>

@@ -78,7 +78,7 @@ pub fn when(moment: Moment) -> Text {
 
 pub view RoundsTable(rounds: List<ClosedRound>) {
   live columns = [
-    data_table.column("number", "Round", sortable: false),
+    data_table.column("round", "Round", has_data: false),
     data_table.column("closed_at", "Closed", sortable: false, cell_class: "wide-only"),
     data_table.column("answered", "Answered", sortable: false),
     data_table.column("pledged", "Pledged", sortable: false),
@@ -89,7 +89,7 @@ pub view RoundsTable(rounds: List<ClosedRound>) {
   <data_table.Table table={@table} label="Closed rounds">
     view cell(round, field) {
       match field {
-        "number" => "Round {round.number}"
+        "round" => "Round {round.number}"
         "closed_at" => "{locale.moment_date(round.closed_at)}"
         "answered" => "{round.answered} of {round.households}"
         "pledged" => "{dollars(round.pledged)}"
