@@ -7,6 +7,7 @@ import ./people { invited }
 import ./pledges { pledge, three_pledges }
 import ./rounds { close_round, open_round }
 import ./shares { stretching }
+import ./households
 
 with scenarios
 
@@ -58,6 +59,14 @@ test "a reminder skips those who have answered or can't stretch, and goes once a
       and e.message == "A reminder has already gone out in the last 24 hours."
     wait(24h)
     expect treasurer().send(Server.notices.remind()) == 2
+  })
+}
+
+test "a household whose people can't sign in isn't counted as reminded" {
+  play(() => {
+    _ = (three_pledges(), treasurer().send(Server.households.add("Nobody yet")))
+    treasurer().send(Server.people.set_disabled(invited("di").1, true))
+    expect treasurer().send(Server.notices.remind()) == 0
   })
 }
 

@@ -110,7 +110,7 @@ view Running(round: OpenRound, silent: Int) {
 fn remind() {
   count = await Server.notices.remind()
   if count == 0 {
-    toasts.show("No reminder was sent, since nothing more is asked of those who haven't answered.")
+    toasts.show("No reminder was sent, since those who haven't answered either aren't being asked for more or can't sign in.")
   } else {
     toasts.show(
       "A reminder is on its way to {count.with_noun("household", "households")}.",
