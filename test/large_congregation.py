@@ -1,0 +1,55 @@
+#!/usr/bin/env python3
+"""Runs the built server through a round with 500 households, which is the longest list it takes."""
+import datetime, http.cookiejar, json, os, subprocess, time, urllib.request
+
+URL = os.environ["URL"]
+browser = urllib.request.build_opener(
+    urllib.request.ProxyHandler({}), urllib.request.HTTPCookieProcessor(http.cookiejar.CookieJar())
+)
+
+
+def call(export, **arguments):
+    headers = {"content-type": "application/json", "origin": URL}
+    request = urllib.request.Request(f"{URL}/_calls/{export}", json.dumps(arguments).encode(), headers)
+    return json.loads(browser.open(request, timeout=30).read() or "null")
+
+
+def wait_until_serving():
+    for _ in range(300):
+        try:
+            return browser.open(f"{URL}/healthz", timeout=5)
+        except OSError:
+            time.sleep(0.1)
+    raise SystemExit("The server didn't start.")
+
+
+def run_a_round():
+    call("account/sign_in", email="treasurer@example.com", password="a long test password")
+    rows = "\n".join(f"Family {n}\tPerson {n}\tperson{n}@example.com" for n in range(500))
+    assert call("roster/invite_all", rows=rows) == {"households": 500, "people": 500, "already_here": 0}
+
+    lines = [{"id": 0, "label": "Everything", "amount": 900_000}]
+    call("budget/start_year", number=1, budget={"name": "5788", "lines": lines})
+    tomorrow = datetime.datetime.now(datetime.timezone.utc) + datetime.timedelta(days=1)
+    deadline = tomorrow.strftime("%Y-%m-%dT%H:%M:00.000Z")
+    call("rounds/open", seen={"year": 1, "number": 1, "budget": 900_000}, closes_at=deadline)
+    assert len(call("ledger/of_round")["entries"]) == 500
+
+    call("rounds/close_now", seen={"year": 1, "number": 1, "closes_at": deadline})
+    [closed] = call("progress/current")["closed"]
+    assert (closed["households"], closed["gap"]) == (500, 900_000)
+
+
+settings = {
+    "TREASURER_EMAIL": "treasurer@example.com",
+    "TREASURER_PASSWORD": "a long test password",
+    "SMTP": "log",
+}
+with open("server.log", "w") as log:
+    server = subprocess.Popen([os.environ["PROGRAM"]], env=os.environ | settings, stdout=log, stderr=log)
+    try:
+        wait_until_serving()
+        run_a_round()
+    finally:
+        server.kill()
+        server.wait()
