@@ -112,3 +112,16 @@ test "a year that was started by mistake can be discarded, until it has a round"
       and e.message == "A year can't be discarded once it has had a round."
   })
 }
+
+test "the overview follows a revised budget, and says that it was revised" with test_tabs {
+  play(() => {
+    (ann, _, _) = three_pledges()
+    close_round()
+    _ = treasurer().send(Server.budget.revise(1, Edit.of(budget_of(10_000), budget_of(9_000))))
+    tab = ann.open_tab("/")
+    expect tab.is_visible("pledged after round 1, which is 88% of the budget.")
+    expect tab.texts(css(".ends dd")) == ["$9,000", "$1,000"]
+    expect tab.is_visible("The budget was $10,000 in that round, and has been revised since.")
+    expect tab.has_text(css(".suggestion"), "$250 more, which is your share of the $1,000 gap.")
+  })
+}

@@ -1,12 +1,12 @@
 import test_tabs { css }
-import server/scenarios { Checkpoint, checkpoint, last_as_reply, wait }
+import server/scenarios { Checkpoint, checkpoint, last_as_reply, set_peer, wait }
 import ./account { treasurer }
 import ./main { play }
 import ./notices
 import ./people { invited }
 import ./pledges { pledge, three_pledges }
 import ./rounds { close_round, open_round }
-import ./shares { stretching }
+import ./shares { at_limit, stretching }
 import ./households
 
 with scenarios
@@ -67,6 +67,23 @@ test "a household whose people can't sign in isn't counted as reminded" {
     _ = (three_pledges(), treasurer().send(Server.households.add("Nobody yet")))
     treasurer().send(Server.people.set_disabled(invited("di").1, true))
     expect treasurer().send(Server.notices.remind()) == 0
+  })
+}
+
+test "a reminder that's held up isn't sent to a household that has since said it can't stretch" {
+  play(() => {
+    (ann, _, _) = three_pledges()
+    close_round()
+    open_round()
+    wait(1m)
+    set_peer("smtp", :down)
+    expect treasurer().send(Server.notices.remind()) == 2
+    pledge(ann, at_limit(1_000))
+    wait(1m)
+    since = checkpoint()
+    set_peer("smtp", :ok)
+    wait(15m)
+    expect mailed(since) == ["cy"]
   })
 }
 

@@ -110,7 +110,9 @@ view Running(round: OpenRound, silent: Int) {
 fn remind() {
   count = await Server.notices.remind()
   if count == 0 {
-    toasts.show("No reminder was sent, since those who haven't answered either aren't being asked for more or can't sign in.")
+    toasts.show(
+      "No reminder was sent, since those who haven't answered either aren't being asked for more or can't sign in."
+    )
   } else {
     toasts.show(
       "A reminder is on its way to {count.with_noun("household", "households")}.",
