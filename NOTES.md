@@ -8,7 +8,9 @@ The brief is silent on these. Each line gives the answer that the app goes by to
 - **What if nobody can stretch?** Nobody is asked for more. The treasurer can trim the budget, or open another round in case anyone's circumstances have changed.
 - **Is there a limit on a suggestion?** No. If few can stretch, their shares are large. The treasurer sees how large before opening the next round, and the household is told that it's only a suggestion.
 - **Does "can't stretch" last forever?** It lasts until the household itself says otherwise, or the year ends. Each year starts afresh.
-- **Can a total give a figure away?** In a very small group it can: with two households, each can subtract its own. The brief asks for totals, so they're shown anyway.
+- **What if a covered budget turns out not to be,** because a pledge was mistyped or a household then leaves? A closed round is final, and no round opens while its total covers the budget. The treasurer can start the year again as a new one, and everyone pledges afresh.
+- **Can the treasurer enter a pledge for a household that phones it in?** No. Households name their own dues, so each needs someone who can sign in.
+- **Can a total give a figure away?** In a very small group it can: with two households, each can subtract its own. And if only one household answers a round, the change in the total is that household's, though nobody is told which it was. The brief asks for totals, so they're shown anyway.
 
 ## Rules that must always hold
 Who may see and do what:
@@ -31,3 +33,19 @@ The rounds:
 9. A round's total is the sum of its pledges, with each household counted once.
 10. One round is open at a time, and the budget doesn't change while it is.
 11. Rounds repeat until the pledges cover the budget, and then stop.
+
+## Other rules that people will notice
+- Amounts are whole US dollars. A pledge may be $0, and may go down as well as up.
+- A household can change its answer until the round closes. If two of its people change it at once, the second is asked which to keep.
+- A household that has never pledged counts as $0 and gets no suggestion. Nor does one that pledged $0, since its proportion is nothing.
+- A suggestion comes from the last closed round. It goes as soon as the household says that it can't stretch. One that newly says it can is included after the next close.
+- Before its first pledge, a household is shown the budget divided evenly, and what it pledged last year.
+- Every round has a deadline, and closes by itself then. Until that, the treasurer can move it or close the round early. The page warns of a Friday or a Saturday.
+- The budget can be revised between rounds. The gap and the suggestions follow it, so trimming it can end the rounds and raising it can restart them. Closed rounds keep the budget that they had.
+- A new year can be started between rounds, once the current one has had a round. A year that has had none can be discarded.
+- A household can be marked as left, unless it has a pledge in the open round. It stays in closed rounds, isn't carried into the next, and its members see nothing more. If it comes back after a round has opened without it, it pledges afresh.
+- No two households have the same name. Someone who is moved to another household sees its figures, past ones included, and no longer sees the old one's.
+- A pasted list has up to 500 rows, and one bad row refuses it all. It skips addresses that have an account, and never adds anyone to a household that was already there.
+- Households are emailed when a round opens, and everyone when it closes. No mail has a figure in it, and only people who can sign in get any.
+- The treasurer can send a reminder once in 24 hours. It goes to households that have no pledge, or haven't answered a suggestion, and so never to one that can't stretch.
+- A closed round can be downloaded for billing. The file has names and amounts, and no notes.
