@@ -78,3 +78,38 @@ fn is_carried_over(before: State, id: RoundId, household_id: Str, pledge: Pledge
     and before.still_belongs(household_id)
     and before.pledges.get((previous, household_id))?.figures == pledge.figures
 }
+
+pub fn answers_are_signed(before: State, after: State, user_id: Str, now: Moment) -> Bool {
+  after.pledges.all_changes(before.pledges, (_, _, pledge) => {
+    answer = pledge?.answer else return true
+    answer.person_id == user_id and answer.at == now
+  })
+}
+
+pub fn years_with_rounds_stay(before: State, after: State) -> Bool {
+  after.years.all_changes(before.years, (year, _, new_year) => {
+    new_year is not none or after.rounds.all().keys().all(id => id.year != year)
+  })
+}
+
+pub fn households_with_pledges_stay(before: State, after: State) -> Bool {
+  after.households.all_changes(before.households, (household_id, _, household) => {
+    household is not none or after.pledges.all().keys().all(key => key.1 != household_id)
+  })
+}
+
+pub fn leavers_do_not_pledge(before: State, after: State) -> Bool {
+  after.pledges.all_changes(before.pledges, ((_, household_id), _, _) => {
+    before.still_belongs(household_id)
+  })
+}
+
+pub fn pledgers_do_not_leave(before: State, after: State) -> Bool {
+  after.households.all_changes(before.households, (household_id, _, household) => {
+    household?.has_left != true
+      or not before.still_belongs(household_id)
+      or after.rounds.all().keys().all(id => {
+        after.rounds.get(id)?.outcome is not none or not after.pledges.has((id, household_id))
+      })
+  })
+}

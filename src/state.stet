@@ -176,6 +176,36 @@ pub State is saved_state.Stored {
     )
     proved require own_pledge
 
+    signed = tx.keeps_rule(
+      "an answer says who gave it, and when",
+      rules.answers_are_signed(before, after, tx.user_id, tx.now),
+    )
+    proved require signed
+
+    year_stays = tx.keeps_rule(
+      "a year that has had a round isn't removed",
+      rules.years_with_rounds_stay(before, after),
+    )
+    proved require year_stays
+
+    household_stays = tx.keeps_rule(
+      "a household that has pledged isn't removed",
+      rules.households_with_pledges_stay(before, after),
+    )
+    proved require household_stays
+
+    no_leavers = tx.keeps_rule(
+      "a household that has left doesn't pledge",
+      rules.leavers_do_not_pledge(before, after),
+    )
+    proved require no_leavers
+
+    sees_it_out = tx.keeps_rule(
+      "a household doesn't leave while it has a pledge in the open round",
+      rules.pledgers_do_not_leave(before, after),
+    )
+    proved require sees_it_out
+
     // This one is written here because it has to look inside the pledges (see main.stet).
     totals_add_up = rounds.all_changes(before.rounds, (id, _, round) => {
       totals = round?.outcome?.totals else return true

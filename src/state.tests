@@ -27,12 +27,22 @@ fn closed_state() -> State {
   db
 }
 
-fn answer(edit db: State, household_id: Str, amount: Dollars) {
-  given = Answer { person_id: "", at: Moment.epoch() }
+fn answer(
+  edit db: State,
+  household_id: Str,
+  amount: Dollars,
+  by: Str = "ann",
+  at: Moment = Moment.epoch(),
+) {
+  given = Answer { person_id: by, at }
   db.pledges.put((first, household_id), Pledge {
     figures: Private(household_id, stretching(amount)),
     answer: given,
   })
+}
+
+fn mark_left(edit db: State, household_id: Str) {
+  db.households.put(household_id, Household { name: "A household", has_left: true })
 }
 
 fn close(edit db: State, pledged: Size, stretchable: Size) {
@@ -115,7 +125,7 @@ test "a new round keeps every last pledge, just as it was" {
 
 test "the pledge of a household that has left isn't carried over" {
   var db = closed_state()
-  db.households.put("adler", Household { name: "Adler", has_left: true })
+  mark_left(edit db, "adler")
   expect broken_rule(db, :treasurer, it => open_second(edit it, none)) == ""
   expect broken_rule(db, :treasurer, it => open_second(edit it, stretching(300)))
     == "only a household changes its pledge"
@@ -132,10 +142,9 @@ test "a closed round never changes, and a deadline that has passed stays put" {
 
 test "a late change is refused" {
   rule = "a late change is refused"
-  expect broken_rule(open_state(), :member, it => answer(edit it, "adler", 1), now: deadline - 1ms)
-    == ""
-  expect broken_rule(open_state(), :member, it => answer(edit it, "adler", 1), now: deadline)
-    == rule
+  (now, broken) = each((deadline - 1ms, ""), (deadline, rule))
+  expect broken_rule(open_state(), :member, it => answer(edit it, "adler", 1, at: now), now: now)
+    == broken
   expect broken_rule(closed_state(), :member, it => answer(edit it, "adler", 1)) == rule
 }
 
@@ -145,6 +154,43 @@ test "only a household changes its pledge" {
     == rule
   expect broken_rule(open_state(), :rabbi, it => answer(edit it, "adler", 1)) == rule
   expect broken_rule(open_state(), :treasurer, it => it.pledges.remove((first, "adler"))) == rule
+}
+
+test "a household that has left doesn't pledge" {
+  var db = open_state()
+  db.pledges.remove((first, "adler"))
+  expect broken_rule(db, :member, it => answer(edit it, "adler", 1)) == ""
+  mark_left(edit db, "adler")
+  expect broken_rule(db, each(:member, :treasurer), it => answer(edit it, "adler", 1))
+    == "a household that has left doesn't pledge"
+}
+
+test "a household doesn't leave while it has a pledge in the open round" {
+  expect broken_rule(open_state(), :treasurer, it => mark_left(edit it, "baum")) == ""
+  expect broken_rule(closed_state(), :treasurer, it => mark_left(edit it, "adler")) == ""
+  expect broken_rule(open_state(), :treasurer, it => mark_left(edit it, "adler"))
+    == "a household doesn't leave while it has a pledge in the open round"
+}
+
+test "an answer says who gave it, and when" {
+  rule = "an answer says who gave it, and when"
+  expect broken_rule(open_state(), :member, it => answer(edit it, "adler", 1, by: "bo")) == rule
+  expect broken_rule(open_state(), :member, it => answer(edit it, "adler", 1, at: deadline)) == rule
+}
+
+test "a household that has pledged isn't removed" {
+  db = each(open_state(), closed_state())
+  expect broken_rule(db, :treasurer, it => it.households.remove("baum")) == ""
+  expect broken_rule(db, :treasurer, it => it.households.remove("adler"))
+    == "a household that has pledged isn't removed"
+}
+
+test "a year that has had a round isn't removed" {
+  var db = closed_state()
+  db.years.put(2, Year { budget: budget_of(1) })
+  expect broken_rule(db, :treasurer, it => it.years.remove(2)) == ""
+  expect broken_rule(each(db, closed_state()), :treasurer, it => it.years.remove(1))
+    == "a year that has had a round isn't removed"
 }
 
 test "a round's total is the sum of its pledges" {
