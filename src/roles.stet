@@ -16,4 +16,5 @@ pub fn with_rank(rank: Int) -> Role {
   if rank >= Role.rabbi.rank() { :rabbi } else { :member }
 }
 
+expect Role.all.map(role => role.rank()) == [0, 1, 5]
 expect Role.all.all(role => with_rank(role.rank()) == role)

@@ -1,13 +1,50 @@
 // The tests behind `State.rules`. Each compares the data before a change with the data after it.
 // In `all_changes`, a row is none before it's added and after it's removed.
+//
+// These read the tables for themselves. If they called a helper that the mutations use, one slip in
+// it would change both a mutation and the rule that's meant to catch it.
 import ./roles { Role }
 import ./state { Pledge, Round, RoundId, State }
+
+// ## People, households and years
 
 pub fn setup_is_unchanged(before: State, after: State) -> Bool {
   after.people.all_changes(before.people, (_, _, _) => false)
     and after.households.all_changes(before.households, (_, _, _) => false)
     and after.years.all_changes(before.years, (_, _, _) => false)
 }
+
+pub fn budget_holds_still(before: State, after: State) -> Bool {
+  after.years.all_changes(before.years, (_, _, _) => all_closed(before) and all_closed(after))
+}
+
+pub fn years_with_rounds_stay(before: State, after: State) -> Bool {
+  after.years.all_changes(before.years, (year, _, new_year) => {
+    new_year is not none or after.rounds.all().keys().all(id => id.year != year)
+  })
+}
+
+pub fn earlier_years_stay(before: State, after: State) -> Bool {
+  after.years.all_changes(before.years, (year, _, _) => has_no_year_after(before, year))
+}
+
+pub fn households_with_pledges_stay(before: State, after: State) -> Bool {
+  after.households.all_changes(before.households, (household_id, _, household) => {
+    household is not none or after.pledges.all().keys().all(key => key.1 != household_id)
+  })
+}
+
+pub fn pledgers_do_not_leave(before: State, after: State) -> Bool {
+  after.households.all_changes(before.households, (household_id, _, household) => {
+    household?.has_left != true
+      or not belongs(before, household_id)
+      or after.rounds.all().keys().all(id => {
+        is_closed(after, id) or not after.pledges.has((id, household_id))
+      })
+  })
+}
+
+// ## Rounds
 
 pub fn only_deadlines_close_rounds(before: State, after: State, now: Moment) -> Bool {
   after.rounds.all_changes(before.rounds, (_, old_round, new_round) => {
@@ -28,29 +65,29 @@ pub fn rounds_are_in_turn(before: State, after: State) -> Bool {
   after.rounds.all_changes(before.rounds, (id, old_round, new_round) => {
     round = new_round else return false
     if old_round is some(was) { return round.budget == was.budget }
-    before.open_round() is none
-      and id.year == before.current_year()
-      and before.years.get(id.year)?.budget.total() == round.budget
+    year = before.years.get(id.year) else return false
+    all_closed(before)
+      and after.rounds.all().keys().all(other => is_closed(after, other) == (other != id))
+      and has_no_year_after(before, id.year)
+      and year.budget.lines.sum(line => line.amount) == round.budget
       and (id.number == 1 or follows_a_short_round(before, id, round))
   })
 }
 
 fn follows_a_short_round(before: State, id: RoundId, round: Round) -> Bool {
-  previous = id.previous() else return false
+  previous = round_before(id) else return false
   before.rounds.get(previous)?.outcome is some(outcome) and outcome.totals.pledged < round.budget
 }
 
-pub fn budget_holds_still(before: State, after: State) -> Bool {
-  after.years.all_changes(before.years, (_, _, _) => before.open_round() is none)
-}
+// ## Pledges
 
 // A household that has left is the only one whose pledge is dropped.
 pub fn last_pledges_are_kept(before: State, after: State) -> Bool {
   after.rounds.all_changes(before.rounds, (id, old_round, _) => {
     if old_round is not none { return true }
-    previous = id.previous() else return true
+    previous = round_before(id) else return true
     before.pledges.all().under(previous).keys().all(((_, household_id)) => {
-      after.pledges.has((id, household_id)) or not before.still_belongs(household_id)
+      after.pledges.has((id, household_id)) or not belongs(before, household_id)
     })
   })
 }
@@ -73,9 +110,9 @@ pub fn pledges_are_their_own(before: State, after: State, user_id: Str, rank: In
 }
 
 fn is_carried_over(before: State, id: RoundId, household_id: Str, pledge: Pledge) -> Bool {
-  previous = id.previous() else return false
+  previous = round_before(id) else return false
   not before.rounds.has(id)
-    and before.still_belongs(household_id)
+    and belongs(before, household_id)
     and before.pledges.get((previous, household_id))?.figures == pledge.figures
 }
 
@@ -86,30 +123,26 @@ pub fn answers_are_signed(before: State, after: State, user_id: Str, now: Moment
   })
 }
 
-pub fn years_with_rounds_stay(before: State, after: State) -> Bool {
-  after.years.all_changes(before.years, (year, _, new_year) => {
-    new_year is not none or after.rounds.all().keys().all(id => id.year != year)
-  })
-}
-
-pub fn households_with_pledges_stay(before: State, after: State) -> Bool {
-  after.households.all_changes(before.households, (household_id, _, household) => {
-    household is not none or after.pledges.all().keys().all(key => key.1 != household_id)
-  })
-}
-
 pub fn leavers_do_not_pledge(before: State, after: State) -> Bool {
   after.pledges.all_changes(before.pledges, ((_, household_id), _, _) => {
-    before.still_belongs(household_id)
+    belongs(before, household_id)
   })
 }
 
-pub fn pledgers_do_not_leave(before: State, after: State) -> Bool {
-  after.households.all_changes(before.households, (household_id, _, household) => {
-    household?.has_left != true
-      or not before.still_belongs(household_id)
-      or after.rounds.all().keys().all(id => {
-        after.rounds.get(id)?.outcome is not none or not after.pledges.has((id, household_id))
-      })
-  })
+// ## What the rules read
+
+fn belongs(db: State, household_id: Str) -> Bool {
+  db.households.get(household_id) is some(household) and not household.has_left
+}
+
+fn has_no_year_after(db: State, year: Int) -> Bool {
+  db.years.all().keys().all(other => other <= year)
+}
+
+fn is_closed(db: State, id: RoundId) -> Bool { db.rounds.get(id)?.outcome is not none }
+
+fn all_closed(db: State) -> Bool { db.rounds.all().keys().all(id => is_closed(db, id)) }
+
+fn round_before(id: RoundId) -> RoundId? {
+  if id.number < 2 { none } else { RoundId { ..id, number: id.number - 1 } }
 }

@@ -73,7 +73,15 @@ pub type State {
 pub State is store.Tables
 
 // This is 0 until the first budget has been entered.
-pub fn State.current_year(self) -> Int { @years.size() }
+pub fn State.current_year(self) -> Int {
+  claim every year: Int {
+    if @years.row(year) is not none { year <= result }
+  }
+
+  claim @years.row(result) is not none or (result == 0 and @years.size() == 0)
+
+  @years.all().keys().max() else 0
+}
 
 pub fn State.still_belongs(self, household_id: Str) -> Bool {
   @households.get(household_id)?.has_left == false
@@ -100,10 +108,22 @@ pub fn State.last_outcome(self, year: Int) -> (RoundId, Outcome)? {
   none
 }
 
-// Only the newest round can be open.
+pub fn State.is_open(self, id: RoundId) -> Bool {
+  @rounds.get(id) is some(round) and round.outcome is none
+}
+
 pub fn State.open_round(self) -> RoundId? {
-  id = try @rounds.all().reversed().limit(1).keys().first()
-  if @rounds.get(id)?.outcome is none { id } else { none }
+  claim if result is some(id) {
+    @is_open(id)
+  } else {
+    every id: RoundId { not @is_open(id) }
+  }
+
+  @rounds.all().keys().last_where(id => @is_open(id))
+}
+
+pub fn State.has_open_pledge(self, household_id: Str) -> Bool {
+  @rounds.all().keys().any(id => @is_open(id) and @pledges.has((id, household_id)))
 }
 
 pub fn RoundId.previous(self) -> RoundId? {
@@ -129,6 +149,16 @@ pub State is saved_state.Stored {
   // This runs after every change, whichever mutation or job made it, and nothing is saved if a rule
   // is broken. `stet prove` also shows that no change can break one that has a `proved require`.
   fn rules(before: State, after: State, edit tx: saved_state.Tx) {
+    // The rules don't call the helpers that the mutations do, so a slip in one is caught.
+    claim never uses Budget.total
+    claim never uses Round.takes_answers
+    claim never uses RoundId.previous
+    claim never uses State.current_year
+    claim never uses State.is_open
+    claim never uses State.round_ids
+    claim never uses State.still_belongs
+    claim never uses shares.add_up
+
     State { people: _, households: _, years: _, rounds, pledges } = after
     is_treasurer = tx.role >= Role.treasurer.rank()
 
@@ -187,6 +217,10 @@ pub State is saved_state.Stored {
       rules.years_with_rounds_stay(before, after),
     )
     proved require year_stays
+
+    past_stays =
+      tx.keeps_rule("an earlier year never changes", rules.earlier_years_stay(before, after))
+    proved require past_stays
 
     household_stays = tx.keeps_rule(
       "a household that has pledged isn't removed",

@@ -101,17 +101,48 @@ test "rounds go one at a time, until the budget is covered" {
     it => open_second(edit it, stretching(300), budget: 901),
   ) == rule
 
+  expect broken_rule(closed_state(), :treasurer, it => {
+    open_second(edit it, stretching(300))
+    it.rounds.put(RoundId { year: 1, number: 3 }, Round { budget: 900, closes_at: deadline })
+  }) == rule
+
+  var next_year = closed_state()
+  next_year.years.put(2, Year { budget: budget_of(900) })
+  expect broken_rule(next_year, :treasurer, it => open_second(edit it, stretching(300))) == rule
+
   var covered = closed_state()
   covered.years.put(1, Year { budget: budget_of(300) })
   expect broken_rule(covered, :treasurer, it => open_second(edit it, stretching(300), budget: 300))
     == rule
 }
 
-test "the budget doesn't change during a round" {
-  year = each(1, 2)
-  expect broken_rule(open_state(), :treasurer, it => it.years.put(year, Year {
-    budget: budget_of(1),
-  })) == "the budget doesn't change during a round"
+test "a round isn't closed before anyone could answer it" {
+  var db = closed_state()
+  mark_left(edit db, "adler")
+  totals = Totals { pledged: 0, stretchable: 0 }
+  outcome = Outcome { closed_at: deadline, totals, households: 1 }
+  closed = Round { budget: 900, closes_at: deadline, outcome }
+  expect broken_rule(db, :treasurer, it => it.rounds.put(second, closed))
+    == "rounds go one at a time, until the budget is covered"
+}
+
+test "the budget doesn't change during a round, or as one opens" {
+  (rule, year) = ("the budget doesn't change during a round", each(1, 2))
+  revised = Year { budget: budget_of(1) }
+  expect broken_rule(open_state(), :treasurer, it => it.years.put(year, revised)) == rule
+  expect broken_rule(closed_state(), :treasurer, it => {
+    open_second(edit it, stretching(300))
+    it.years.put(year, revised)
+  }) == rule
+}
+
+test "an earlier year never changes" {
+  var db = closed_state()
+  db.years.put(2, Year { budget: budget_of(900) })
+  revised = Year { budget: budget_of(1) }
+  expect broken_rule(db, :treasurer, it => it.years.put(2, revised)) == ""
+  expect broken_rule(db, :treasurer, it => it.years.put(1, revised))
+    == "an earlier year never changes"
 }
 
 test "a new round keeps every last pledge, just as it was" {
