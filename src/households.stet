@@ -38,9 +38,9 @@ export mutation rename(_: Staff, edit db: State, id: Text, change: Edit<Name>) -
 }
 
 // A household that has left isn't carried into the next round, and its people see nothing more.
-export mutation set_left(_: Staff, edit db: State, id: Text, has_left: Bool) {
+export mutation set_left(staff: Staff, edit db: State, id: Text, has_left: Bool) {
   household = with_id(db, id)
-  if has_left and db.has_open_pledge(id) {
+  if has_left and db.has_open_pledge(staff, id) {
     fail calls.invalid(
       "{household.name} has a pledge in the open round. Wait until that has closed."
     )

@@ -13,6 +13,7 @@ import server/http
 import server/private_rows
 import server/saved_state
 import ./access
+import ./notices
 import ./people
 import ./rounds
 import ./routes
@@ -21,6 +22,9 @@ import ./state { database }
 // Nothing else can look inside a saved pledge. `access.figures` decides who sees one, and the other
 // two only add them up as a round closes.
 claim never uses private_rows.read_as except [access.figures, rounds.close, state.State.rules]
+
+// Whether a household has answered goes only into the mail to its own people.
+claim never uses state.State.standing except [notices.wording]
 
 fn main() {
   system.private_file_modes()  // so that this machine's other users can't read what it saves

@@ -55,7 +55,7 @@ export mutation remind(staff: Staff, edit db: State, edit tx: Tx) -> Int {
 }
 
 fn has_something_to_answer(db: State, user: User, id: RoundId, household_id: Str) -> Bool {
-  pledge = db.pledges.get((id, household_id)) else return true
+  pledge = db.pledge(user, id, household_id) else return true
   pledge.answer is none and pledges.suggestion(db, user, household_id) is not none
 }
 
@@ -95,10 +95,10 @@ fn wording(db: State, notice: Notice, rank: Int, now: Moment) -> (Text, Text)? {
     return ("{title} has closed", "Sign in to see the total, and whether it covers the budget.")
   }
 
-  pledge = db.pledges.get((id, try household_id))
-  if not round.takes_answers(now) or pledge?.answer is not none { return none }
+  standing = db.standing(id, try household_id)
+  if not round.takes_answers(now) or standing is :answered { return none }
   closing = "The round closes in {time_left(round.closes_at - now)}."
-  body: Text = if pledge is none {
+  body: Text = if standing is :no_pledge {
     "Your household can now privately pledge what it's able to give. {closing}"
   } else {
     "Your last pledge stands unless you change it. {closing}"

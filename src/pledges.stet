@@ -1,12 +1,11 @@
 // A household's own pledge: what it has said so far, what's suggested to it, and its answer.
 import calls { Edit }
 import server/backend { Tx, User }
-import server/private_rows { Private }
 import ./access
 import ./account
 import ./shares
 import ./shares { Figures, Suggestion }
-import ./state { Answer, Pledge, RoundId, State }
+import ./state { RoundId, State }
 
 pub data AnsweredBy { name: Text, at: Moment }
 
@@ -37,10 +36,10 @@ export query ours(user: User, db: State) -> OurPledges? {
 }
 
 pub fn in_round(db: State, user: User, id: RoundId, household_id: Str) -> RoundPledge? {
-  pledge = try db.pledges.get((id, household_id))
+  pledge = try db.pledge(user, id, household_id)
   RoundPledge {
     round: id.number,
-    figures: try access.figures(db, user, pledge),
+    figures: pledge.figures,
     answered_by: pledge.answer.map(it => AnsweredBy {
       name: account.name_of(db, it.person_id),
       at: it.at,
@@ -79,11 +78,7 @@ export mutation answer(
   household_id = check_may_answer(db, tx.user_id, tx.role, id, tx.now)
   figures = change.over(in_round(db, user, id, household_id)?.figures)
     else fail calls.invalid("Enter a pledge. It can be $0.")
-  db.pledges.put((id, household_id), Pledge {
-    figures: Private(household_id, figures),
-    answer: Answer { person_id: tx.user_id, at: tx.now },
-  })
-
+  db.save_answer(tx, id, household_id, figures)
   figures
 }
 

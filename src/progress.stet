@@ -69,7 +69,7 @@ fn of_year(db: State, year: Int) -> Progress? {
     closed,
     pledged,
     gap: shares.gap(budget.total(), pledged),
-    answered: if stage is :open(round) { answers_in(db, round.id()) } else { 0 },
+    answered: if stage is :open(round) { db.answers_in(round.id()) } else { 0 },
     households: db.household_count(),
     stage,
   }
@@ -95,11 +95,7 @@ fn closed_round(db: State, id: RoundId) -> ClosedRound? {
     budget: round.budget,
     pledged: outcome.totals.pledged,
     gap: shares.gap(round.budget, outcome.totals.pledged),
-    answered: answers_in(db, id),
+    answered: db.answers_in(id),
     households: outcome.households,
   }
-}
-
-fn answers_in(db: State, id: RoundId) -> Int {
-  db.pledges.all().under(id).values().count(pledge => pledge.answer is not none)
 }

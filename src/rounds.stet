@@ -2,12 +2,10 @@
 import calls { Seen }
 import server/backend { Staff, Tx }
 import server/jobs
-import server/private_rows
 import ./budget
 import ./notices
 import ./progress { NextRound, OpenRound }
-import ./shares
-import ./state { database, Outcome, Pledge, Round, RoundId, State }
+import ./state { database, Outcome, Round, RoundId, State }
 
 export mutation open(
   _: Staff,
@@ -26,25 +24,9 @@ export mutation open(
     fail calls.invalid("Add some households before you open a round.")
   }
 
-  begin(edit db, next.id(), Round { budget: next.budget, closes_at })
+  db.rounds.insert(next.id(), Round { budget: next.budget, closes_at })
+  db.carry_pledges_into(next.id())
   notices.queue(edit tx, :opened, next.id(), db.people.all().keys())
-}
-
-// Copies each household's last pledge into the new round, where it stands unless they answer.
-fn begin(edit db: State, id: RoundId, round: Round) {
-  db.rounds.insert(id, round)
-  previous = id.previous() else return
-  keys = db.pledges.all().under(previous).keys()
-  for done, (_, household_id) in keys {
-    invariant every i in 0..done {
-      if db.still_belongs(keys[i].1) { db.pledges.row((id, keys[i].1)) is not none }
-    }
-
-    last = db.pledges.get((previous, household_id)) else panic("its key was just listed")
-    if db.still_belongs(household_id) {
-      db.pledges.put((id, household_id), Pledge { figures: last.figures, answer: none })
-    }
-  }
 }
 
 export mutation move_deadline(
@@ -77,14 +59,9 @@ fn close_if_due(edit db: State, edit tx: Tx, id: RoundId) {
 pub fn close(edit db: State, edit tx: Tx, id: RoundId) {
   round = db.rounds.get(id) else return
   if round.outcome is not none { return }
-  figures = db.pledges.all().under(id).values().map(pledge => {
-    copy (pledge.figures.read(private_rows.read_as(pledge.figures.owner))
-      else panic("that's its owner"))
-  })
-
   outcome = Outcome {
     closed_at: min(tx.now, round.closes_at),
-    totals: shares.add_up(figures),
+    totals: db.add_up_pledges(id),
     households: db.household_count(),
   }
 

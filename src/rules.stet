@@ -3,38 +3,37 @@
 //
 // These read the tables for themselves. If they called a helper that the mutations use, one slip in
 // it would change both a mutation and the rule that's meant to catch it.
-import ./roles { Role }
-import ./state { Pledge, Round, RoundId, State }
+part of state
 
 // ## People, households and years
 
-pub fn setup_is_unchanged(before: State, after: State) -> Bool {
+fn setup_is_unchanged(before: State, after: State) -> Bool {
   after.people.all_changes(before.people, (_, _, _) => false)
     and after.households.all_changes(before.households, (_, _, _) => false)
     and after.years.all_changes(before.years, (_, _, _) => false)
 }
 
-pub fn budget_holds_still(before: State, after: State) -> Bool {
+fn budget_holds_still(before: State, after: State) -> Bool {
   after.years.all_changes(before.years, (_, _, _) => all_closed(before) and all_closed(after))
 }
 
-pub fn years_with_rounds_stay(before: State, after: State) -> Bool {
+fn years_with_rounds_stay(before: State, after: State) -> Bool {
   after.years.all_changes(before.years, (year, _, new_year) => {
     new_year is not none or after.rounds.all().keys().all(id => id.year != year)
   })
 }
 
-pub fn earlier_years_stay(before: State, after: State) -> Bool {
+fn earlier_years_stay(before: State, after: State) -> Bool {
   after.years.all_changes(before.years, (year, _, _) => has_no_year_after(before, year))
 }
 
-pub fn households_with_pledges_stay(before: State, after: State) -> Bool {
+fn households_with_pledges_stay(before: State, after: State) -> Bool {
   after.households.all_changes(before.households, (household_id, _, household) => {
     household is not none or after.pledges.all().keys().all(key => key.1 != household_id)
   })
 }
 
-pub fn pledgers_do_not_leave(before: State, after: State) -> Bool {
+fn pledgers_do_not_leave(before: State, after: State) -> Bool {
   after.households.all_changes(before.households, (household_id, _, household) => {
     household?.has_left != true
       or not belongs(before, household_id)
@@ -46,7 +45,7 @@ pub fn pledgers_do_not_leave(before: State, after: State) -> Bool {
 
 // ## Rounds
 
-pub fn only_deadlines_close_rounds(before: State, after: State, now: Moment) -> Bool {
+fn only_deadlines_close_rounds(before: State, after: State, now: Moment) -> Bool {
   after.rounds.all_changes(before.rounds, (_, old_round, new_round) => {
     (some(was), some(closed)) = (old_round, new_round) else return false
     now >= was.closes_at and closed == Round { ..was, outcome: closed.outcome }
@@ -54,14 +53,14 @@ pub fn only_deadlines_close_rounds(before: State, after: State, now: Moment) -> 
 }
 
 // A deadline that has passed can't be moved either, since that would let a late change in.
-pub fn closed_rounds_stay(before: State, after: State, now: Moment) -> Bool {
+fn closed_rounds_stay(before: State, after: State, now: Moment) -> Bool {
   after.rounds.all_changes(before.rounds, (_, old_round, new_round) => {
     was = old_round else return true
     was.outcome is none and (now < was.closes_at or new_round?.closes_at == was.closes_at)
   })
 }
 
-pub fn rounds_are_in_turn(before: State, after: State) -> Bool {
+fn rounds_are_in_turn(before: State, after: State) -> Bool {
   after.rounds.all_changes(before.rounds, (id, old_round, new_round) => {
     round = new_round else return false
     if old_round is some(was) { return round.budget == was.budget }
@@ -82,7 +81,7 @@ fn follows_a_short_round(before: State, id: RoundId, round: Round) -> Bool {
 // ## Pledges
 
 // A household that has left is the only one whose pledge is dropped.
-pub fn last_pledges_are_kept(before: State, after: State) -> Bool {
+fn last_pledges_are_kept(before: State, after: State) -> Bool {
   after.rounds.all_changes(before.rounds, (id, old_round, _) => {
     if old_round is not none { return true }
     previous = round_before(id) else return true
@@ -92,14 +91,14 @@ pub fn last_pledges_are_kept(before: State, after: State) -> Bool {
   })
 }
 
-pub fn pledges_are_in_time(before: State, after: State, now: Moment) -> Bool {
+fn pledges_are_in_time(before: State, after: State, now: Moment) -> Bool {
   after.pledges.all_changes(before.pledges, ((id, _), _, _) => {
     after.rounds.get(id) is some(round) and round.outcome is none and now < round.closes_at
   })
 }
 
 // Each change is a household's own answer, or an exact copy of its last one in a new round.
-pub fn pledges_are_their_own(before: State, after: State, user_id: Str, rank: Int) -> Bool {
+fn pledges_are_their_own(before: State, after: State, user_id: Str, rank: Int) -> Bool {
   after.pledges.all_changes(before.pledges, ((id, household_id), _, new_pledge) => {
     pledge = new_pledge else return false
     if pledge.answer is none { return is_carried_over(before, id, household_id, pledge) }
@@ -116,14 +115,14 @@ fn is_carried_over(before: State, id: RoundId, household_id: Str, pledge: Pledge
     and before.pledges.get((previous, household_id))?.figures == pledge.figures
 }
 
-pub fn answers_are_signed(before: State, after: State, user_id: Str, now: Moment) -> Bool {
+fn answers_are_signed(before: State, after: State, user_id: Str, now: Moment) -> Bool {
   after.pledges.all_changes(before.pledges, (_, _, pledge) => {
     answer = pledge?.answer else return true
     answer.person_id == user_id and answer.at == now
   })
 }
 
-pub fn leavers_do_not_pledge(before: State, after: State) -> Bool {
+fn leavers_do_not_pledge(before: State, after: State) -> Bool {
   after.pledges.all_changes(before.pledges, ((_, household_id), _, _) => {
     belongs(before, household_id)
   })

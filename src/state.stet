@@ -1,12 +1,15 @@
 // What the server saves. Rows are held in memory, and each change is synced to a log on disk before
 // the reply is sent.
+part rules, saved_pledges
+
+import server/backend { Staff, User }
 import server/members
 import server/private_rows { Private }
-import server/saved_state
+import server/saved_state { Tx }
 import server/store
 import ../share/money { Budget, Dollars }
+import ./access
 import ./roles { Role }
-import ./rules
 import ./shares { Figures, Totals }
 
 // A form shows the message that follows each `where`.
@@ -61,13 +64,23 @@ pub data Pledge { figures: Private<Figures>, answer: Answer? }
 
 pub data Answer { person_id: Text, at: Moment }
 
+pub data PledgeIndexes { answered: store.Index<RoundId> }
+
+pub PledgeIndexes is store.Indexes<(RoundId, Text), Pledge> {
+  fn add_keys(edit self, key: (RoundId, Text), pledge: Pledge) {
+    if pledge.answer is not none { @answered.add(key.0) }
+  }
+}
+
 pub type State {
   // By account id.
   pub people: store.Table<Text, Person, store.InMemory, PersonIndexes> = store.Table(),
   pub households: store.Table<Text, Household> = store.Table(),  // by id
   pub years: store.Table<Int, Year> = store.Table(),             // by number, counting from 1
   pub rounds: store.Table<RoundId, Round, store.InMemory, RoundIndexes> = store.Table(),
-  pub pledges: store.Table<(RoundId, Text), Pledge> = store.Table(),  // by round and household
+
+  // By round and household. Other modules go through saved_pledges.stet.
+  pledges: store.Table<(RoundId, Text), Pledge, store.InMemory, PledgeIndexes> = store.Table(),
 }
 
 pub State is store.Tables
@@ -122,10 +135,6 @@ pub fn State.open_round(self) -> RoundId? {
   @rounds.all().keys().last_where(id => @is_open(id))
 }
 
-pub fn State.has_open_pledge(self, household_id: Str) -> Bool {
-  @rounds.all().keys().any(id => @is_open(id) and @pledges.has((id, household_id)))
-}
-
 pub fn RoundId.previous(self) -> RoundId? {
   if @number > 1 { RoundId { year: @year, number: @number - 1 } } else { none }
 }
@@ -148,7 +157,7 @@ pub State is saved_state.Stored {
 
   // This runs after every change, whichever mutation or job made it, and nothing is saved if a rule
   // is broken. `stet prove` also shows that no change can break one that has a `proved require`.
-  fn rules(before: State, after: State, edit tx: saved_state.Tx) {
+  fn rules(before: State, after: State, edit tx: Tx) {
     // The rules don't call the helpers that the mutations do, so a slip in one is caught.
     claim never uses Budget.total
     claim never uses Round.takes_answers
@@ -164,79 +173,73 @@ pub State is saved_state.Stored {
 
     own_setup = tx.keeps_rule(
       "only the treasurer changes people, households and budgets",
-      is_treasurer or rules.setup_is_unchanged(before, after),
+      is_treasurer or setup_is_unchanged(before, after),
     )
     proved require own_setup
 
     own_rounds = tx.keeps_rule(
       "only the treasurer or the deadline changes a round",
-      is_treasurer or rules.only_deadlines_close_rounds(before, after, tx.now),
+      is_treasurer or only_deadlines_close_rounds(before, after, tx.now),
     )
     proved require own_rounds
 
     in_turn = tx.keeps_rule(
       "rounds go one at a time, until the budget is covered",
-      rules.rounds_are_in_turn(before, after),
+      rounds_are_in_turn(before, after),
     )
     proved require in_turn
 
-    steady = tx.keeps_rule(
-      "the budget doesn't change during a round",
-      rules.budget_holds_still(before, after),
-    )
+    steady =
+      tx.keeps_rule("the budget doesn't change during a round", budget_holds_still(before, after))
     proved require steady
 
-    all_kept = tx.keeps_rule(
-      "a new round keeps every last pledge",
-      rules.last_pledges_are_kept(before, after),
-    )
+    all_kept =
+      tx.keeps_rule("a new round keeps every last pledge", last_pledges_are_kept(before, after))
     proved require all_kept
 
     stays_closed =
-      tx.keeps_rule("a closed round never changes", rules.closed_rounds_stay(before, after, tx.now))
+      tx.keeps_rule("a closed round never changes", closed_rounds_stay(before, after, tx.now))
     proved require stays_closed
 
-    in_time =
-      tx.keeps_rule("a late change is refused", rules.pledges_are_in_time(before, after, tx.now))
+    in_time = tx.keeps_rule("a late change is refused", pledges_are_in_time(before, after, tx.now))
     proved require in_time
 
     own_pledge = tx.keeps_rule(
       "only a household changes its pledge",
-      rules.pledges_are_their_own(before, after, tx.user_id, tx.role),
+      pledges_are_their_own(before, after, tx.user_id, tx.role),
     )
     proved require own_pledge
 
     signed = tx.keeps_rule(
       "an answer says who gave it, and when",
-      rules.answers_are_signed(before, after, tx.user_id, tx.now),
+      answers_are_signed(before, after, tx.user_id, tx.now),
     )
     proved require signed
 
     year_stays = tx.keeps_rule(
       "a year that has had a round isn't removed",
-      rules.years_with_rounds_stay(before, after),
+      years_with_rounds_stay(before, after),
     )
     proved require year_stays
 
-    past_stays =
-      tx.keeps_rule("an earlier year never changes", rules.earlier_years_stay(before, after))
+    past_stays = tx.keeps_rule("an earlier year never changes", earlier_years_stay(before, after))
     proved require past_stays
 
     household_stays = tx.keeps_rule(
       "a household that has pledged isn't removed",
-      rules.households_with_pledges_stay(before, after),
+      households_with_pledges_stay(before, after),
     )
     proved require household_stays
 
     no_leavers = tx.keeps_rule(
       "a household that has left doesn't pledge",
-      rules.leavers_do_not_pledge(before, after),
+      leavers_do_not_pledge(before, after),
     )
     proved require no_leavers
 
     sees_it_out = tx.keeps_rule(
       "a household doesn't leave while it has a pledge in the open round",
-      rules.pledgers_do_not_leave(before, after),
+      pledgers_do_not_leave(before, after),
     )
     proved require sees_it_out
 

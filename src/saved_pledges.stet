@@ -1,0 +1,61 @@
+// The only ways to the table of pledges. `Private` hides a pledge's figures, but not who answered
+// or when, and in a first round the keys alone say which households have. So the table is private
+// too, and keep handlers out of this module.
+part of state
+
+// What a household said in a round. `answer` is none if that was kept from the round before.
+pub data Said { figures: Figures, answer: Answer? }
+
+// Returns none if there's no such pledge, or if it isn't for this person to see.
+pub fn State.pledge(self, user: User, id: RoundId, household_id: Str) -> Said? {
+  pledge = try @pledges.get((id, household_id))
+  Said { figures: try access.figures(self, user, pledge), answer: pledge.answer }
+}
+
+// Everyone may know this.
+pub fn State.answers_in(self, id: RoundId) -> Int { @pledges.count_by(it => it.answered, id) }
+
+pub fn State.has_open_pledge(self, _: Staff, household_id: Str) -> Bool {
+  @rounds.all().keys().any(id => @is_open(id) and @pledges.has((id, household_id)))
+}
+
+pub type Standing = no_pledge | kept | answered
+
+// This is only for the mail to a household's own people (see main.stet).
+pub fn State.standing(self, id: RoundId, household_id: Str) -> Standing {
+  pledge = @pledges.get((id, household_id)) else return :no_pledge
+  if pledge.answer is none { :kept } else { :answered }
+}
+
+// This is only for closing a round (see main.stet).
+pub fn State.add_up_pledges(self, id: RoundId) -> Totals {
+  shares.add_up(@pledges.all().under(id).values().map(look_inside))
+}
+
+fn look_inside(pledge: Pledge) -> Figures {
+  copy (pledge.figures.read(private_rows.read_as(pledge.figures.owner))
+    else panic("that's its owner"))
+}
+
+pub fn State.save_answer(edit self, tx: Tx, id: RoundId, household_id: Str, figures: Figures) {
+  @pledges.put((id, household_id), Pledge {
+    figures: Private(household_id, figures),
+    answer: Answer { person_id: tx.user_id, at: tx.now },
+  })
+}
+
+// Copies each household's last pledge into a new round, where it stands unless they answer.
+pub fn State.carry_pledges_into(edit self, id: RoundId) {
+  previous = id.previous() else return
+  keys = @pledges.all().under(previous).keys()
+  for done, (_, household_id) in keys {
+    invariant every i in 0..done {
+      if @still_belongs(keys[i].1) { @pledges.row((id, keys[i].1)) is not none }
+    }
+
+    last = @pledges.get((previous, household_id)) else panic("its key was just listed")
+    if @still_belongs(household_id) {
+      @pledges.put((id, household_id), Pledge { figures: last.figures, answer: none })
+    }
+  }
+}
