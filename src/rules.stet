@@ -78,6 +78,23 @@ fn follows_a_short_round(before: State, id: RoundId, round: Round) -> Bool {
   before.rounds.get(previous)?.outcome is some(outcome) and outcome.totals.pledged < round.budget
 }
 
+fn totals_add_up(before: State, after: State) -> Bool {
+  after.rounds.all_changes(before.rounds, (id, _, round) => {
+    totals = round?.outcome?.totals else return true
+    counted = after.pledges.all().under(id).values()
+    totals.pledged == counted.sum(pledged_in) and totals.stretchable == counted.sum(stretchable_in)
+  })
+}
+
+fn pledged_in(pledge: Pledge) -> Int {
+  pledge.figures.read(private_rows.read_as(pledge.figures.owner))?.amount else 0
+}
+
+fn stretchable_in(pledge: Pledge) -> Int {
+  figures = pledge.figures.read(private_rows.read_as(pledge.figures.owner))
+  if figures?.stretch == :can_stretch { pledged_in(pledge) } else { 0 }
+}
+
 // ## Pledges
 
 // A household that has left is the only one whose pledge is dropped.

@@ -48,6 +48,9 @@ pub fn State.standing(self, id: RoundId, household_id: Str) -> Standing {
 
 // This is only for closing a round (see main.stet).
 pub fn State.add_up_pledges(self, id: RoundId) -> Totals {
+  claim result.pledged == @pledges.all().under(id).values().sum(pledged_in)
+  claim result.stretchable == @pledges.all().under(id).values().sum(stretchable_in)
+
   shares.add_up(@pledges.all().under(id).values().map(look_inside))
 }
 

@@ -168,7 +168,7 @@ pub State is saved_state.Stored {
     claim never uses State.still_belongs
     claim never uses shares.add_up
 
-    State { people: _, households: _, years: _, rounds, pledges } = after
+    State { people: _, households: _, years: _, rounds: _, pledges: _ } = after
     is_treasurer = tx.role >= Role.treasurer.rank()
 
     own_setup = tx.keeps_rule(
@@ -243,19 +243,8 @@ pub State is saved_state.Stored {
     )
     proved require sees_it_out
 
-    // This one is written here because it has to look inside the pledges (see main.stet).
-    totals_add_up = rounds.all_changes(before.rounds, (id, _, round) => {
-      totals = round?.outcome?.totals else return true
-      var pledged = 0, stretchable = 0
-      for pledge in pledges.all().under(id).values() {
-        figures = pledge.figures.read(private_rows.read_as(pledge.figures.owner)) else return false
-        pledged += figures.amount
-        if figures.stretch is :can_stretch { stretchable += figures.amount }
-      }
-
-      totals.pledged == pledged and totals.stretchable == stretchable
-    })
-
-    tx.guard_rule("a round's total is the sum of its pledges", totals_add_up)
+    adds_up =
+      tx.keeps_rule("a round's total is the sum of its pledges", totals_add_up(before, after))
+    proved require adds_up
   }
 }

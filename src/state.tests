@@ -229,3 +229,13 @@ test "a round's total is the sum of its pledges" {
   expect broken_rule(open_state(), :treasurer, it => close(edit it, pledged, stretchable))
     == "a round's total is the sum of its pledges"
 }
+
+test "a total has only its own round's pledges, and only some of them can stretch" {
+  var db = open_state()
+  db.pledges.put((first, "baum"), Pledge { figures: Private("baum", at_limit(200)), answer: none })
+  db.pledges.put((second, "baum"), Pledge { figures: Private("baum", stretching(9)), answer: none })
+  expect broken_rule(db, :treasurer, it => close(edit it, 500, 300)) == ""
+  (pledged, stretchable) = each((300, 300), (500, 500), (500, 200), (509, 309))
+  expect broken_rule(db, :treasurer, it => close(edit it, pledged, stretchable))
+    == "a round's total is the sum of its pledges"
+}
