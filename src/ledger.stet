@@ -36,12 +36,21 @@ pub data Ledger {
 // This is the current year's newest round unless another is named, and none if there's no such
 // round.
 export query of_round(staff: Staff, db: State, year: Int?, round: Size?) -> Ledger? {
+  claim if succeeds and result is some(shown) {
+    every row in shown.entries {
+      if pledges.has_said_no(db, row.id) { row.suggested is none }
+    }
+  }
+
   chosen_year = year else db.current_year()
   number = round else db.round_ids(chosen_year).size
   ledger(db, User.of_staff(staff), RoundId { year: chosen_year, number })
 }
 
 fn ledger(db: State, user: User, id: RoundId) -> Ledger? {
+  // An open round has no outcome, and so no total.
+  claim if result is some(shown) { shown.total == db.rounds.row(id)?.outcome?.totals.pledged }
+
   round = try db.rounds.get(id)
   Ledger {
     year: id.year,
@@ -57,7 +66,17 @@ fn ledger(db: State, user: User, id: RoundId) -> Ledger? {
 
 // Only the newest round has suggestions, and lists the households that have yet to pledge.
 fn entry(db: State, user: User, id: RoundId, household_id: Str) -> Entry? {
-  is_live = db.round_ids(db.current_year()).last() == id and db.still_belongs(household_id)
+  claim if result is some(row) {
+    row.id == household_id and row.amount == db.visible_figures(user, id, household_id)?.amount
+  }
+
+  claim if id.year == db.current_year() and db.is_newest(id) and db.still_belongs(household_id) {
+    result?.suggested == pledges.suggestion(db, user, household_id)?.amount
+  }
+
+  claim if pledges.has_said_no(db, household_id) { result?.suggested is none }
+
+  is_live = db.newest_round(db.current_year()) == id and db.still_belongs(household_id)
   pledge = pledges.in_round(db, user, id, household_id)
   if pledge is none and not is_live { return none }
   Entry {

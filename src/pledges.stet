@@ -23,6 +23,17 @@ pub data OurPledges {
 
 // This is none for someone who has no household.
 export query ours(user: User, db: State) -> OurPledges? {
+  claim every id: Text {
+    if access.answers_for(db, user.id, user.role, id) {
+      succeeds
+        and result is some(shown)
+        and shown.suggestion == suggestion(db, user, id)
+        and shown.latest == newest_in_year(db, user, db.current_year(), id)
+    }
+  }
+
+  claim if succeeds and access.household_of(db, user.id, user.role) is none { result is none }
+
   household_id = try access.viewer(db, user).household_id
   year = db.current_year()
   OurPledges {
@@ -48,12 +59,29 @@ pub fn in_round(db: State, user: User, id: RoundId, household_id: Str) -> RoundP
 }
 
 pub fn newest_in_year(db: State, user: User, year: Int, household_id: Str) -> RoundPledge? {
-  in_round(db, user, try db.round_ids(year).last(), household_id)
+  claim every id: RoundId {
+    if id.year == year and db.is_newest(id) {
+      result?.figures == db.visible_figures(user, id, household_id)
+    }
+  }
+
+  in_round(db, user, try db.newest_round(year), household_id)
 }
 
 // What's suggested to a household now. It comes from the last closed round, so nothing that other
 // households say in the open one can move it.
 pub fn suggestion(db: State, user: User, household_id: Str) -> Suggestion? {
+  spec this_year = db.current_year()
+  claim if has_said_no(db, household_id) { result is none }
+  claim result is none or any id: RoundId { id.year == this_year and db.is_last_closed(id) }
+  claim every closed: RoundId, newest: RoundId {
+    if closed.year == newest.year == this_year
+        and db.is_last_closed(closed)
+        and db.is_newest(newest) {
+      result == share_of_gap(db, user, household_id, closed, newest)
+    }
+  }
+
   year = db.current_year()
   (closed_id, outcome) = try db.last_outcome(year)
   shares.suggestion(
@@ -61,6 +89,36 @@ pub fn suggestion(db: State, user: User, household_id: Str) -> Suggestion? {
     (try newest_in_year(db, user, year, household_id)).figures.stretch,
     (try db.years.get(year)).budget.total(),
     outcome.totals,
+  )
+}
+
+// The last thing that the household has said this year is that it can't stretch.
+pub spec fn has_said_no(db: State, household_id: Str) -> Bool {
+  any id: RoundId {
+    id.year == db.current_year()
+      and db.rounds.row(id) is not none
+      and db.saved_figures(id, household_id)?.stretch == :cannot_stretch
+      and every later: RoundId {
+        if later.year == id.year and later.number > id.number {
+          db.saved_figures(later, household_id)?.stretch != :can_stretch
+        }
+      }
+  }
+}
+
+// The claims in shares.stet say what this comes to.
+spec fn share_of_gap(
+  db: State,
+  user: User,
+  household_id: Str,
+  closed: RoundId,
+  newest: RoundId,
+) -> Suggestion? {
+  shares.suggestion(
+    counted: try db.visible_figures(user, closed, household_id),
+    stretch_now: (try db.visible_figures(user, newest, household_id)).stretch,
+    budget: (try db.years.row(closed.year)).budget.lines.sum(line => line.amount),
+    totals: (try db.rounds.row(closed)?.outcome).totals,
   )
 }
 

@@ -12,6 +12,12 @@ pub spec fn State.saved_figures(self, id: RoundId, household_id: Str) -> Figures
   (try @saved_pledge(id, household_id)).inside()
 }
 
+// A pledge's owner is the household that it's saved under, by `pledges_are_their_own`.
+pub spec fn State.visible_figures(self, user: User, id: RoundId, household_id: Str) -> Figures? {
+  pledge = try @saved_pledge(id, household_id)
+  if access.may_see(self, user, pledge.figures.owner) { pledge.inside() } else { none }
+}
+
 pub spec fn Pledge.inside(self) -> Figures? { @figures.read(private_rows.read_as(@figures.owner)) }
 
 // What a household said in a round. `answer` is none if that was kept from the round before.
@@ -19,13 +25,8 @@ pub data Said { figures: Figures, answer: Answer? }
 
 // Returns none if there's no such pledge, or if it isn't for this person to see.
 pub fn State.pledge(self, user: User, id: RoundId, household_id: Str) -> Said? {
-  claim (result is not none)
-    == (@saved_pledge(id, household_id) is some(saved)
-      and access.may_see(self, user, saved.figures.owner))
-  claim if result is some(said) {
-    @saved_figures(id, household_id) == said.figures
-      and @saved_pledge(id, household_id)?.answer == said.answer
-  }
+  claim result?.figures == @visible_figures(user, id, household_id)
+  claim if result is some(said) { @saved_pledge(id, household_id)?.answer == said.answer }
 
   pledge = try @pledges.get((id, household_id))
   Said { figures: try access.figures(self, user, pledge), answer: pledge.answer }

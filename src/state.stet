@@ -109,16 +109,50 @@ pub fn State.people_in(self, household_id: Str) -> List<Text> {
 }
 
 pub fn State.round_ids(self, year: Int) -> List<RoundId> {
+  claim every id: RoundId {
+    result.has(id) == (id.year == year and @rounds.row(id) is not none)
+  }
+
   @rounds.all().keys().filter(id => id.year == year)
+}
+
+// The year's newest round, which may be open.
+pub fn State.newest_round(self, year: Int) -> RoundId? {
+  claim every id: RoundId { (result == id) == (id.year == year and @is_newest(id)) }
+  claim if result is none {
+    every id: RoundId { id.year != year or @rounds.row(id) is none }
+  }
+
+  @round_ids(year).max_by(id => id.number)
+}
+
+pub spec fn State.is_newest(self, id: RoundId) -> Bool {
+  @rounds.row(id) is not none and every other: RoundId {
+    if other.year == id.year and other.number > id.number { @rounds.row(other) is none }
+  }
 }
 
 // The year's last closed round, and what came of it.
 pub fn State.last_outcome(self, year: Int) -> (RoundId, Outcome)? {
-  for id in @round_ids(year).reversed() {
-    if @rounds.get(id)?.outcome is some(outcome) { return (id, outcome) }
+  claim every id: RoundId {
+    (result?.0 == id) == (id.year == year and @is_last_closed(id))
   }
 
-  none
+  claim if result is some((id, outcome)) {
+    @rounds.row(id)?.outcome == outcome
+  } else {
+    every id: RoundId { id.year != year or @rounds.row(id)?.outcome is none }
+  }
+
+  closed = @round_ids(year).filter(id => @rounds.get(id)?.outcome is not none)
+  last = try closed.max_by(id => id.number)
+  (last, try @rounds.get(last)?.outcome)
+}
+
+pub spec fn State.is_last_closed(self, id: RoundId) -> Bool {
+  @rounds.row(id)?.outcome is not none and every other: RoundId {
+    if other.year == id.year and other.number > id.number { @rounds.row(other)?.outcome is none }
+  }
 }
 
 pub fn State.is_open(self, id: RoundId) -> Bool {
