@@ -19,11 +19,11 @@ import ./rounds
 import ./routes
 import ./state { database }
 
-// Nothing else can look inside a saved pledge. `access.figures` decides who sees one, and the other
-// two only add them up as a round closes.
-claim never uses private_rows.read_as except [access.figures, rounds.close, state.State.rules]
+// Nothing else can look inside a saved pledge. `access.figures` decides who sees one, `standing`
+// tells only whether it can stretch, and the other two add them up as a round closes.
+claim never uses private_rows.read_as except [access.figures, state.State.standing, rounds.close, state.State.rules]
 
-// Whether a household has answered goes only into the mail to its own people.
+// How a household stands goes only into the mail to its own people.
 claim never uses state.State.standing except [notices.wording]
 
 fn main() {

@@ -55,6 +55,11 @@ export mutation remind(staff: Staff, edit db: State, edit tx: Tx) -> Int {
 }
 
 fn has_something_to_answer(db: State, user: User, id: RoundId, household_id: Str) -> Bool {
+  claim if db.visible_figures(user, id, household_id) is not none
+      and pledges.has_said_no(db, household_id) {
+    not result
+  }
+
   pledge = db.pledge(user, id, household_id) else return true
   pledge.answer is none and pledges.suggestion(db, user, household_id) is not none
 }
@@ -86,6 +91,16 @@ fn can_sign_in(account: members.Member) -> Bool { not account.disabled and not a
 // Returns the subject and the text, or none if the notice isn't for this person. That's decided as
 // it's sent, since a mail that was held up may no longer be true.
 fn wording(db: State, notice: Notice, rank: Int, now: Moment) -> (Text, Text)? {
+  // Whoever it was queued for, a reminder never reaches a household that can't stretch.
+  claim every household: Text {
+    if notice.topic is :reminder
+        and result is not none
+        and access.answers_for(db, notice.person_id, rank, household) {
+      db.saved_figures(RoundId { year: notice.year, number: notice.round }, household)?.stretch
+        != :cannot_stretch
+    }
+  }
+
   id = RoundId { year: notice.year, number: notice.round }
   round = try db.rounds.get(id)
   title = "Round {id.number} of the dues for {(try db.years.get(id.year)).budget.name}"
@@ -97,6 +112,7 @@ fn wording(db: State, notice: Notice, rank: Int, now: Moment) -> (Text, Text)? {
 
   standing = db.standing(id, try household_id)
   if not round.takes_answers(now) or standing is :answered { return none }
+  if notice.topic is :reminder and standing is :kept(:cannot_stretch) { return none }
   closing = "The round closes in {time_left(round.closes_at - now)}."
   body: Text = if standing is :no_pledge {
     "Your household can now privately pledge what it's able to give. {closing}"

@@ -1,13 +1,14 @@
+import calls { Edit }
 import test_tabs { css }
 import server/scenarios { Checkpoint, checkpoint, last_as_reply, set_peer, wait }
 import ./account { treasurer }
 import ./main { play }
 import ./notices
-import ./people { invited }
+import ./people { Profile, invited, listed }
 import ./pledges { pledge, three_pledges }
 import ./rounds { close_round, open_round }
 import ./shares { at_limit, stretching }
-import ./households
+import ./households { household_id }
 
 with scenarios
 
@@ -84,6 +85,43 @@ test "a reminder that's held up isn't sent to a household that has since said it
     set_peer("smtp", :ok)
     wait(15m)
     expect mailed(since) == ["cy"]
+  })
+}
+
+test "a reminder that's held up doesn't follow someone into a household that can't stretch" {
+  play(() => {
+    _ = three_pledges()
+    close_round()
+    open_round()
+    wait(1m)
+    set_peer("smtp", :down)
+    expect treasurer().send(Server.notices.remind()) == 2
+    (ann, moved) = (listed("ann"), Profile { name: "ann", household_id: household_id("bo") })
+    _ = treasurer().send(Server.people.update(ann.id, Edit.of(ann.profile, moved)))
+    wait(1m)
+    since = checkpoint()
+    set_peer("smtp", :ok)
+    wait(15m)
+    expect mailed(since) == ["cy"]
+  })
+}
+
+test "no mail has a figure in it" {
+  play(() => {
+    since = checkpoint()
+    _ = three_pledges()
+    close_round()
+    open_round()
+    expect treasurer().send(Server.notices.remind()) == 2
+    wait(1m)
+    mails = since.outgoing_calls("MAIL").filter(mail => not mail.contains("/reset#"))
+    texts = mails.map(mail => "{mail.header("subject")} {mail.body}")
+    for ending in ["is open", "is still open", "has closed"] {
+      expect texts.any(text => text.contains(ending))
+    }
+
+    // The budget, the total, the gap, and every pledge and suggestion end in "00".
+    expect texts.filter(text => text.contains("00") or text.contains("$")) == []
   })
 }
 

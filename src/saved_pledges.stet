@@ -39,12 +39,12 @@ pub fn State.has_open_pledge(self, _: Staff, household_id: Str) -> Bool {
   @rounds.all().keys().any(id => @is_open(id) and @pledges.has((id, household_id)))
 }
 
-pub type Standing = no_pledge | kept | answered
+pub type Standing = no_pledge | kept(Stretch) | answered
 
 // This is only for the mail to a household's own people (see main.stet).
 pub fn State.standing(self, id: RoundId, household_id: Str) -> Standing {
   pledge = @pledges.get((id, household_id)) else return :no_pledge
-  if pledge.answer is none { :kept } else { :answered }
+  if pledge.answer is none { :kept(look_inside(pledge).stretch) } else { :answered }
 }
 
 // This is only for closing a round (see main.stet).

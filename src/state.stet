@@ -10,7 +10,7 @@ import server/store
 import ../share/money { Budget, Dollars }
 import ./access
 import ./roles { Role }
-import ./shares { Figures, Totals }
+import ./shares { Figures, Stretch, Totals }
 
 // A form shows the message that follows each `where`.
 pub type Name = Text
