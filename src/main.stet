@@ -21,7 +21,12 @@ import ./state { database }
 
 // Nothing else can look inside a saved pledge. `access.figures` decides who sees one, `standing`
 // tells only whether it can stretch, and the other two add them up as a round closes.
-claim never uses private_rows.read_as except [access.figures, state.State.standing, rounds.close, state.State.rules]
+claim never uses private_rows.read_as except [
+  access.figures,
+  state.State.standing,
+  rounds.close,
+  state.State.rules,
+]
 
 // How a household stands goes only into the mail to its own people.
 claim never uses state.State.standing except [notices.wording]

@@ -132,6 +132,33 @@ export mutation answer(
   round: Size,
   change: Edit<Figures?>,
 ) -> Figures? {
+  spec named = RoundId { year, number: round }
+  spec is_in_time =
+    (old db).rounds.row(named) is some(it) and it.outcome is none and (old tx).now < it.closes_at
+
+  // The rules would all hold if every answer were refused, or saved with another amount.
+  claim every household: Text {
+    if is_in_time
+        and access.answers_for(old db, tx.user_id, tx.role, household)
+        and change.over((old db).visible_figures(user, named, household)) returns some(typed) {
+      succeeds
+        and result == typed
+        and db.saved_figures(named, household) == typed
+        and db.saved_pledge(named, household)?.answer is not none
+    }
+  }
+
+  // Nothing else is accepted, and no other pledge is touched.
+  claim if succeeds {
+    is_in_time
+      and access.household_of(old db, tx.user_id, tx.role) is some(household)
+      and change.over((old db).visible_figures(user, named, household)) returns some(_)
+      and every id: RoundId, other: Text {
+        (id == named and other == household)
+          or db.saved_pledge(id, other) == (old db).saved_pledge(id, other)
+      }
+  }
+
   id = RoundId { year, number: round }
   household_id = check_may_answer(db, tx.user_id, tx.role, id, tx.now)
   figures = change.over(in_round(db, user, id, household_id)?.figures)
@@ -140,8 +167,7 @@ export mutation answer(
   figures
 }
 
-// Returns the household to answer for. The rules would all hold if every answer were refused, so
-// this claims exactly when one is allowed.
+// Returns the household to answer for.
 fn check_may_answer(db: State, user_id: Str, rank: Int, id: RoundId, now: Moment) -> Text {
   claim succeeds
     == (access.household_of(db, user_id, rank) is not none

@@ -4,6 +4,7 @@ import fields
 import server/backend { User }
 import ../share/money { Dollars }
 import ./access
+import ./roles { Role }
 import ./shares
 import ./state { Outcome, Round, RoundId, State }
 
@@ -43,6 +44,10 @@ pub data Progress {
 
 // This is none until the first budget has been entered.
 export query current(user: User, db: State) -> Progress? {
+  claim succeeds
+    == (user.role >= Role.rabbi.rank() or access.household_of(db, user.id, user.role) is not none)
+  claim if succeeds { result == of_year(db, db.current_year()) }
+
   _ = access.viewer(db, user)
   of_year(db, db.current_year())
 }
@@ -58,6 +63,22 @@ export query past_years(user: User, db: State) -> List<Progress> {
 }
 
 fn of_year(db: State, year: Int) -> Progress? {
+  claim result?.budget == db.years.row(year)?.budget.lines.sum(line => line.amount)
+
+  // The total is the last closed round's, and $0 until there's been one.
+  claim if result is some(shown) {
+    shown.pledged == (db.last_outcome(year)?.1.totals.pledged else 0)
+      and shown.gap == max(0, shown.budget - shown.pledged)
+  }
+
+  // The list has every closed round of the year, and no open one.
+  claim if result is some(shown) {
+    every number: Size {
+      shown.closed.any(it => it.number == number)
+        == (db.rounds.row(RoundId { year, number })?.outcome is not none)
+    }
+  }
+
   budget = try db.years.get(year)?.budget
   closed = db.round_ids(year).filter_map(id => closed_round(db, id))
   pledged = db.last_outcome(year)?.1.totals.pledged else 0
@@ -76,6 +97,15 @@ fn of_year(db: State, year: Int) -> Progress? {
 }
 
 pub fn stage_of(db: State, year: Int, budget: Dollars) -> Stage {
+  spec is_open = db.open_round()?.year == year
+  spec last = db.last_outcome(year)
+  claim (result is :open(_)) == is_open
+  claim (result is :covered)
+    == (not is_open and last is some((_, outcome)) and outcome.totals.pledged >= budget)
+  claim if result is :awaiting(next) {
+    next.year == year and next.budget == budget and next.number == (last?.0.number else 0) + 1
+  }
+
   if db.open_round() is some(id) and id.year == year and db.rounds.get(id) is some(round) {
     return :open(OpenRound { year, number: id.number, closes_at: round.closes_at })
   }
@@ -87,6 +117,13 @@ pub fn stage_of(db: State, year: Int, budget: Dollars) -> Stage {
 }
 
 fn closed_round(db: State, id: RoundId) -> ClosedRound? {
+  claim result?.pledged == db.rounds.row(id)?.outcome?.totals.pledged
+  claim if result is some(shown) {
+    shown.number == id.number
+      and db.rounds.row(id)?.budget == shown.budget
+      and shown.gap == max(0, shown.budget - shown.pledged)
+  }
+
   round = try db.rounds.get(id)
   outcome = try round.outcome
   ClosedRound {

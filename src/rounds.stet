@@ -42,6 +42,8 @@ export mutation move_deadline(
 }
 
 export mutation close_now(_: Staff, edit db: State, edit tx: Tx, seen: Seen<OpenRound>) {
+  claim if succeeds { db.rounds.row(seen.value.id())?.outcome is not none }
+
   _ = still_open(db, seen, tx.now)
   close(edit db, edit tx, seen.value.id())
 }
@@ -52,6 +54,10 @@ pub fn close_at_deadlines() {
 }
 
 fn close_if_due(edit db: State, edit tx: Tx, id: RoundId) {
+  claim if succeeds and (old db).rounds.row(id) is some(was) and tx.now >= was.closes_at {
+    not db.is_open(id)
+  }
+
   if db.rounds.get(id) is some(round) and tx.now >= round.closes_at { close(edit db, edit tx, id) }
 }
 
