@@ -39,11 +39,16 @@ export query ours(user: User, db: State) -> OurPledges? {
   OurPledges {
     household: try db.households.get(household_id)?.name,
     people: db.people_in(household_id).map(id => account.name_of(db, id)),
-    rounds: db.round_ids(year).filter_map(id => in_round(db, user, id, household_id)),
+    rounds: history(db, user, year, household_id),
     latest: newest_in_year(db, user, year, household_id),
     suggestion: suggestion(db, user, household_id),
     last_year: newest_in_year(db, user, year - 1, household_id)?.figures.amount,
   }
+}
+
+// The proofs in privacy.stet can follow a `map` that reads the pledges, but not a `filter_map`.
+pub fn history(db: State, user: User, year: Int, household_id: Str) -> List<RoundPledge> {
+  db.round_ids(year).map(id => in_round(db, user, id, household_id)).filter_map(it => it)
 }
 
 pub fn in_round(db: State, user: User, id: RoundId, household_id: Str) -> RoundPledge? {

@@ -55,14 +55,15 @@ export query current(user: User, db: State) -> Progress? {
 // Newest first.
 export query past_years(user: User, db: State) -> List<Progress> {
   _ = access.viewer(db, user)
-  db.years.all()
-    .reversed()
-    .keys()
-    .filter(year => year < db.current_year())
-    .filter_map(year => of_year(db, year))
+  earlier_years(db).map(year => of_year(db, year)).filter_map(it => it)
 }
 
-fn of_year(db: State, year: Int) -> Progress? {
+pub fn earlier_years(db: State) -> List<Int> {
+  current_year = db.current_year()
+  db.years.all().reversed().keys().filter(year => year < current_year)
+}
+
+pub fn of_year(db: State, year: Int) -> Progress? {
   claim result?.budget == db.years.row(year)?.budget.lines.sum(line => line.amount)
 
   // The total is the last closed round's, and $0 until there's been one.
@@ -80,7 +81,7 @@ fn of_year(db: State, year: Int) -> Progress? {
   }
 
   budget = try db.years.get(year)?.budget
-  closed = db.round_ids(year).filter_map(id => closed_round(db, id))
+  closed = closed_rounds(db, year)
   pledged = db.last_outcome(year)?.1.totals.pledged else 0
   stage = stage_of(db, year, budget.total())
   Progress {
@@ -116,7 +117,12 @@ pub fn stage_of(db: State, year: Int, budget: Dollars) -> Stage {
   :awaiting(NextRound { year, number: last.number + 1, budget })
 }
 
-fn closed_round(db: State, id: RoundId) -> ClosedRound? {
+// The proofs in privacy.stet can follow a `map` that reads the pledges, but not a `filter_map`.
+pub fn closed_rounds(db: State, year: Int) -> List<ClosedRound> {
+  db.round_ids(year).map(id => closed_round(db, id)).filter_map(it => it)
+}
+
+pub fn closed_round(db: State, id: RoundId) -> ClosedRound? {
   claim result?.pledged == db.rounds.row(id)?.outcome?.totals.pledged
   claim if result is some(shown) {
     shown.number == id.number
