@@ -11,6 +11,7 @@ The brief is silent on these. Each line gives the answer that the app goes by to
 - **What if a covered budget turns out not to be,** because a pledge was mistyped or a household then leaves? A closed round is final, and no round opens while its total covers the budget. The treasurer can start the year again as a new one, and everyone pledges afresh.
 - **Can the treasurer enter a pledge for a household that phones it in?** No. Households name their own dues, so each needs someone who can sign in.
 - **Can a total give a figure away?** In a very small group it can: with two households, each can subtract its own. And if only one household answers a round, the change in the total is that household's, though nobody is told which it was. The brief asks for totals, so they're shown anyway.
+- **May a suggestion tell a household something about the others?** It does, since the brief shares the gap in proportion. With a $1,000 pledge and a $500 share of a $2,000 gap, a household can work out that those who can stretch pledged about $4,000 together. If it's the only one, it learns that no other household with a pledge above $0 can stretch. If there's just one other, it learns about what that one pledged, though not who it is. Someone who gets no suggestion learns none of this. Rounding suggestions more coarsely would blur it, but they would no longer be in proportion.
 
 ## Rules that must always hold
 Who may see and do what:

@@ -1,14 +1,14 @@
 import calls { Edit, Seen }
 import server/access_test { Customer }
-import server/scenarios { TestClient, anonymous }
+import server/scenarios { TestClient, anonymous, wait }
 import server/two_worlds
 import ./account { treasurer }
 import ./budget { budget_of }
 import ./main { play }
 import ./people { invited }
-import ./pledges { answering, pledge, three_pledges }
+import ./pledges { answering, ours_of, pledge, three_pledges }
 import ./progress { NextRound }
-import ./rounds { close_round, day, open_round }
+import ./rounds { close_round, day, open_round, overall, start_year }
 import ./shares { at_limit, stretching }
 import ./roster
 
@@ -108,6 +108,58 @@ test "once a round has closed, they can tell the total but not who gave what" {
     )
     close_round()
     try_writes([cy, rabbi])
+  })
+}
+
+test "they can tell how many households have answered, but not which, or when" {
+  set_time_limit(5m)
+  is_closed = each(false, true)
+  two_worlds.run(play, worlds => {
+    (ann, bo, cy, rabbi) =
+      (invited("ann").0, invited("bo").0, invited("cy").0, invited("di", :rabbi).0)
+    start_year(10_000)
+    open_round()
+    answer = answering(ann, stretching(1_000))
+    _ = worlds.secretly_either(
+      owner: ann,
+      outsiders: [copy cy, copy rabbi, anonymous()],
+      () => {
+        wait(2m)
+        ann.post_call(answer)
+      },
+      () => bo.post_call(answer),
+    )
+    if is_closed { close_round() }
+    try_writes([cy, rabbi])
+  })
+}
+
+test "someone who gets no suggestion can't tell whether other households can stretch" {
+  set_time_limit(5m)
+  two_worlds.run(play, worlds => {
+    ((ann, bo, _), (silent, _), (rabbi, _)) =
+      (three_pledges(), invited("di"), invited("ed", :rabbi))
+    (willing, unable) = (answering(ann, stretching(1_001)), answering(ann, at_limit(1_001)))
+    _ = worlds.secretly_either(
+      owner: ann,
+      outsiders: [copy bo, copy silent, copy rabbi, anonymous()],
+      () => ann.post_call(willing),
+      () => ann.post_call(unable),
+    )
+    close_round()
+    try_writes([bo, silent, rabbi])
+  })
+}
+
+// This is a limit of privacy that follows from the brief. NOTES.md asks the owner about it.
+test "a suggestion does tell a household what those who can stretch pledged together" {
+  play(() => {
+    (ann, _, cy) = three_pledges()
+    (cy_says, together) = each((stretching(3_000), 4_000), (at_limit(3_000), 1_000))
+    pledge(cy, cy_says)
+    close_round()
+    share = ours_of(ann).suggestion?.share else panic("Ann can stretch")
+    expect overall().gap * 1_000 / share == together
   })
 }
 

@@ -8,23 +8,40 @@ import ./account
 import ./budget
 import ./pledges
 import ./progress
-import ./shares { Figures }
-import ./state { RoundId, State }
+import ./shares { Figures, Totals }
+import ./state { Outcome, Round, RoundId, State }
 
 // They can differ in any pledge at all: its figures, who gave it and when, and whether it exists.
-// They agree on how many households answered each round, and on each closed round's totals.
-spec fn differ_only_in_pledges(one: State, other: State) -> Bool {
+// They agree on how many households answered each round, and on each closed round's total.
+spec fn look_alike(one: State, other: State) -> Bool {
   identical(one.people, other.people)
     and identical(one.households, other.households)
     and identical(one.years, other.years)
-    and identical(one.rounds, other.rounds)
+    and identical(one.rounds.all().keys(), other.rounds.all().keys())
+    and every id: RoundId {
+      identical(public_part(one.rounds.row(id)), public_part(other.rounds.row(id)))
+    }
     and every id: RoundId { one.answers_in(id) == other.answers_in(id) }
 }
 
-spec fn share_own_pledges(one: State, other: State, user: User) -> Bool {
+// All of a round but what those who can stretch pledged together.
+spec fn public_part(saved: Round?) -> Round? {
+  round = try saved
+  outcome = round.outcome else return round
+  Round {
+    ..round,
+    outcome: Outcome { ..outcome, totals: Totals { ..outcome.totals, stretchable: 0 } },
+  }
+}
+
+// They also agree on this person's own household. If that could stretch in a round, its suggestion
+// reveals what all who could stretch pledged together, so they have to agree on that too.
+spec fn look_alike_at_home(one: State, other: State, user: User) -> Bool {
   every id: RoundId, household: Text {
     if access.answers_for(one, user.id, user.role, household) {
       identical(one.saved_pledge(id, household), other.saved_pledge(id, household))
+        and (one.saved_figures(id, household)?.stretch != :can_stretch
+          or identical(one.rounds.row(id), other.rounds.row(id)))
     }
   }
 }
@@ -38,7 +55,7 @@ fn reply<T, E>(export_call: fn() -> T fails E) -> Reply<T, E> {
 
 pub fn overview_hides_pledges(one: State, other: State, user: User) -> ProofOnly<Bool>
     fails nothing {
-  proved require differ_only_in_pledges(one, other)
+  proved require look_alike(one, other)
   claim result
 
   proof same_progress(one, other, one.current_year())
@@ -48,7 +65,7 @@ pub fn overview_hides_pledges(one: State, other: State, user: User) -> ProofOnly
 
 pub fn past_years_hide_pledges(one: State, other: State, user: User) -> ProofOnly<Bool>
     fails nothing {
-  proved require differ_only_in_pledges(one, other)
+  proved require look_alike(one, other)
   claim result
 
   proof same_rounds(one, other, 0)
@@ -67,7 +84,7 @@ pub fn past_years_hide_pledges(one: State, other: State, user: User) -> ProofOnl
 }
 
 pub fn budget_hides_pledges(one: State, other: State, user: User) -> ProofOnly<Bool> fails nothing {
-  proved require differ_only_in_pledges(one, other)
+  proved require look_alike(one, other)
   claim result
 
   (a, b) = (reply(() => budget.current(user, one)), reply(() => budget.current(user, other)))
@@ -76,7 +93,7 @@ pub fn budget_hides_pledges(one: State, other: State, user: User) -> ProofOnly<B
 
 pub fn account_hides_pledges(one: State, other: State, user: User) -> ProofOnly<Bool>
     fails nothing {
-  proved require differ_only_in_pledges(one, other)
+  proved require look_alike(one, other)
   claim result
 
   (a, b) = (reply(() => account.me(user, one)), reply(() => account.me(user, other)))
@@ -85,7 +102,7 @@ pub fn account_hides_pledges(one: State, other: State, user: User) -> ProofOnly<
 
 pub fn our_card_hides_other_pledges(one: State, other: State, user: User) -> ProofOnly<Bool>
     fails nothing {
-  proved require differ_only_in_pledges(one, other) and share_own_pledges(one, other, user)
+  proved require look_alike(one, other) and look_alike_at_home(one, other, user)
   claim result
 
   proof {
@@ -109,7 +126,7 @@ pub fn answering_hides_other_pledges(
   id: RoundId,
   change: Edit<Figures?>,
 ) -> ProofOnly<Bool> fails nothing {
-  proved require differ_only_in_pledges(one, other) and share_own_pledges(one, other, user)
+  proved require look_alike(one, other) and look_alike_at_home(one, other, user)
   proved require tx.user_id == user.id and tx.role == user.role
   claim result
 
@@ -118,18 +135,21 @@ pub fn answering_hides_other_pledges(
   proof_only(identical(a, b))
 }
 
+// ## Lemmas
+
 proof fn same_rounds(one: State, other: State, year: Int) {
-  require differ_only_in_pledges(one, other)
+  require look_alike(one, other)
   claim one.current_year() == other.current_year()
   claim identical(one.round_ids(year), other.round_ids(year))
   claim one.newest_round(year) == other.newest_round(year)
-  claim identical(one.last_outcome(year), other.last_outcome(year))
+  claim one.last_outcome(year)?.0 == other.last_outcome(year)?.0
+  claim one.last_outcome(year)?.1.totals.pledged == other.last_outcome(year)?.1.totals.pledged
   claim one.open_round() == other.open_round()
   claim one.household_count() == other.household_count()
 }
 
 proof fn same_progress(one: State, other: State, year: Int) {
-  require differ_only_in_pledges(one, other)
+  require look_alike(one, other)
   claim if progress.of_year(one, year) returns a and progress.of_year(other, year) returns b {
     identical(a, b)
   }
@@ -139,7 +159,7 @@ proof fn same_progress(one: State, other: State, year: Int) {
 }
 
 proof fn same_closed_rounds(one: State, other: State, year: Int) {
-  require differ_only_in_pledges(one, other)
+  require look_alike(one, other)
   claim identical(progress.closed_rounds(one, year), progress.closed_rounds(other, year))
 
   same_rounds(one, other, year)
@@ -149,7 +169,7 @@ proof fn same_closed_rounds(one: State, other: State, year: Int) {
 }
 
 proof fn same_history(one: State, other: State, user: User, year: Int, household: Str) {
-  require differ_only_in_pledges(one, other) and share_own_pledges(one, other, user)
+  require look_alike(one, other) and look_alike_at_home(one, other, user)
   require access.answers_for(one, user.id, user.role, household)
   claim identical(
     pledges.history(one, user, year, household),
