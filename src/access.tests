@@ -2,10 +2,11 @@ import calls { Edit, Seen }
 import server/access_test { Customer }
 import server/scenarios { TestClient, anonymous, wait }
 import server/two_worlds
-import ./account { treasurer }
+import ./account { signed_in, treasurer }
 import ./budget { budget_of }
+import ./households { household_id }
 import ./main { play }
-import ./people { invited }
+import ./people { Profile, invited, invited_as, listed }
 import ./pledges { answering, ours_of, pledge, three_pledges }
 import ./progress { NextRound }
 import ./rounds { close_round, day, open_round, overall, start_year }
@@ -24,40 +25,57 @@ test "each route keeps households apart" {
   ])
 }
 
+// Everyone is invited before the scene, so that the test has them all at hand to try each call that
+// the set-up makes.
 fn play_with_open_round(scene: fn()) {
   play(() => {
     _ = three_pledges()
     close_round()
     open_round()
+    for name in access_test.names {
+      _ = (invited(name), invited("old-{name}"), invited("rabbi-{name}", :rabbi))
+      _ = invited("gone-{name}")
+      treasurer().send(Server.households.set_left(household_id("gone-{name}"), true))
+      home = household_id(name)
+      _ = invited_as(Profile { name: "left-{name}", role: :treasurer, household_id: home })
+    }
+
     scene()
   })
 }
 
+// Every other route has to refuse all but the treasurer. One that's added here and reads the State
+// needs a proof in privacy.stet.
+const for_anyone = "/_calls/account/* /_calls/reset/* /_calls/session /_calls/sign_out"
+
+const for_the_rabbi =
+  "/_calls/progress/current /_calls/progress/past_years /_calls/budget/current /_calls/pledges/ours"
+
 // This is called for each of two households, on one server.
 fn set_up_household(name: Str) -> Customer {
-  office = treasurer()
-  ((member, _), (signed_out, _)) = (invited(name), invited("old-{name}"))
+  (office, member, rabbi) = (treasurer(), signed_in(name), signed_in("rabbi-{name}"))
+  (signed_out, leaver, departed) =
+    (signed_in("old-{name}"), signed_in("left-{name}"), signed_in("gone-{name}"))
   expect signed_out.post("/_calls/sign_out", "").status() == 204
-  ((rabbi, _), (leaver, leaver_id)) =
-    (invited("rabbi-{name}", :rabbi), invited("left-{name}", :treasurer))
+  leaver_id = listed("left-{name}").id
+  newcomer = Profile {
+    name: "new-{name}",
+    household_id: office.send(Server.households.add("new-{name}")),
+  }
+
+  office.send(Server.people.invite(newcomer, "new-{name}@example.com"))
   pledge(member, Figures { amount: 1_800, stretch: :can_stretch, note: "A note from {name}" })
   Customer {
     people: [member],
     staff: [copy office],
     staff_only: [
-      "/_calls/people/*",
-      "/_calls/households/*",
-      "/_calls/rounds/*",
-      "/_calls/ledger/*",
-      "/_calls/roster/*",
-      "/_calls/notices/*",
-      "/downloads/*",
-      "/_calls/budget/to_edit",
-      "/_calls/budget/start_year",
-      "/_calls/budget/discard_year",
-      "/_calls/budget/revise",
+      "/_calls/* /downloads/* except {for_anyone} {for_the_rabbi} /_calls/pledges/answer",
     ],
-    refused: [(signed_out, "/_calls/account/me"), (rabbi, "/_calls/pledges/answer")],
+    refused: [
+      (signed_out, "/_calls/* /downloads/* except /_calls/account/sign_in /_calls/reset/*"),
+      (rabbi, "/_calls/* /downloads/* except {for_anyone} {for_the_rabbi}"),
+      (departed, "/_calls/* /downloads/* except {for_anyone}"),
+    ],
     leavers: [(leaver, office.new_call(Server.people.set_disabled(leaver_id, true)))],
   }
 }
@@ -167,7 +185,7 @@ test "only the treasurer can tell what someone's email address is" {
   set_time_limit(5m)
   two_worlds.run(play, worlds => {
     (office, (bo, _, _)) = (treasurer(), three_pledges())
-    rabbi = people.Profile { name: "Rabbi", role: :rabbi }
+    rabbi = Profile { name: "Rabbi", role: :rabbi }
     _ = worlds.secretly_either(
       owner: office,
       outsiders: [copy bo, anonymous()],
