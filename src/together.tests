@@ -1,16 +1,18 @@
 // What happens between people: stale screens, races, lost replies and crashes.
 import calls { Edit, Seen }
+import sim { FaultKind }
 import tasks
 import test_tabs { css }
 import server/scenarios
-import server/scenarios { kill, start, wait }
+import server/scenarios { kill, set_peer, start, wait }
 import ./account { treasurer }
+import ./budget { budget_of }
 import ./households { household_id }
 import ./main { play }
 import ./people { Profile, invited, invited_as, listed }
 import ./pledges { answering, ours_of, pledge, three_pledges }
-import ./progress { comes_to_show }
-import ./rounds { close_round, current_round, open_round, overall, start_year }
+import ./progress { NextRound, OpenRound, comes_to_show }
+import ./rounds { close_round, current_round, day, open_round, overall, start_year }
 import ./shares { at_limit, stretching }
 
 with scenarios
@@ -52,21 +54,47 @@ test "an answer that arrives after the close is refused, and the page says so" w
 
 test "when answers race the close, the total has just those that were accepted" {
   play(() => {
-    simulate(only: [], () => {
-      members = ["ann", "bo", "cy", "di"].map(name => invited(name).0)
-      start_year(10_000)
-      open_round()
-      office = treasurer()
-      closing = Server.rounds.close_now(Seen.of(current_round()))
-      answer = answering(members[0], stretching(100))
-      sends = members.map(member => member.new_call(answer))
-      racing = sends[..2] + [office.new_call(closing)] + sends[2..]
-      replies = tasks.map_index(racing.size, i => racing[i].send())
-      accepted = replies.count(reply => reply.status() == 200) - 1
-      expect replies.count(reply => reply.contains("Round 1 has closed")) == 4 - accepted
-      expect overall().pledged == accepted * 100
-      expect members.count(member => ours_of(member).latest is not none) == accepted
-    })
+    members = ["ann", "bo", "cy", "di"].map(name => invited(name).0)
+    start_year(10_000)
+    open_round()
+    office = treasurer()
+    closing = Server.rounds.close_now(Seen.of(current_round()))
+    answer = answering(members[0], stretching(100))
+    sends = members.map(member => member.new_call(answer))
+    early = each(0..=sends.size)
+    racing = sends[..early] + [office.new_call(closing)] + sends[early..]
+    replies = simulate(only: [], () => tasks.map_index(racing.size, i => racing[i].send()))
+    accepted = replies.count(reply => reply.status() == 200) - 1
+    expect replies.count(reply => reply.contains("Round 1 has closed")) == 4 - accepted
+    expect overall().pledged == accepted * 100
+    expect members.count(member => ours_of(member).latest is not none) == accepted
+  })
+}
+
+// Nobody is invited here, which keeps each run short, and so gets it more orders.
+test "when one household's answers race each other and the close, at most one counts" {
+  play(() => {
+    office = treasurer()
+    me = office.send(Server.people.list())[0]
+    at_home = Profile { ..me.profile, household_id: office.send(Server.households.add("Tova's")) }
+    _ = office.send(Server.people.update(me.id, Edit.of(me.profile, at_home)))
+    office.send(Server.budget.start_year(1, budget_of(900)))
+    office.send(Server.rounds.open(Seen.of(NextRound { year: 1, number: 1, budget: 900 }), day(1)))
+    racing = [
+      office.new_call(Server.pledges.answer(1, 1, Edit.of(none, some(stretching(100))))),
+      office.new_call(Server.pledges.answer(1, 1, Edit.of(none, some(stretching(200))))),
+      office.new_call(Server.rounds.close_now(Seen.of(OpenRound {
+        year: 1,
+        number: 1,
+        closes_at: day(1),
+      }))),
+    ]
+    is_accepted =
+      simulate(only: [], () => tasks.map_index(3, i => racing[i].send().status() == 200))
+    expect is_accepted[2] and not (is_accepted[0] and is_accepted[1])
+    saved = if is_accepted[0] { 100 } else if is_accepted[1] { 200 } else { 0 }
+    expect office.send(Server.progress.current())?.pledged == saved
+    expect (ours_of(office).latest?.figures.amount else 0) == saved
   })
 }
 
@@ -84,20 +112,46 @@ test "a pledge is saved whatever the network does" with test_tabs {
   })
 }
 
+// A simulation only gets so many runs, which are too few for all of a scene's faults. So this deals
+// the kinds into groups, and the last group has any that the others don't.
+fn simulate_every_fault(work: fn()) {
+  named: List<FaultKind> = [:crash, :power_loss, :error, :slow]
+  if named.get(each(0..=named.size)) is some(kind) {
+    simulate(only: [kind], work)
+  } else {
+    simulate(except: named, work)
+  }
+}
+
 test "a round opens once and keeps every pledge, even if the server crashes or its disk fails" {
-  set_time_limit(3m)
+  set_time_limit(10m)
   play(() => {
     (_, bo, _) = three_pledges()
     close_round()
     same_call = treasurer().with_header("idempotency-key", "second-round")
-    opening = Server.rounds.open(Seen.of(rounds.next_round()), rounds.day(7))
-    _ = simulate(() => same_call.post_call(opening))
+    opening = Server.rounds.open(Seen.of(rounds.next_round()), day(7))
+    simulate_every_fault(() => { _ = same_call.post_call(opening) })
     same_call.send(opening)
     kill()
     start([])
     expect current_round().number == 2 and ours_of(bo).latest?.figures == at_limit(4_000)
     close_round()
     expect overall().closed.map(it => it.pledged) == [8_000, 8_000]
+  })
+}
+
+test "a round closes at its deadline with the right total, whatever fails just then" {
+  set_time_limit(10m)
+  play(() => {
+    (ann, _, _) = three_pledges()
+    deadline = Clock.now() + 1m
+    treasurer().send(Server.rounds.move_deadline(Seen.of(current_round()), deadline))
+    wait(59s)
+    set_peer("smtp", :down)  // so that the faults fall on the close, and not on its mail
+    simulate_every_fault(() => wait(2s))
+    wait(2m)
+    expect overall().closed.map(it => (it.closed_at, it.pledged)) == [(deadline, 8_000)]
+    expect ours_of(ann).suggestion?.amount == 1_500
   })
 }
 
