@@ -1,12 +1,18 @@
 // Plays random years against the real server, and compares what each household is told with a
 // plain model of the brief. The model shares no code with the server.
+import calls { Edit, Seen }
 import server/scenarios
-import server/scenarios { TestClient }
+import server/scenarios { TestClient, kill, start, wait }
+import ./account { treasurer }
+import ./budget { budget_of }
+import ./households { household_id }
 import ./main { play }
 import ./people { invited }
 import ./pledges { ours_of, pledge }
+import ./progress { NextRound, OpenRound }
 import ./rounds { close_round, open_round, overall, start_year }
-import ./shares { at_limit, stretching }
+import ./shares { Figures, at_limit, stretching }
+import ./ledger
 
 type Amount = Int where 0 <= it <= 600
 data Said { amount: Amount, can_stretch: Bool }
@@ -14,14 +20,18 @@ data Said { amount: Amount, can_stretch: Bool }
 // What each of three households says in a round, if it answers.
 type Answers = [Said?; 3]
 
-const budget = 1_000
+const first_budget = 1_000
+
+fn Said.figures(self) -> Figures {
+  if @can_stretch { stretching(@amount) } else { at_limit(@amount) }
+}
 
 fn total(standing: [Said?]) -> Int { standing.sum(said => Int(said?.amount else 0)) }
 
 // Counts up a dollar at a time, until the household's share is its proportion of the gap.
-fn expected_suggestion(standing: [Said?], ours: Said?) -> Int? {
+fn expected_suggestion(standing: [Said?], ours: Said?, target: Int = first_budget) -> Int? {
   said = try ours
-  gap = budget - total(standing)
+  gap = target - total(standing)
   if not said.can_stretch or said.amount == 0 or gap <= 0 { return none }
   flexible = total(standing.filter(it => it?.can_stretch == true))
   var extra = 0
@@ -33,17 +43,14 @@ test "totals and suggestions match a plain model" (year: [Answers; 3]) with scen
   set_time_limit(3m)
   play(() => {
     members = ["ann", "bo", "cy"].map(name => invited(name).0)
-    start_year(budget)
+    start_year(first_budget)
     var standing: Answers = [none; 3]
     for answers in year {
-      if total(standing) >= budget { break }
+      if total(standing) >= first_budget { break }
       open_round()
       for i, answer in answers {
         said = answer else continue
-        pledge(
-          members[i],
-          if said.can_stretch { stretching(said.amount) } else { at_limit(said.amount) },
-        )
+        pledge(members[i], said.figures())
         standing[i] = said
       }
 
@@ -55,11 +62,170 @@ test "totals and suggestions match a plain model" (year: [Answers; 3]) with scen
 
 fn compare(members: [TestClient], standing: [Said?]) {
   shown = overall()
-  expect (shown.pledged, shown.gap) == (total(standing), max(0, budget - total(standing)))
-  expect (shown.stage is :covered) == (total(standing) >= budget)
+  expect (shown.pledged, shown.gap) == (total(standing), max(0, first_budget - total(standing)))
+  expect (shown.stage is :covered) == (total(standing) >= first_budget)
   for i, member in members {
     ours = ours_of(member)
     expect (ours.latest?.figures.amount else -1) == (standing[i]?.amount else -1)
     expect ours.suggestion?.amount == expected_suggestion(standing, standing[i])
+  }
+}
+
+// ## Steps in any order
+// These come whether or not they're allowed, so the model also says which are refused.
+
+type Who = Int where 0 <= it < 3
+type Target = Int where 1 <= it <= 2_000
+
+type Step =
+  | answer(Answers)
+  | open_and_answer(Answers)
+  | close
+  | pass_deadline
+  | leave_or_return(Who)
+  | revise(Target)
+  | new_year(Target)
+  | restart
+
+data Model {
+  year: Int = 1,
+  target: Target = first_budget,
+  closed: List<Answers> = [],  // this year's rounds
+  open: Answers? = none,
+  deadline: Moment = Moment.epoch(),
+  has_left: [Bool; 3] = [false; 3],
+}
+
+fn Model.last_closed(self) -> Answers { @closed.last() else [none; 3] }
+fn Model.latest(self) -> Answers { @open else @last_closed() }
+
+fn Model.round(self) -> Size {
+  @closed.size + (if @open is none { 0 } else { 1 })
+}
+
+fn Model.suggestion(self, who: Int) -> Int? {
+  if @has_left[who] or @latest()[who]?.can_stretch != true { return none }
+  expected_suggestion(@last_closed(), @last_closed()[who], target: @target)
+}
+
+data Congregation { office: TestClient, members: List<TestClient>, household_ids: List<Text> }
+
+test "any steps match a plain model, and just the right ones are refused" (steps: [Step; 14])
+    with scenarios {
+  set_time_limit(5m)
+  play(() => {
+    names: List<Text> = ["ann", "bo", "cy"]
+    shul = Congregation {
+      office: treasurer(),
+      members: names.map(name => invited(name).0),
+      household_ids: names.map(name => household_id(name)),
+    }
+
+    start_year(first_budget)
+    var model = Model {}
+    for step in steps {
+      take_step(edit model, shul, step)
+      compare_all(model, shul)
+    }
+  })
+}
+
+fn expect_accepted(is_allowed: Bool, reply: scenarios.Reply) -> Bool {
+  expect if is_allowed { reply.status() < 300 } else { 400 <= reply.status() < 500 }
+  is_allowed
+}
+
+fn take_step(edit model: Model, shul: Congregation, step: Step) {
+  (office, is_open) = (shul.office, model.open is not none)
+  match step {
+    :answer(answers) => answer_all(edit model, shul, answers)
+    :open_and_answer(answers) => {
+      open(edit model, shul)
+      answer_all(edit model, shul, answers)
+    }
+    :close => {
+      round = OpenRound { year: model.year, number: model.round(), closes_at: model.deadline }
+      _ = expect_accepted(is_open, office.post_call(Server.rounds.close_now(Seen.of(round))))
+      if model.open.take() is some(pledges) { model.closed.push(pledges) }
+    }
+    :pass_deadline => {
+      wait(11m)
+      if model.open.take() is some(pledges) { model.closed.push(pledges) }
+    }
+    :leave_or_return(who) => {
+      is_leaving = not model.has_left[who]
+      call = Server.households.set_left(shul.household_ids[who], is_leaving)
+      if expect_accepted(
+        not is_leaving or not is_open or model.latest()[who] is none,
+        office.post_call(call),
+      ) {
+        model.has_left[who] = is_leaving
+      }
+    }
+    :revise(target) => {
+      call = Server.budget.revise(model.year, Edit.of(budget_of(model.target), budget_of(target)))
+      if expect_accepted(not is_open, office.post_call(call)) { model.target = target }
+    }
+    :new_year(target) => {
+      call = Server.budget.start_year(model.year + 1, budget_of(target))
+      if expect_accepted(not is_open and model.round() > 0, office.post_call(call)) {
+        model = Model { year: model.year + 1, target, has_left: model.has_left }
+      }
+    }
+    :restart => {
+      kill()
+      start([])
+    }
+  }
+}
+
+fn open(edit model: Model, shul: Congregation) {
+  next = NextRound { year: model.year, number: model.round() + 1, budget: model.target }
+  deadline = Clock.now() + 10m
+  is_allowed =
+    model.open is none and total(model.last_closed()) < model.target and model.has_left.has(false)
+  if not expect_accepted(
+    is_allowed,
+    shul.office.post_call(Server.rounds.open(Seen.of(next), deadline)),
+  ) {
+    return
+  }
+
+  var kept = model.last_closed()
+  for who in 0..3 {
+    if model.has_left[who] { kept[who] = none }
+  }
+
+  (model.open, model.deadline) = (kept, deadline)
+}
+
+fn answer_all(edit model: Model, shul: Congregation, answers: Answers) {
+  for who, answer in answers {
+    said = answer else continue
+    change = Edit.of(model.latest()[who].map(it => it.figures()), some(said.figures()))
+    reply = shul.members[who].post_call(Server.pledges.answer(model.year, model.round(), change))
+    if expect_accepted(model.open is not none and not model.has_left[who], reply)
+        and edit model.open is some(pledges) {
+      pledges[who] = said
+    }
+  }
+}
+
+fn compare_all(model: Model, shul: Congregation) {
+  shown = shul.office.send(Server.progress.current()) else panic("there's a budget")
+  expect shown.closed.map(it => it.pledged) == model.closed.map(it => total(it))
+  expect shown.gap == max(0, model.target - total(model.last_closed()))
+  ledger = shul.office.send(Server.ledger.of_round(none, none))
+  for who, member in shul.members {
+    entry = ledger?.entries.first_where(it => it.id == shul.household_ids[who])
+    expect (entry?.amount else -1) == (model.latest()[who]?.amount else -1)
+    expect entry?.suggested == model.suggestion(who)
+    if model.has_left[who] {
+      expect ours_of(member) fails e and e.kind is :forbidden
+    } else {
+      ours = ours_of(member)
+      expect ours.latest?.figures == model.latest()[who].map(it => it.figures())
+      expect ours.suggestion?.amount == model.suggestion(who)
+    }
   }
 }
