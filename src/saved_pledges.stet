@@ -32,8 +32,17 @@ pub fn State.pledge(self, user: User, id: RoundId, household_id: Str) -> Said? {
   Said { figures: try access.figures(self, user, pledge), answer: pledge.answer }
 }
 
-// Everyone may know this.
-pub fn State.answers_in(self, id: RoundId) -> Int { @pledges.count_by(it => it.answered, id) }
+// Everyone may know this, and privacy.stet takes it as public, so it has to be only a count.
+pub fn State.answers_in(self, id: RoundId) -> Int {
+  claim result == min(@pledges.rows_with(it => it.answered, id).size(), 1 << 50)
+
+  @pledges.count_by(it => it.answered, id)
+}
+
+pub proof fn index_has_just_the_answers(db: State, id: RoundId, key: (RoundId, Text)) {
+  claim (db.pledges.rows_with(it => it.answered, id).get(key) is not none)
+    == (key.0 == id and db.pledges.row(key)?.answer is not none)
+}
 
 pub fn State.has_open_pledge(self, _: Staff, household_id: Str) -> Bool {
   @rounds.all().keys().any(id => @is_open(id) and @pledges.has((id, household_id)))
