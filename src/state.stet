@@ -113,6 +113,10 @@ pub fn State.round_ids(self, year: Int) -> List<RoundId> {
     result.has(id) == (id.year == year and @rounds.row(id) is not none)
   }
 
+  claim every i in 0..result.size {
+    every j in 0..i { result[j].number < result[i].number }
+  }
+
   @rounds.all().keys().filter(id => id.year == year)
 }
 
@@ -123,7 +127,7 @@ pub fn State.newest_round(self, year: Int) -> RoundId? {
     every id: RoundId { id.year != year or @rounds.row(id) is none }
   }
 
-  @round_ids(year).max_by(id => id.number)
+  @round_ids(year).last()
 }
 
 pub spec fn State.is_newest(self, id: RoundId) -> Bool {
@@ -144,8 +148,7 @@ pub fn State.last_outcome(self, year: Int) -> (RoundId, Outcome)? {
     every id: RoundId { id.year != year or @rounds.row(id)?.outcome is none }
   }
 
-  closed = @round_ids(year).filter(id => @rounds.get(id)?.outcome is not none)
-  last = try closed.max_by(id => id.number)
+  last = try @round_ids(year).last_where(id => @rounds.get(id)?.outcome is not none)
   (last, try @rounds.get(last)?.outcome)
 }
 
