@@ -42,6 +42,15 @@ export query of_round(staff: Staff, db: State, year: Int?, round: Size?) -> Ledg
     }
   }
 
+  claim if succeeds and result is some(shown) {
+    every id: RoundId {
+      if id.year == shown.year and id.number == shown.round {
+        shown.total == db.rounds.row(id)?.outcome?.totals.pledged
+          and every row in shown.entries { entry(db, User.of_staff(staff), id, row.id) == row }
+      }
+    }
+  }
+
   chosen_year = year else db.current_year()
   number = round else db.round_ids(chosen_year).size
   ledger(db, User.of_staff(staff), RoundId { year: chosen_year, number })

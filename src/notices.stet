@@ -55,6 +55,7 @@ export mutation remind(staff: Staff, edit db: State, edit tx: Tx) -> Int {
 }
 
 fn has_something_to_answer(db: State, user: User, id: RoundId, household_id: Str) -> Bool {
+  claim if db.saved_pledge(id, household_id) is none { result }
   claim if db.visible_figures(user, id, household_id) is not none
       and pledges.has_said_no(db, household_id) {
     not result

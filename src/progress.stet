@@ -70,6 +70,7 @@ pub fn of_year(db: State, year: Int) -> Progress? {
   claim if result is some(shown) {
     shown.pledged == (db.last_outcome(year)?.1.totals.pledged else 0)
       and shown.gap == max(0, shown.budget - shown.pledged)
+      and shown.stage == stage_of(db, year, shown.budget)
   }
 
   // The list has every closed round of the year, and no open one.
