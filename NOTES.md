@@ -39,14 +39,14 @@ The rounds:
 - Amounts are whole US dollars. A pledge may be $0, and may go down as well as up.
 - A household can change its answer until the round closes. If two of its people change it at once, the second is asked which to keep.
 - A household that has never pledged counts as $0 and gets no suggestion. Nor does one that pledged $0, since its proportion is nothing.
-- A suggestion comes from the last closed round. It goes as soon as the household says that it can't stretch. One that newly says it can is included after the next close.
+- A suggestion comes from the last closed round. It goes as soon as the household says that it can't stretch. One that newly says it can is included after the next close. Until then the others' shares stay as they are, even if a household has left.
 - Before its first pledge, a household is shown the budget divided evenly, and what it pledged last year.
 - Every round has a deadline, and closes by itself then. Until that, the treasurer can move it or close the round early. The page warns of a Friday or a Saturday.
 - The budget can be revised between rounds. The gap and the suggestions follow it, so trimming it can end the rounds and raising it can restart them. Closed rounds keep the budget that they had.
-- A new year can be started between rounds, once the current one has had a round. A year that has had none can be discarded.
+- A new year can be started between rounds, once the current one has had a round. A year that has had none can be discarded, and an earlier year's budget can't be revised.
 - A household can be marked as left, unless it has a pledge in the open round. It stays in closed rounds, isn't carried into the next, and its members see nothing more. If it comes back after a round has opened without it, it pledges afresh.
 - No two households have the same name. Someone who is moved to another household sees its figures, past ones included, and no longer sees the old one's.
 - A pasted list has up to 500 rows, and one bad row refuses it all. It skips addresses that have an account, and never adds anyone to a household that was already there.
 - Households are emailed when a round opens, and everyone when it closes. No mail has a figure in it, and only people who can sign in get any.
-- The treasurer can send a reminder once in 24 hours. It goes to households that have no pledge, or haven't answered a suggestion, and so never to one that can't stretch.
+- The treasurer can send a reminder once in 24 hours. It goes to households that have no pledge, or haven't answered a suggestion, and so never to one that can't stretch, even if it's held up and someone has moved there since.
 - A closed round can be downloaded for billing. The file has names and amounts, and no notes.

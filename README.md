@@ -13,29 +13,47 @@ Sign in at http://127.0.0.1:8081. Enter a budget, add households or paste a list
     stet test --scripts     # runs the tests, and then the built server
     stet accept             # records the saved types, after they change
 
-Start reading at src/state.stet and src/rules.stet for the data, src/shares.stet for the arithmetic, and src/access.stet for who sees what. The page is in site/src/.
+Start reading at src/state.stet and src/rules.stet for the data, src/shares.stet for the arithmetic, and src/access.stet and src/saved_pledges.stet for who sees what. The page is in site/src/.
 
 ## What's proved, and what's only tested
-**Proved of every change to the saved data:**
+**Proved of every change to the saved data** (src/rules.stet), and checked as each is made:
 - No pledge changes after its round's deadline or close, and a closed round never changes.
-- Only a household's own people change its pledge, and the rabbi never does.
+- Only a household's own people change its pledge. The rabbi never does, and nor does a household that has left. An answer names the person who sent it, and when.
 - A new round begins with an exact copy of each last pledge, unless the household has left.
-- A round opens only when none is open and the last one fell short. The budget doesn't change while one is open.
+- A round closes with a total that's the sum of its pledges, one for each household.
+- A round opens only in the newest year, when none is open and the last one fell short. The budget doesn't change while one is open, and an earlier year's never does.
+- A year that has had a round is never removed, and nor is a household that has pledged. A household can't leave while it has a pledge in the open round.
 - Only the treasurer changes budgets, households, who is in them, or rounds, except that a round closes itself at its deadline.
 
-Those rules share a few helpers with the code, which find the open round, the round before it and the current year, add up a budget, and say whether a household has left. The helpers are only tested, and so is that a proper answer is saved as it was typed.
+These rules read the tables without the code's helpers, and share only the roles' ranks with it. They're about changes, so say nothing of rows that were saved before a rule was added. Most would hold if every request were refused: that the treasurer can open a round, revise a budget and so on is only tested, as is that the deadline's job runs.
 
-**Proved of the arithmetic:**
-- A household that can't stretch gets no suggestion, and nobody gets one once the budget is covered.
-- Each share is the household's exact proportion of the gap, rounded up to the dollar. If all are taken the gap is closed, with under a dollar a household over.
+**Proved of answering:** an answer from someone in the household is accepted and saved as it was sent, if it's in time and the pledge hasn't changed since their form began. No other answer is accepted, and no other pledge is touched.
 
-Passing that arithmetic the right pledges and totals is only tested, against a plain model.
+**Proved of suggestions,** from the saved rows to the replies that fill a household's card and the ledger:
+- A household whose last word this year is that it can't stretch gets no suggestion. The function that words each mail gives no reminder for one whose pledge in that round says so.
+- Nobody gets one before a round has closed, or once the budget is covered.
+- Otherwise each household that pledged over $0 and can stretch, both at the last close and now, gets one. Its share is its exact proportion of the gap, rounded up to the dollar.
+- The shares of all who could stretch at the close cover the gap, with under a dollar a household over. That no longer holds if one of them has since left, or said that it can't stretch.
 
-**Proved of privacy:** the one function that gives out a saved pledge's figures gives them only to the treasurer or to someone in that household. The compiler checks that the only other code that can look inside one is the code that closes a round, and the rules.
+**Proved of the overview:** it lists every closed round of the year and no open one. Its total is the one saved at the last close, and its gap is what that leaves of the budget. It calls the budget covered just when no round is open and that total reaches it.
 
-**Checked at every close:** a round's total is the sum of its pledges.
+**Proved of privacy:**
+- A saved pledge is given to the treasurer and to its household's own people, unless that has left, and to nobody else. The compiler checks that the only other ways to the pledges are the rules, closing a round, counting a round's answers, the treasurer's test before a household leaves, and choosing a household's own mail.
+- What a member or the rabbi gets from the overview, earlier years, the budget, their account, their own card or an answer doesn't depend on any other household's pledge: not its figures, who gave it or when, or whether there is one. That includes refusals. The ledger has no total for an open round.
+- Three things do get out: how many households answered each round, each closed round's total, and, to a household that could stretch, **what all who could stretch pledged together,** which it can work out from its suggestion. In a small group these can give a figure away (NOTES.md).
 
-**Only tested:** that no reply gives away a figure or an open round's total (each route is compared in two worlds that differ only in the secret), what each role is refused, races, crashes, mail, and everything on the page.
+The second of those (src/privacy.stet) covers just the calls that it names, and trusts sign-in to say who is asking. It says nothing of timing: an open page sees the count go up as someone answers.
+
+No proof covers a call that panics, and all take Stet's own libraries at their word.
+
+**Only tested:**
+- That every other route refuses all but the treasurer, and that no route at all gives a secret away, by comparing each in two worlds that differ only in that secret.
+- Signing in, invitations, pasted lists, that households' names differ, and the download.
+- That the ledger lists every household and reads as the treasurer, its other columns, and a household's earlier rounds.
+- Who is mailed, and that no mail has a figure in it.
+- Whole years of steps in any order, against a plain model.
+- Races, in a sample of orders, and each single crash or disk fault as a round opens or reaches its deadline.
+- Everything on the page, including that it shows what it was sent.
 
 The treasurer is trusted. They choose who is in each household, so could join one and answer for it, though its people would see who had. Any treasurer can demote or disable another. Whoever runs the server can read its files.
 
