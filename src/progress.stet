@@ -120,6 +120,14 @@ pub fn stage_of(db: State, year: Int, budget: Dollars) -> Stage {
 
 // The proofs in privacy.stet can follow a `map` that reads the pledges, but not a `filter_map`.
 pub fn closed_rounds(db: State, year: Int) -> List<ClosedRound> {
+  claim every it in result {
+    db.rounds.row(RoundId { year, number: it.number })?.outcome is not none
+  }
+
+  claim every id: RoundId {
+    if id.year == year and closed_round(db, id) is some(shown) { result.has(shown) }
+  }
+
   db.round_ids(year).map(id => closed_round(db, id)).filter_map(it => it)
 }
 

@@ -31,6 +31,12 @@ Roster is backend.Change {
   fn save(self, staff: Staff, edit db: State, edit tx: Tx) -> Added {
     var new_ids = Map<Text, Text>(), invited = 0
     for row in @rows {
+      // A list only adds households, which the proofs of the rules need to know.
+      invariant every id: Text {
+        identical(db.households.row(id), (old db).households.row(id))
+          or db.households.row(id)?.has_left == false
+      }
+
       if tx.members.by_name(row.address) is not none { continue }
       name_key = unicode.name_key(row.household)
       if not new_ids.has(name_key) { new_ids[name_key] = add_household(edit db, edit tx, row) }

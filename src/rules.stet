@@ -27,9 +27,10 @@ fn earlier_years_stay(before: State, after: State) -> Bool {
   after.years.all_changes(before.years, (year, _, _) => has_no_year_after(before, year))
 }
 
+// These two look at the pledges that there were. `leavers_do_not_pledge` covers any that are added.
 fn households_with_pledges_stay(before: State, after: State) -> Bool {
   after.households.all_changes(before.households, (household_id, _, household) => {
-    household is not none or after.pledges.all().keys().all(key => key.1 != household_id)
+    household is not none or has_never_pledged(before, household_id)
   })
 }
 
@@ -37,9 +38,7 @@ fn pledgers_do_not_leave(before: State, after: State) -> Bool {
   after.households.all_changes(before.households, (household_id, _, household) => {
     household?.has_left != true
       or not belongs(before, household_id)
-      or after.rounds.all().keys().all(id => {
-        is_closed(after, id) or not after.pledges.has((id, household_id))
-      })
+      or is_in_no_open_round(before, household_id)
   })
 }
 
@@ -141,7 +140,7 @@ fn answers_are_signed(before: State, after: State, user_id: Str, now: Moment) ->
 
 fn leavers_do_not_pledge(before: State, after: State) -> Bool {
   after.pledges.all_changes(before.pledges, ((_, household_id), _, _) => {
-    belongs(before, household_id)
+    belongs(after, household_id)
   })
 }
 
@@ -149,6 +148,14 @@ fn leavers_do_not_pledge(before: State, after: State) -> Bool {
 
 fn belongs(db: State, household_id: Str) -> Bool {
   db.households.get(household_id) is some(household) and not household.has_left
+}
+
+fn has_never_pledged(db: State, household_id: Str) -> Bool {
+  db.pledges.all().keys().all(key => key.1 != household_id)
+}
+
+fn is_in_no_open_round(db: State, household_id: Str) -> Bool {
+  db.rounds.all().keys().all(id => is_closed(db, id) or not db.pledges.has((id, household_id)))
 }
 
 fn has_no_year_after(db: State, year: Int) -> Bool {

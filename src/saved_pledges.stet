@@ -85,6 +85,15 @@ pub fn State.carry_pledges_into(edit self, id: RoundId) {
       if @still_belongs(keys[i].1) { @pledges.row((id, keys[i].1)) is not none }
     }
 
+    invariant every key: (RoundId, Text) {
+      identical(@pledges.row(key), (old self).pledges.row(key))
+        or (key.0 == id
+          and @still_belongs(key.1)
+          and @pledges.row(key) is some(kept)
+          and kept.answer is none
+          and (old self).pledges.row((previous, key.1))?.figures == kept.figures)
+    }
+
     last = @pledges.get((previous, household_id)) else panic("its key was just listed")
     if @still_belongs(household_id) {
       @pledges.put((id, household_id), Pledge { figures: last.figures, answer: none })

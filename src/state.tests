@@ -203,6 +203,16 @@ test "a household doesn't leave while it has a pledge in the open round" {
     == "a household doesn't leave while it has a pledge in the open round"
 }
 
+test "a household can't pledge and go in the same change" {
+  var db = open_state()
+  db.pledges.remove((first, "adler"))
+  is_removed = each(true, false)
+  expect broken_rule(db, :treasurer, it => {
+    answer(edit it, "adler", 1)
+    if is_removed { it.households.remove("adler") } else { mark_left(edit it, "adler") }
+  }) == "a household that has left doesn't pledge"
+}
+
 test "an answer says who gave it, and when" {
   rule = "an answer says who gave it, and when"
   expect broken_rule(open_state(), :member, it => answer(edit it, "adler", 1, by: "bo")) == rule
