@@ -6,7 +6,8 @@ import ./people { invited, listed }
 import ./pledges { answering, ours_of, three_pledges }
 import ./rounds { close_round, open_round, overall }
 import ./ledger
-import ./shares { stretching }
+import ./notices
+import ./shares { at_limit, stretching }
 
 with scenarios
 
@@ -68,12 +69,49 @@ test "a household that's marked as left by mistake loses nothing if it's back be
   play(() => {
     (_, _, cy) = three_pledges()
     close_round()
-    for has_left in [true, false] {
-      treasurer().send(Server.households.set_left(household_id("cy"), has_left))
-    }
-
+    for has_left in [true, false] { mark_left("cy", has_left) }
     open_round()
     expect ours_of(cy).latest?.figures == stretching(3_000)
+  })
+}
+
+fn mark_left(person: Str, has_left: Bool) {
+  treasurer().send(Server.households.set_left(household_id(person), has_left))
+}
+
+test "a household that's back during a round keeps its last pledge, and isn't asked for more"
+    with test_tabs {
+  play(() => {
+    (_, bo, _) = three_pledges()
+    close_round()
+    mark_left("bo", true)
+    open_round()
+    mark_left("bo", false)
+    expect ours_of(bo).latest?.figures == at_limit(4_000)
+    expect bo.open_tab("/").count(css(".suggestion, form")) == 0
+    expect treasurer().send(Server.notices.remind()) == 2
+    close_round()
+    expect overall().closed.map(it => (it.pledged, it.answered)) == [(8_000, 3), (8_000, 0)]
+  })
+}
+
+test "a household that missed a round is told that its last pledge stands in the next"
+    with test_tabs {
+  play(() => {
+    (_, bo, _) = three_pledges()
+    close_round()
+    mark_left("bo", true)
+    open_round()
+    close_round()
+    mark_left("bo", false)
+    tab = bo.open_tab("/")
+    expect tab.is_visible(
+      "Your household was away for round 2, so its last pledge of $4,000 wasn't counted."
+    )
+    expect tab.has_text(css("main"), "Your pledge stays as it is unless you change it in round 3")
+    open_round()
+    close_round()
+    expect overall().closed.map(it => it.pledged) == [8_000, 4_000, 8_000]
   })
 }
 
