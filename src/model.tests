@@ -92,6 +92,7 @@ data Model {
   target: Target = first_budget,
   closed: List<Answers> = [],  // this year's rounds
   open: Answers? = none,
+  last_said: Answers = [none; 3],  // this year
   deadline: Moment = Moment.epoch(),
   has_left: [Bool; 3] = [false; 3],
 }
@@ -160,6 +161,9 @@ fn take_step(edit model: Model, shul: Congregation, step: Step) {
         office.post_call(call),
       ) {
         model.has_left[who] = is_leaving
+        if not is_leaving and edit model.open is some(pledges) {
+          pledges[who] = model.last_said[who]
+        }
       }
     }
     :revise(target) => {
@@ -191,7 +195,7 @@ fn open(edit model: Model, shul: Congregation) {
     return
   }
 
-  var kept = model.last_closed()
+  var kept = model.last_said
   for who in 0..3 {
     if model.has_left[who] { kept[who] = none }
   }
@@ -207,6 +211,7 @@ fn answer_all(edit model: Model, shul: Congregation, answers: Answers) {
     if expect_accepted(model.open is not none and not model.has_left[who], reply)
         and edit model.open is some(pledges) {
       pledges[who] = said
+      model.last_said[who] = said
     }
   }
 }

@@ -99,21 +99,30 @@ fn stretchable_in(pledge: Pledge) -> Int {
 // A household that has left is the only one whose pledge is dropped.
 fn last_pledges_are_kept(before: State, after: State) -> Bool {
   after.rounds.all_changes(before.rounds, (id, old_round, _) => {
-    if old_round is not none { return true }
-    previous = round_before(id) else return true
-    before.pledges.all().under(previous).keys().all(((_, household_id)) => {
-      after.pledges.has((id, household_id)) or not belongs(before, household_id)
+    old_round is not none or before.households.all().keys().all(household_id => {
+      not belongs(before, household_id) or keeps_its_pledge(before, after, id, household_id)
     })
   })
 }
 
-fn pledges_are_in_time(before: State, after: State, now: Moment) -> Bool {
-  after.pledges.all_changes(before.pledges, ((id, _), _, _) => {
-    after.rounds.get(id) is some(round) and round.outcome is none and now < round.closes_at
+// If the deadline has passed, it's too late for that round, and the next one has the pledge.
+fn returners_keep_their_pledges(before: State, after: State, now: Moment) -> Bool {
+  after.households.all_changes(before.households, (household_id, was, household) => {
+    was?.has_left != true or household?.has_left != false or after.rounds.all().keys().all(id => {
+      not is_in_time(after, id, now) or keeps_its_pledge(before, after, id, household_id)
+    })
   })
 }
 
-// Each change is a household's own answer, or an exact copy of its last one in a new round.
+fn keeps_its_pledge(before: State, after: State, id: RoundId, household_id: Str) -> Bool {
+  after.pledges.has((id, household_id)) or pledged_before(before, id, household_id).is_empty()
+}
+
+fn pledges_are_in_time(before: State, after: State, now: Moment) -> Bool {
+  after.pledges.all_changes(before.pledges, ((id, _), _, _) => is_in_time(after, id, now))
+}
+
+// Each change is a household's own answer, or an exact copy of its last one where it had none.
 fn pledges_are_their_own(before: State, after: State, user_id: Str, rank: Int) -> Bool {
   after.pledges.all_changes(before.pledges, ((id, household_id), _, new_pledge) => {
     pledge = new_pledge else return false
@@ -125,10 +134,11 @@ fn pledges_are_their_own(before: State, after: State, user_id: Str, rank: Int) -
 }
 
 fn is_carried_over(before: State, id: RoundId, household_id: Str, pledge: Pledge) -> Bool {
-  previous = round_before(id) else return false
-  not before.rounds.has(id)
-    and belongs(before, household_id)
-    and before.pledges.get((previous, household_id))?.figures == pledge.figures
+  earlier = pledged_before(before, id, household_id)
+  not before.pledges.has((id, household_id)) and earlier.any(last => {
+    earlier.all(other => other.number <= last.number)
+      and before.pledges.get((last, household_id))?.figures == pledge.figures
+  })
 }
 
 fn answers_are_signed(before: State, after: State, user_id: Str, now: Moment) -> Bool {
@@ -154,12 +164,23 @@ fn has_never_pledged(db: State, household_id: Str) -> Bool {
   db.pledges.all().keys().all(key => key.1 != household_id)
 }
 
+// The earlier rounds of the same year in which a household has a pledge.
+fn pledged_before(db: State, id: RoundId, household_id: Str) -> List<RoundId> {
+  db.rounds.all().keys().filter(other => {
+    other.year == id.year and other.number < id.number and db.pledges.has((other, household_id))
+  })
+}
+
 fn is_in_no_open_round(db: State, household_id: Str) -> Bool {
   db.rounds.all().keys().all(id => is_closed(db, id) or not db.pledges.has((id, household_id)))
 }
 
 fn has_no_year_after(db: State, year: Int) -> Bool {
   db.years.all().keys().all(other => other <= year)
+}
+
+fn is_in_time(db: State, id: RoundId, now: Moment) -> Bool {
+  db.rounds.get(id) is some(round) and round.outcome is none and now < round.closes_at
 }
 
 fn is_closed(db: State, id: RoundId) -> Bool { db.rounds.get(id)?.outcome is not none }

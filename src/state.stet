@@ -234,6 +234,12 @@ pub State is saved_state.Stored {
       tx.keeps_rule("a new round keeps every last pledge", last_pledges_are_kept(before, after))
     proved require all_kept
 
+    kept_on_return = tx.keeps_rule(
+      "a household that comes back keeps its last pledge",
+      returners_keep_their_pledges(before, after, tx.now),
+    )
+    proved require kept_on_return
+
     stays_closed =
       tx.keeps_rule("a closed round never changes", closed_rounds_stay(before, after, tx.now))
     proved require stays_closed

@@ -52,10 +52,10 @@ fn close(edit db: State, pledged: Size, stretchable: Size) {
 
 fn open_second(edit db: State, carried: Figures?, budget: Dollars = 900) {
   db.rounds.put(second, Round { budget, closes_at: deadline })
-  if carried is some(figures) {
-    db.pledges.put((second, "adler"), Pledge { figures: Private("adler", figures), answer: none })
-  }
+  if carried is some(figures) { db.pledges.put((second, "adler"), kept(figures)) }
 }
+
+fn kept(figures: Figures) -> Pledge { Pledge { figures: Private("adler", figures), answer: none } }
 
 // Returns the name of the rule that stops Ann from making the edit, or "" if none does.
 fn broken_rule(
@@ -158,6 +158,51 @@ test "the pledge of a household that has left isn't carried over" {
   var db = closed_state()
   mark_left(edit db, "adler")
   expect broken_rule(db, :treasurer, it => open_second(edit it, none)) == ""
+  expect broken_rule(db, :treasurer, it => open_second(edit it, stretching(300)))
+    == "a household that has left doesn't pledge"
+}
+
+test "a household that's back in time for the open round has its last pledge there" {
+  var db = closed_state()
+  mark_left(edit db, "adler")
+  open_second(edit db, none)
+  (carried, now, rule) = each<(Figures?, Moment, Str)>(
+    (some(stretching(300)), Moment.epoch(), ""),
+    (none, Moment.epoch(), "a household that comes back keeps its last pledge"),
+    (some(at_limit(300)), Moment.epoch(), "only a household changes its pledge"),
+    (none, deadline, ""),
+    (some(stretching(300)), deadline, "a late change is refused"),
+  )
+  expect broken_rule(db, :treasurer, it => {
+    it.households.put("adler", Household { name: "A household" })
+    open_second(edit it, carried)
+  }, now: now) == rule
+}
+
+test "the pledge that's kept is the household's last, however many rounds ago that was" {
+  var db = closed_state()
+  for number in 2..=3 {
+    db.rounds.put(RoundId { year: 1, number }, db.rounds.get(first) else panic("it's closed"))
+  }
+
+  db.pledges.put((second, "adler"), kept(at_limit(200)))
+  (carried, rule) = each<(Figures?, Str)>(
+    (some(at_limit(200)), ""),
+    (some(stretching(300)), "only a household changes its pledge"),
+    (none, "a new round keeps every last pledge"),
+  )
+  expect broken_rule(db, :treasurer, it => {
+    fourth = RoundId { year: 1, number: 4 }
+    it.rounds.put(fourth, Round { budget: 900, closes_at: deadline })
+    if carried is some(figures) { it.pledges.put((fourth, "adler"), kept(figures)) }
+  }) == rule
+}
+
+test "a kept pledge never takes the place of an answer" {
+  var db = closed_state()
+  open_second(edit db, none)
+  given = Answer { person_id: "ann", at: Moment.epoch() }
+  db.pledges.put((second, "adler"), Pledge { ..kept(at_limit(1)), answer: given })
   expect broken_rule(db, :treasurer, it => open_second(edit it, stretching(300)))
     == "only a household changes its pledge"
 }
