@@ -19,7 +19,7 @@ Start reading at src/state.stet and src/rules.stet for the data, src/shares.stet
 **Proved of every change to the saved data** (src/rules.stet), and checked as each is made:
 - No pledge changes after its round's deadline or close, and a closed round never changes.
 - Only a household's own people change its pledge. The rabbi never does, and nor does a household that has left. An answer names the person who sent it, and when.
-- A new round begins with an exact copy of each last pledge, unless the household has left.
+- A new round begins with an exact copy of each household's last pledge of the year, unless it has left. One that comes back before the open round's deadline gets that copy then.
 - A round closes with a total that's the sum of its pledges, one for each household.
 - A round opens only in the newest year, when none is open and the last one fell short. The budget doesn't change while one is open, and an earlier year's never does.
 - A year that has had a round is never removed, and nor is a household that has pledged. A household can't leave while it has a pledge in the open round.

@@ -37,8 +37,9 @@ export mutation rename(_: Staff, edit db: State, id: Text, change: Edit<Name>) -
   name
 }
 
-// A household that has left isn't carried into the next round, and its people see nothing more.
-export mutation set_left(staff: Staff, edit db: State, id: Text, has_left: Bool) {
+// A household that has left isn't carried into the next round, and its people see nothing more. If
+// it comes back, so does its last pledge.
+export mutation set_left(staff: Staff, edit db: State, edit tx: Tx, id: Text, has_left: Bool) {
   household = with_id(db, id)
   if has_left and db.has_open_pledge(staff, id) {
     fail calls.invalid(
@@ -47,6 +48,11 @@ export mutation set_left(staff: Staff, edit db: State, id: Text, has_left: Bool)
   }
 
   db.households.put(id, Household { ..household, has_left })
+  if not has_left
+      and db.open_round() is some(open)
+      and db.rounds.get(open)?.takes_answers(tx.now) == true {
+    db.carry_pledges_into(open)
+  }
 }
 
 fn with_id(db: State, id: Str) -> Household {

@@ -34,7 +34,7 @@ Roster is backend.Change {
       // A list only adds households, which the proofs of the rules need to know.
       invariant every id: Text {
         identical(db.households.row(id), (old db).households.row(id))
-          or db.households.row(id)?.has_left == false
+          or ((old db).households.row(id) is none and db.households.row(id)?.has_left == false)
       }
 
       if tx.members.by_name(row.address) is not none { continue }

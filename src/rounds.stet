@@ -24,8 +24,8 @@ export mutation open(
     fail calls.invalid("Add some households before you open a round.")
   }
 
-  db.rounds.insert(next.id(), Round { budget: next.budget, closes_at })
   db.carry_pledges_into(next.id())
+  db.rounds.insert(next.id(), Round { budget: next.budget, closes_at })
   notices.queue(edit tx, :opened, next.id(), db.people.all().keys())
 }
 

@@ -105,11 +105,13 @@ fn last_pledges_are_kept(before: State, after: State) -> Bool {
   })
 }
 
-// If the deadline has passed, it's too late for that round, and the next one has the pledge.
+// Only one round is ever open. If its deadline has passed, the pledge has to wait for the next.
 fn returners_keep_their_pledges(before: State, after: State, now: Moment) -> Bool {
   after.households.all_changes(before.households, (household_id, was, household) => {
-    was?.has_left != true or household?.has_left != false or after.rounds.all().keys().all(id => {
-      not is_in_time(after, id, now) or keeps_its_pledge(before, after, id, household_id)
+    if was?.has_left != true or household?.has_left != false { return true }
+    all_closed(after) or after.rounds.all().keys().any(id => {
+      not is_closed(after, id)
+        and (not is_in_time(after, id, now) or keeps_its_pledge(before, after, id, household_id))
     })
   })
 }
@@ -166,6 +168,14 @@ fn has_never_pledged(db: State, household_id: Str) -> Bool {
 
 // The earlier rounds of the same year in which a household has a pledge.
 fn pledged_before(db: State, id: RoundId, household_id: Str) -> List<RoundId> {
+  claim every other: RoundId {
+    result.has(other)
+      == (other.year == id.year
+        and other.number < id.number
+        and db.rounds.row(other) is not none
+        and db.pledges.row((other, household_id)) is not none)
+  }
+
   db.rounds.all().keys().filter(other => {
     other.year == id.year and other.number < id.number and db.pledges.has((other, household_id))
   })

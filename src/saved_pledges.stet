@@ -76,27 +76,46 @@ pub fn State.save_answer(edit self, tx: Tx, id: RoundId, household_id: Str, figu
   })
 }
 
-// Copies each household's last pledge into a new round, where it stands unless they answer.
+// Gives each household that has no pledge in this round a copy of its last, which stands unless
+// they answer.
 pub fn State.carry_pledges_into(edit self, id: RoundId) {
-  previous = id.previous() else return
-  keys = @pledges.all().under(previous).keys()
-  for done, (_, household_id) in keys {
+  claim every household_id: Text {
+    if @still_belongs(household_id) and @pledges.row((id, household_id)) is none {
+      pledged_before(old self, id, household_id).is_empty()
+    }
+  }
+
+  household_ids = @households.all().keys()
+  copies = household_ids.map(it => @pledge_to_carry(id, it))
+  for done, household_id in household_ids {
     invariant every i in 0..done {
-      if @still_belongs(keys[i].1) { @pledges.row((id, keys[i].1)) is not none }
+      if copies[i] is not none { @pledges.row((id, household_ids[i])) is not none }
     }
 
     invariant every key: (RoundId, Text) {
       identical(@pledges.row(key), (old self).pledges.row(key))
         or (key.0 == id
-          and @still_belongs(key.1)
-          and @pledges.row(key) is some(kept)
-          and kept.answer is none
-          and (old self).pledges.row((previous, key.1))?.figures == kept.figures)
+          and @pledges.row(key) is not none
+          and identical(@pledges.row(key), (old self).pledge_to_carry(id, key.1)))
     }
 
-    last = @pledges.get((previous, household_id)) else panic("its key was just listed")
-    if @still_belongs(household_id) {
-      @pledges.put((id, household_id), Pledge { figures: last.figures, answer: none })
-    }
+    if copies[done] is some(pledge) { @pledges.put((id, household_id), pledge) }
   }
+}
+
+// A last pledge is usually in the round before, but the household may have been away for that.
+fn State.pledge_to_carry(self, id: RoundId, household_id: Str) -> Pledge? {
+  spec is_missing = @still_belongs(household_id) and @pledges.row((id, household_id)) is none
+  claim if result is some(pledge) {
+    is_missing and pledge.answer is none and is_carried_over(self, id, household_id, pledge)
+  } else {
+    not is_missing or pledged_before(self, id, household_id).is_empty()
+  }
+
+  if not @still_belongs(household_id) or @pledges.has((id, household_id)) { return none }
+  last = try @round_ids(id.year)
+    .last_where(it => it.number < id.number and @pledges.has((it, household_id)))
+  prove pledged_before(self, id, household_id).has(last)
+  prove every other in pledged_before(self, id, household_id) { other.number <= last.number }
+  Pledge { figures: (try @pledges.get((last, household_id))).figures, answer: none }
 }

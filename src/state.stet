@@ -58,8 +58,8 @@ pub RoundIndexes is store.Indexes<RoundId, Round> {
   }
 }
 
-// A household's pledge in one round. It owns the figures. Opening a round copies each pledge from
-// the round before, with no `answer`, and that copy stands unless the household replaces it.
+// A household's pledge in one round. It owns the figures. Opening a round copies each
+// household's last pledge, with no `answer`, and that copy stands unless the household replaces it.
 pub data Pledge { figures: Private<Figures>, answer: Answer? }
 
 pub data Answer { person_id: Text, at: Moment }

@@ -54,12 +54,16 @@ view BetweenRounds(ours: OurPledges, overall: Progress) {
     <Standing pledge={pledge}/>
     if overall.stage is :covered { <p>"These are your dues for {overall.name}. Thank you."</p> }
     <Suggestion ours={ours} overall={overall}/>
+  } else if ours.rounds.last() is some(pledge) {
+    <p>
+      "Your household was away for round {overall.closed.size}, so its last pledge of {dollars(pledge.figures.amount)} wasn't counted."
+    </p>
   } else if not overall.closed.is_empty() {
     <p>"Your household hasn't made a pledge for {overall.name}."</p>
   }
   if overall.stage is :awaiting(next) {
     <p class="muted">
-      if ours.latest is none {
+      if ours.rounds.is_empty() {
         "You can pledge when round {next.number} opens."
       } else {
         "Your pledge stays as it is unless you change it in round {next.number}, which hasn't opened yet."
