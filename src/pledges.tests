@@ -180,6 +180,24 @@ test "a household is shown its share of the gap, and takes it or stays where it 
   })
 }
 
+test "staying where we are doesn't undo what we've already pledged in this round" with test_tabs {
+  play(() => {
+    (ann, _, _) = three_pledges()
+    close_round()
+    open_round()
+    pledge(ann, stretching(1_400))
+    tab = ann.open_tab("/")
+    tab.click("Change our pledge")
+    expect tab.texts(css("[role=group] button")) == ["Stretch to $1,500", "Stay at $1,400"]
+    expect tab.texts(css(".suggestion small")) == [
+      "That's $500 more than in round 1, which is your share of the $2,000 gap. It's only a suggestion.",
+    ]
+    tab.click("Stay at $1,400")
+    tab.click("Send our pledge")
+    expect ours_of(ann).latest?.figures.amount == 1_400
+  })
+}
+
 test "a household that can't stretch sees no suggestion and no form" with test_tabs {
   play(() => {
     (_, bo, _) = three_pledges()
