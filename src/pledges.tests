@@ -9,6 +9,7 @@ import ./pledges
 import ./rounds { close_round, current_round, day, open_round, overall, start_year }
 import ./shares { at_limit, stretching }
 import ./progress { comes_to_show }
+import ../share/money { Dollars }
 
 with scenarios
 
@@ -195,6 +196,27 @@ test "staying where we are doesn't undo what we've already pledged in this round
     tab.click("Stay at $1,400")
     tab.click("Send our pledge")
     expect ours_of(ann).latest?.figures.amount == 1_400
+  })
+}
+
+// Ann pledged $1,000, and her suggestion is $1,500.
+test "whatever a household has pledged since, no quick choice lowers it" with test_tabs {
+  play(() => {
+    (ann, _, _) = three_pledges()
+    close_round()
+    open_round()
+    standing = each<Dollars>(0, 999, 1_000, 1_001, 1_499, 1_500, 1_501, 6_000)
+    pledge(ann, stretching(standing))
+    tab = ann.open_tab("/")
+    tab.click("Change our pledge")
+    var filled_in = List<Text>()
+    for button in tab.texts(css("[role=group] button")) {
+      tab.click(button)
+      filled_in.push(tab.value("Our pledge for the year"))
+    }
+
+    expect filled_in == if standing < 1_500 { ["1500", "{standing}"] } else { [] }
+    expect tab.count(css(".suggestion")) == if standing < 1_500 { 1 } else { 0 }
   })
 }
 
