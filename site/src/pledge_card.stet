@@ -4,7 +4,7 @@ import locale
 import ../../src/pledges { OurPledges, RoundPledge }
 import ../../src/progress { OpenRound, Progress }
 import ./amounts { dollars }
-import ./pledge_form { PledgeForm }
+import ./pledge_form { PledgeForm, open_suggestion }
 
 pub view PledgeCard(ours: OurPledges, overall: Progress) {
   <section class="card stack" aria-label="Your pledge">
@@ -97,13 +97,13 @@ view Guidance(ours: OurPledges, overall: Progress) {
 }
 
 view Suggestion(ours: OurPledges, overall: Progress) {
-  // A household that has already gone that far isn't asked again.
-  if ours.suggestion is some(suggestion)
-      and suggestion.amount > (ours.latest?.figures.amount else 0) {
+  if open_suggestion(ours) is some(suggestion) {
+    is_unchanged = ours.latest?.figures.amount == suggestion.amount - suggestion.share
+    more: Text = if is_unchanged { "more" } else { "more than in round {overall.closed.size}" }
     <div class="suggestion">
       <p>"Could you stretch to " <strong>{dollars(suggestion.amount)}</strong> "?"</p>
       <small>
-        "That's {dollars(suggestion.share)} more, which is your share of the {dollars(overall.gap)} gap. It's only a suggestion."
+        "That's {dollars(suggestion.share)} {more}, which is your share of the {dollars(overall.gap)} gap. It's only a suggestion."
       </small>
     </div>
   }

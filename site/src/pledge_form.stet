@@ -3,7 +3,14 @@ import editing { Draft }
 import ../../share/money { Dollars }
 import ../../src/pledges { OurPledges }
 import ../../src/progress { OpenRound }
+import ../../src/shares { Suggestion }
 import ./amounts { DollarsInput, dollars }
+
+// A household that has already gone as far as its suggestion isn't asked again.
+pub fn open_suggestion(ours: OurPledges) -> Suggestion? {
+  suggestion = try ours.suggestion
+  if suggestion.amount > (try ours.latest).figures.amount { suggestion } else { none }
+}
 
 // It begins with the last pledge, and never with the suggestion, which has to be chosen. What's
 // typed is kept off the device, which may be the synagogue's.
@@ -19,13 +26,10 @@ pub view PledgeForm(ours: OurPledges, round: OpenRound, on.done) {
       on.done()
     }
   >
-    if ours.suggestion is some(suggestion) {
+    if open_suggestion(ours) is some(suggestion) and ours.latest is some(pledge) {
       <div class="row" role="group" aria-label="Quick choices">
-        for (verb, choice) in [
-          ("Stretch to", suggestion.amount),
-          ("Stay at", suggestion.amount - suggestion.share),
-        ]
-            key verb {
+        choices = [("Stretch to", suggestion.amount), ("Stay at", Int(pledge.figures.amount))]
+        for (verb, choice) in choices key verb {
           amount = Dollars.of(choice) else continue
           <button
             type="button"
