@@ -169,6 +169,32 @@ test "someone who moves to another household, or becomes the rabbi, stops seeing
   })
 }
 
+test "what someone typed for one household isn't saved for the one that they're moved to"
+    with test_tabs {
+  play(() => {
+    ((ann, ann_id), (bo, _)) = (invited("ann"), invited("bo"))
+    start_year(10_000)
+    open_round()
+    tab = ann.open_tab("/")
+    tab.type("Our pledge for the year", "100")
+    tab.click("No, this is our limit")
+    tab.type("A note for the treasurer (optional)", "Al has lost his job.")
+    is_on_its_way = each(true, false)
+    if is_on_its_way {
+      tab.set_network(:late_request(5s), only: "/_calls/pledges/answer")
+      tab.click("Send our pledge")
+    }
+
+    moved = Profile { name: "ann", household_id: household_id("bo") }
+    _ = treasurer().send(Server.people.update(ann_id, Edit.of(listed("ann").profile, moved)))
+    wait(20s)
+    expect ours_of(bo).latest is none
+    expect tab.is_visible("Private to ann, bo, and the treasurer")
+    expect tab.value("A note for the treasurer (optional)") == ""
+    if is_on_its_way { expect tab.has_text(css("body"), "so this wasn't saved.") }
+  })
+}
+
 test "a treasurer who joins a household pledges like anyone else" with test_tabs {
   play(() => {
     _ = three_pledges()
