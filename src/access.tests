@@ -137,15 +137,15 @@ test "they can tell how many households have answered, but not which, or when" {
       (invited("ann").0, invited("bo").0, invited("cy").0, invited("di", :rabbi).0)
     start_year(10_000)
     open_round()
-    answer = answering(ann, stretching(1_000))
+    (from_ann, from_bo) = (answering(ann, stretching(1_000)), answering(bo, stretching(1_000)))
     _ = worlds.secretly_either(
       owner: ann,
       outsiders: [copy cy, copy rabbi, anonymous()],
       () => {
         wait(2m)
-        ann.post_call(answer)
+        ann.post_call(from_ann)
       },
-      () => bo.post_call(answer),
+      () => bo.post_call(from_bo),
     )
     if is_closed { close_round() }
     try_writes([cy, rabbi])
@@ -205,14 +205,16 @@ fn try_writes(outsiders: [TestClient]) {
     _ = outsider.post_call(Server.budget.discard_year(Seen.of(year)))
     next = NextRound { year: 1, number: 2, budget: 10_000 }
     _ = outsider.post_call(Server.rounds.open(Seen.of(next), day(9)))
-    for round in 1..=2 {
-      guess = Edit.of(some(at_limit(5)), some(stretching(1)))
-      _ = outsider.post_call(Server.pledges.answer(1, round, guess))
+    for household in treasurer().send(Server.households.list()) {
+      for round in 1..=2 {
+        guess = Edit.of(some(at_limit(5)), some(stretching(1)))
+        _ = outsider.post_call(Server.pledges.answer(household.id, 1, round, guess))
+      }
     }
 
-    if outsider.send(Server.pledges.ours())?.latest is some(latest) {
+    if outsider.send(Server.pledges.ours()) is some(ours) and ours.latest is some(latest) {
       change = Edit.of(some(latest.figures), some(stretching(1)))
-      _ = outsider.post_call(Server.pledges.answer(1, latest.round, change))
+      _ = outsider.post_call(Server.pledges.answer(ours.household_id, 1, latest.round, change))
     }
   }
 }

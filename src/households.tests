@@ -54,8 +54,9 @@ test "a household that leaves stays in the closed rounds, and isn't in the next"
     open_round()
     expect cy.open_tab("/")
       .is_visible("Your household is listed as having left. Please speak to the treasurer.")
-    expect cy.send(Server.pledges.answer(1, 2, Edit.of(none, some(stretching(1))))) fails e
-      and e.kind is :forbidden
+    expect cy.send(
+      Server.pledges.answer(household_id("cy"), 1, 2, Edit.of(none, some(stretching(1))))
+    ) fails e and e.kind is :forbidden
 
     close_round()
     expect overall().closed.map(it => (it.pledged, it.households)) == [(8_000, 3), (5_000, 2)]

@@ -207,7 +207,8 @@ fn answer_all(edit model: Model, shul: Congregation, answers: Answers) {
   for who, answer in answers {
     said = answer else continue
     change = Edit.of(model.latest()[who].map(it => it.figures()), some(said.figures()))
-    reply = shul.members[who].post_call(Server.pledges.answer(model.year, model.round(), change))
+    call = Server.pledges.answer(shul.household_ids[who], model.year, model.round(), change)
+    reply = shul.members[who].post_call(call)
     if expect_accepted(model.open is not none and not model.has_left[who], reply)
         and edit model.open is some(pledges) {
       pledges[who] = said

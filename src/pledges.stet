@@ -13,6 +13,7 @@ pub data AnsweredBy { name: Text, at: Moment }
 pub data RoundPledge { key round: Int, figures: Figures, answered_by: AnsweredBy? }
 
 pub data OurPledges {
+  household_id: Text,
   household: Text,
   people: List<Text>,
   rounds: List<RoundPledge>,  // this year's, oldest first
@@ -27,6 +28,7 @@ export query ours(user: User, db: State) -> OurPledges? {
     if access.answers_for(db, user.id, user.role, id) {
       succeeds
         and result is some(shown)
+        and shown.household_id == id
         and shown.suggestion == suggestion(db, user, id)
         and shown.latest == newest_in_year(db, user, db.current_year(), id)
     }
@@ -37,6 +39,7 @@ export query ours(user: User, db: State) -> OurPledges? {
   household_id = try access.viewer(db, user).household_id
   year = db.current_year()
   OurPledges {
+    household_id,
     household: try db.households.get(household_id)?.name,
     people: db.people_in(household_id).map(id => account.name_of(db, id)),
     rounds: history(db, user, year, household_id),
@@ -127,12 +130,13 @@ spec fn share_of_gap(
   )
 }
 
-// The page names the round, so an answer that's delayed can't land in the next one. `change` has
-// what the form began from, so it can't undo what a partner has saved since.
+// The page names the household and the round, so an answer that's delayed can't land in another.
+// `change` has what the form began from, so it can't undo what a partner has saved since.
 export mutation answer(
   user: User,
   edit db: State,
   edit tx: Tx,
+  household: Text,
   year: Int,
   round: Size,
   change: Edit<Figures?>,
@@ -142,21 +146,19 @@ export mutation answer(
     (old db).rounds.row(named) is some(it) and it.outcome is none and (old tx).now < it.closes_at
 
   // The rules would all hold if every answer were refused, or saved with another amount.
-  claim every household: Text {
-    if is_in_time
-        and access.answers_for(old db, tx.user_id, tx.role, household)
-        and change.over((old db).visible_figures(user, named, household)) returns some(typed) {
-      succeeds
-        and result == typed
-        and db.saved_figures(named, household) == typed
-        and db.saved_pledge(named, household)?.answer is not none
-    }
+  claim if is_in_time
+      and access.answers_for(old db, tx.user_id, tx.role, household)
+      and change.over((old db).visible_figures(user, named, household)) returns some(typed) {
+    succeeds
+      and result == typed
+      and db.saved_figures(named, household) == typed
+      and db.saved_pledge(named, household)?.answer is not none
   }
 
   // Nothing else is accepted, and no other pledge is touched.
   claim if succeeds {
     is_in_time
-      and access.household_of(old db, tx.user_id, tx.role) is some(household)
+      and access.answers_for(old db, tx.user_id, tx.role, household)
       and change.over((old db).visible_figures(user, named, household)) returns some(_)
       and every id: RoundId, other: Text {
         (id == named and other == household)

@@ -21,12 +21,9 @@ fn suggested(member: TestClient) -> Int? { ours_of(member).suggestion?.amount }
 
 // The call that the member's form would send to the open round.
 pub fn answering(member: TestClient, figures: Figures) -> ExportCall<Figures?> {
-  round = current_round()
-  Server.pledges.answer(
-    round.year,
-    round.number,
-    Edit.of(ours_of(member).latest?.figures, some(figures)),
-  )
+  (round, ours) = (current_round(), ours_of(member))
+  change = Edit.of(ours.latest?.figures, some(figures))
+  Server.pledges.answer(ours.household_id, round.year, round.number, change)
 }
 
 pub fn pledge(member: TestClient, figures: Figures) { _ = member.send(answering(member, figures)) }
@@ -107,11 +104,10 @@ test "a late answer is refused, and doesn't land in the next round" {
 
 test "the rabbi can't pledge, and nor can a treasurer who has no household" {
   play(() => {
-    _ = three_pledges()
+    (ann, _, _) = three_pledges()
     (other, _) = invited("di", each(:rabbi, :treasurer))
     expect other.send(Server.pledges.ours()) is none
-    expect other.send(Server.pledges.answer(1, 1, Edit.of(none, some(stretching(1))))) fails e
-      and e.kind is :forbidden
+    expect other.send(answering(ann, stretching(1))) fails e and e.kind is :forbidden
   })
 }
 

@@ -59,8 +59,7 @@ test "when answers race the close, the total has just those that were accepted" 
     open_round()
     office = treasurer()
     closing = Server.rounds.close_now(Seen.of(current_round()))
-    answer = answering(members[0], stretching(100))
-    sends = members.map(member => member.new_call(answer))
+    sends = members.map(member => member.new_call(answering(member, stretching(100))))
     early = each(0..=sends.size)
     racing = sends[..early] + [office.new_call(closing)] + sends[early..]
     replies = simulate(only: [], () => tasks.map_index(racing.size, i => racing[i].send()))
@@ -76,13 +75,14 @@ test "when one household's answers race each other and the close, at most one co
   play(() => {
     office = treasurer()
     me = office.send(Server.people.list())[0]
-    at_home = Profile { ..me.profile, household_id: office.send(Server.households.add("Tova's")) }
+    home = office.send(Server.households.add("Tova's"))
+    at_home = Profile { ..me.profile, household_id: home }
     _ = office.send(Server.people.update(me.id, Edit.of(me.profile, at_home)))
     office.send(Server.budget.start_year(1, budget_of(900)))
     office.send(Server.rounds.open(Seen.of(NextRound { year: 1, number: 1, budget: 900 }), day(1)))
     racing = [
-      office.new_call(Server.pledges.answer(1, 1, Edit.of(none, some(stretching(100))))),
-      office.new_call(Server.pledges.answer(1, 1, Edit.of(none, some(stretching(200))))),
+      office.new_call(Server.pledges.answer(home, 1, 1, Edit.of(none, some(stretching(100))))),
+      office.new_call(Server.pledges.answer(home, 1, 1, Edit.of(none, some(stretching(200))))),
       office.new_call(Server.rounds.close_now(Seen.of(OpenRound {
         year: 1,
         number: 1,

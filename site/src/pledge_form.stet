@@ -22,7 +22,7 @@ pub view PledgeForm(ours: OurPledges, round: OpenRound, on.done) {
     edits={edit @draft}
     key={round.number}
     on.submit={
-      await Server.pledges.answer(round.year, round.number, form)
+      await Server.pledges.answer(ours.household_id, round.year, round.number, form)
       on.done()
     }
   >
