@@ -27,7 +27,7 @@ Start reading at src/state.stet and src/rules.stet for the data, src/shares.stet
 
 These rules read the tables without the code's helpers, and share only the roles' ranks with it. They're about changes, so say nothing of rows that were saved before a rule was added. Most would hold if every request were refused: that the treasurer can open a round, revise a budget and so on is only tested, as is that the deadline's job runs.
 
-**Proved of answering:** an answer from someone in the household is accepted and saved as it was sent, if it's in time and the pledge hasn't changed since their form began. No other answer is accepted, and no other pledge is touched.
+**Proved of answering:** an answer from someone in the household that it names is accepted and saved as it was sent, if it's in time and the pledge hasn't changed since their form began. No other answer is accepted, and no other pledge is touched.
 
 **Proved of suggestions,** from the saved rows to the replies that fill a household's card and the ledger:
 - A household whose last word this year is that it can't stretch gets no suggestion. The function that words each mail gives no reminder for one whose pledge in that round says so.

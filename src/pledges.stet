@@ -136,7 +136,7 @@ export mutation answer(
   user: User,
   edit db: State,
   edit tx: Tx,
-  household: Text,
+  household_id: Text,
   year: Int,
   round: Size,
   change: Edit<Figures?>,
@@ -147,47 +147,55 @@ export mutation answer(
 
   // The rules would all hold if every answer were refused, or saved with another amount.
   claim if is_in_time
-      and access.answers_for(old db, tx.user_id, tx.role, household)
-      and change.over((old db).visible_figures(user, named, household)) returns some(typed) {
+      and access.answers_for(old db, tx.user_id, tx.role, household_id)
+      and change.over((old db).visible_figures(user, named, household_id)) returns some(typed) {
     succeeds
       and result == typed
-      and db.saved_figures(named, household) == typed
-      and db.saved_pledge(named, household)?.answer is not none
+      and db.saved_figures(named, household_id) == typed
+      and db.saved_pledge(named, household_id)?.answer is not none
   }
 
   // Nothing else is accepted, and no other pledge is touched.
   claim if succeeds {
     is_in_time
-      and access.answers_for(old db, tx.user_id, tx.role, household)
-      and change.over((old db).visible_figures(user, named, household)) returns some(_)
+      and access.answers_for(old db, tx.user_id, tx.role, household_id)
+      and change.over((old db).visible_figures(user, named, household_id)) returns some(_)
       and every id: RoundId, other: Text {
-        (id == named and other == household)
+        (id == named and other == household_id)
           or db.saved_pledge(id, other) == (old db).saved_pledge(id, other)
       }
   }
 
   id = RoundId { year, number: round }
-  household_id = check_may_answer(db, tx.user_id, tx.role, id, tx.now)
+  check_may_answer(db, tx.user_id, tx.role, household_id, id, tx.now)
   figures = change.over(in_round(db, user, id, household_id)?.figures)
     else fail calls.invalid("Enter a pledge. It can be $0.")
   db.save_answer(tx, id, household_id, figures)
   figures
 }
 
-// Returns the household to answer for.
-fn check_may_answer(db: State, user_id: Str, rank: Int, id: RoundId, now: Moment) -> Text {
+fn check_may_answer(
+  db: State,
+  user_id: Str,
+  rank: Int,
+  household_id: Str,
+  id: RoundId,
+  now: Moment,
+) {
   claim succeeds
-    == (access.household_of(db, user_id, rank) is not none
+    == (access.answers_for(db, user_id, rank, household_id)
       and db.rounds.row(id) is some(saved)
       and saved.outcome is none
       and now < saved.closes_at)
 
-  household_id = access.household_of(db, user_id, rank)
+  theirs = access.household_of(db, user_id, rank)
     else fail calls.forbidden("Only someone in a household can pledge.")
+  if household_id != theirs {
+    fail calls.forbidden("You've been moved to another household, so this wasn't saved.")
+  }
+
   round = db.rounds.get(id) else fail calls.invalid("That round hasn't opened yet.")
   if not round.takes_answers(now) {
     fail calls.invalid("Round {id.number} has closed, so this change wasn't saved.")
   }
-
-  household_id
 }

@@ -123,7 +123,7 @@ pub fn answering_hides_other_pledges(
   edit other: State,
   user: User,
   edit tx: Tx,
-  household: Text,
+  household_id: Text,
   id: RoundId,
   change: Edit<Figures?>,
 ) -> ProofOnly<Bool> fails nothing {
@@ -131,8 +131,10 @@ pub fn answering_hides_other_pledges(
   proved require tx.user_id == user.id and tx.role == user.role
   claim result
 
-  a = reply(() => pledges.answer(user, edit one, edit tx, household, id.year, id.number, change))
-  b = reply(() => pledges.answer(user, edit other, edit tx, household, id.year, id.number, change))
+  a = reply(() => pledges.answer(user, edit one, edit tx, household_id, id.year, id.number, change))
+  b = reply(
+    () => pledges.answer(user, edit other, edit tx, household_id, id.year, id.number, change)
+  )
   proof_only(identical(a, b))
 }
 

@@ -15,7 +15,12 @@ pub view PledgeCard(ours: OurPledges, overall: Progress) {
       </p>
     </hgroup>
     if overall.stage is :open(round) {
-      <DuringRound key={(round.year, round.number)} ours={ours} overall={overall} round={round}/>
+      <DuringRound
+        key={(ours.household_id, round.year, round.number)}
+        ours={ours}
+        overall={overall}
+        round={round}
+      />
     } else {
       <BetweenRounds ours={ours} overall={overall}/>
     }

@@ -20,7 +20,7 @@ pub view PledgeForm(ours: OurPledges, round: OpenRound, on.done) {
   <form
     data-never-store=""
     edits={edit @draft}
-    key={round.number}
+    key={(ours.household_id, round.number)}
     on.submit={
       await Server.pledges.answer(ours.household_id, round.year, round.number, form)
       on.done()
