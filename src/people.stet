@@ -45,8 +45,17 @@ pub Profile is fields.Fields
 pub Listed is fields.Fields
 
 export query list(staff: Staff) -> List<Listed> {
-  db = database.state()
-  database.members().list().items.map(account => {
+  listing(database.state(), database.members().list().items, staff.id)
+}
+
+// These are two reads, and any change may come between them.
+fn listing(db: State, accounts: [members.Member], my_id: Str) -> List<Listed> {
+  claim never panics
+  claim every account in accounts {
+    result.any(it => it.id == account.id) == (db.people.row(account.id) is not none)
+  }
+
+  accounts.map(account => {
     profile = profile_of(db, account)
     Listed {
       id: account.id,
@@ -60,7 +69,7 @@ export query list(staff: Staff) -> List<Listed> {
       } else {
         :active
       },
-      is_me: account.id == staff.id,
+      is_me: account.id == my_id,
     }
   })
 }
