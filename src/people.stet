@@ -48,15 +48,15 @@ export query list(staff: Staff) -> List<Listed> {
   listing(database.state(), database.members().list().items, staff.id)
 }
 
-// These are two reads, and any change may come between them.
+// These are two reads, so an account that was invited between them has no person yet.
 fn listing(db: State, accounts: [members.Member], my_id: Str) -> List<Listed> {
   claim never panics
   claim every account in accounts {
     result.any(it => it.id == account.id) == (db.people.row(account.id) is not none)
   }
 
-  accounts.map(account => {
-    profile = profile_of(db, account)
+  accounts.filter_map(account => {
+    profile = try profile_of(db, account)
     Listed {
       id: account.id,
       household: db.households.get(profile.household_id else "")?.name else "",
@@ -74,8 +74,8 @@ fn listing(db: State, accounts: [members.Member], my_id: Str) -> List<Listed> {
   })
 }
 
-fn profile_of(db: State, account: members.Member) -> Profile {
-  person = db.people.get(account.id) else panic("every account is saved with a person")
+fn profile_of(db: State, account: members.Member) -> Profile? {
+  person = try db.people.get(account.id)
   Profile {
     name: person.name,
     role: roles.with_rank(account.role),
@@ -126,7 +126,7 @@ export mutation update(
   id: Text,
   change: Edit<Profile>,
 ) -> Profile {
-  saved = profile_of(db, account_with_id(tx, id))
+  saved = profile_of(db, account_with_id(tx, id)) else panic("every account is saved with a person")
   profile = change.over(saved)
   if profile.role != saved.role {
     if id == staff.id {
