@@ -79,6 +79,22 @@ test "a new invitation ends the old link, and so does withdrawing it" {
   })
 }
 
+test "inviting an address again doesn't replace the person who was invited at it" {
+  play(() => {
+    office = treasurer()
+    ann = Profile { name: "Ann", household_id: office.send(Server.households.add("Adler")) }
+    bo = Profile { name: "Bo", household_id: office.send(Server.households.add("Baum")) }
+    since = checkpoint()
+    office.send(Server.people.invite(ann, "ann@example.com"))
+    code = mailed_code("ann", since)
+    expect office.send(Server.people.invite(bo, each("ann@example.com", "ANN@example.com"))) fails e
+      and e.message
+        == "That address has already been invited. You can edit that person under People."
+    expect listed("ann").profile == ann
+    anonymous().send(Server.reset.set_password(code, "a-password"))
+  })
+}
+
 test "a member needs a real household, and the rabbi can't have one" {
   play(() => {
     office = treasurer()
