@@ -100,6 +100,13 @@ Invitation is backend.Change {
 }
 
 pub fn add_invitee(staff: Staff, edit db: State, edit tx: Tx, profile: Profile, email: Str) {
+  // Nobody who is already here is renamed or moved by someone else's invitation.
+  claim if succeeds {
+    every id: Text {
+      (old db).people.row(id) is none or db.people.row(id) == (old db).people.row(id)
+    }
+  }
+
   account = password_reset.invite(edit tx, email, members.as_staff(staff), database)
   members.set_role(edit tx, account.id, profile.role.rank(), members.as_staff(staff), database)
   save_person(edit db, account.id, profile)
