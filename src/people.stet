@@ -107,7 +107,14 @@ pub fn add_invitee(staff: Staff, edit db: State, edit tx: Tx, profile: Profile, 
     }
   }
 
+  // This refuses an address that's in use, but not one whose invitation is still waiting.
   account = password_reset.invite(edit tx, email, members.as_staff(staff), database)
+  if db.people.has(account.id) {
+    fail calls.invalid(
+      "That address has already been invited. You can edit that person under People."
+    )
+  }
+
   members.set_role(edit tx, account.id, profile.role.rank(), members.as_staff(staff), database)
   save_person(edit db, account.id, profile)
 }
