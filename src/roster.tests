@@ -33,6 +33,15 @@ test "a pasted list adds households, invites their people, and skips those who a
   })
 }
 
+test "a stray space doesn't split a couple into two households that look the same" {
+  play(() => {
+    rows = "Levi family\tDina\tdina@example.com\nLevi  family\tOri\tori@example.com"
+    expect treasurer().send(Server.roster.invite_all(rows)).households == 1
+    expect treasurer().send(Server.households.add("Levi\u{a0}family")) fails e
+      and e.message.starts_with("There's already a household called")
+  })
+}
+
 test "one bad row refuses the whole list, and says which" {
   play(() => {
     _ = invited("ann")
