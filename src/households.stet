@@ -60,13 +60,16 @@ fn with_id(db: State, id: Str) -> Household {
 }
 
 fn find_by_name(db: State, name: Str) -> Text? {
-  wanted = unicode.name_key(name)
+  wanted = name_key(name)
   for row in db.households.all() {
-    if unicode.name_key(row.value().name) == wanted { return row.key() }
+    if name_key(row.value().name) == wanted { return row.key() }
   }
 
   none
 }
+
+// Names that have the same key are the same name.
+pub fn name_key(name: Str) -> Text { unicode.name_key(name) }
 
 // With two of the same name, someone could be put in the wrong one and see its figures.
 fn name_taken(name: Str) -> calls.CallError {

@@ -41,6 +41,36 @@ test "the treasurer adds a household, invites its first person, and renames it" 
   })
 }
 
+table Gap  | text: Str {
+  space    | " "
+  no_break | "\u{a0}"
+  tab      | "\t"
+  thin     | "\u{2009}"
+}
+
+table Mark      | text: Str {
+  right_to_left | "\u{200f}"
+  left_to_right | "\u{200e}"
+  zero_width    | "\u{200b}"
+  soft_hyphen   | "\u{ad}"
+}
+
+// One place between words: a gap, and then any more gaps and invisible marks.
+data Spacing { gap: Gap, extra: [(Mark?, Gap?); 2] }
+
+fn Spacing.text(self) -> Text {
+  @gap.text + @extra.map(((mark, gap)) => "{mark?.text else ""}{gap?.text else ""}").join("")
+}
+
+test "a name is taken if it would look the same, however it's spaced" (
+  spacing: [Spacing; 3],
+  inside: Mark?,
+) {
+  (first, between, last) = (spacing[0].text(), spacing[1].text(), spacing[2].text())
+  typed = "{first}Co{inside?.text else ""}hen{between}FAMILY{last}"
+  expect name_key(typed) == name_key("Cohen family") and name_key(typed) != name_key("Cohenfamily")
+}
+
 test "a household that leaves stays in the closed rounds, and isn't in the next" with test_tabs {
   play(() => {
     (_, _, cy) = three_pledges()

@@ -38,7 +38,7 @@ Roster is backend.Change {
       }
 
       if tx.members.by_name(row.address) is not none { continue }
-      name_key = unicode.name_key(row.household)
+      name_key = households.name_key(row.household)
       if not new_ids.has(name_key) { new_ids[name_key] = add_household(edit db, edit tx, row) }
       profile = Profile { name: row.name, household_id: new_ids.get(name_key) }
       people.add_invitee(staff, edit db, edit tx, profile, row.address)
