@@ -45,7 +45,7 @@ The rounds:
 - The budget can be revised between rounds. The gap and the suggestions follow it, so trimming it can end the rounds and raising it can restart them. Closed rounds keep the budget that they had.
 - A new year can be started between rounds, once the current one has had a round. A year that has had none can be discarded, and an earlier year's budget can't be revised.
 - A household can be marked as left, unless it has a pledge in the open round. It stays in closed rounds, isn't carried into the next, and its members see nothing more. If it comes back in the same year, its last pledge and its word on stretching stand again, from the open round or else the next.
-- No two households have the same name. Someone who is moved to another household sees its figures, past ones included, and no longer sees the old one's. An answer that they had typed for the old one isn't saved.
+- No two households have the same name, whatever its case, spacing or invisible marks. Someone who is moved to another household sees its figures, past ones included, and no longer sees the old one's. An answer that they had typed for the old one isn't saved.
 - Each person needs an address of their own. One whose invitation is still waiting can't be invited as someone else.
 - A pasted list has up to 500 rows, and one bad row refuses it all. It skips addresses that have an account, and never adds anyone to a household that was already there.
 - Households are emailed when a round opens, and everyone when it closes. No mail has a figure in it, and only people who can sign in get any.

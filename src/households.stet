@@ -68,8 +68,12 @@ fn find_by_name(db: State, name: Str) -> Text? {
   none
 }
 
-// Names that have the same key are the same name.
-pub fn name_key(name: Str) -> Text { unicode.name_key(name) }
+// Names that have the same key are the same name. A page shows any run of spaces as one, and pasted
+// Hebrew often has direction marks, which it doesn't show at all.
+pub fn name_key(name: Str) -> Text {
+  visible = unicode.split_where(name, unicode.is_default_ignorable).join("")
+  unicode.name_key(unicode.words(visible).join(" "))
+}
 
 // With two of the same name, someone could be put in the wrong one and see its figures.
 fn name_taken(name: Str) -> calls.CallError {
