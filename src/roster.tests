@@ -69,6 +69,19 @@ test "only the treasurer can invite a list" {
   })
 }
 
+test "a name can have quotation marks in it, and an address a no-break space after it" {
+  (line, household, name) = each(
+    ("כ\"ץ\tSam\tsam@example.com", `כ"ץ`, "Sam"),
+    ("Katz\tSamuel \"Sam\" Katz\tsam@example.com", "Katz", `Samuel "Sam" Katz`),
+    ("Katz\t\"Sam\" Katz\tsam@example.com", "Katz", `"Sam" Katz`),
+    ("Katz\t\"Sam \"\"Jr\"\"\"\tsam@example.com", "Katz", `Sam "Jr"`),
+    (`Katz, "Katz, Sam", sam@example.com`, "Katz", "Katz, Sam"),
+    ("Katz, Sam, sam@example.com\u{a0}", "Katz", "Sam"),
+  )
+  expect parse(line).map(it => (it.household[..], it.name[..], it.address[..]))
+    == [(household, name, "sam@example.com")]
+}
+
 test "a list has from 1 to 500 rows" {
   row = "Levi, Dina, dina@example.com\n"
   expect parse(row.repeat(500)).size == 500
