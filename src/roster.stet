@@ -71,24 +71,21 @@ fn parse(text: Str) -> List<Row> {
   rows
 }
 
+// A spreadsheet copies a name such as Samuel "Sam" Katz with its quotation marks as they are.
+const leniency = csv.Leniency { quotes: :allow_stray, trim_around_quotes: true }
+
 // Cells that are copied from a spreadsheet have tabs between them, and typed ones have commas.
 fn parse_row(number: Int, line: Str) -> Row {
-  parsed = csv.rows(line, if line.has('\t') { '\t' } else { ',' }) catch _ {
+  separator: csv.Separator = if line.has('\t') { '\t' } else { ',' }
+  parsed = csv.rows(csv.repair(line, separator, leniency), separator) catch _ {
     fail refusal(number, "a quotation mark is out of place.")
   }
 
-  [[household, name, address]] =
+  [[household, name, email_cell]] =
     parsed else fail refusal(number, "give a household, a name and an email address.")
-  if Email.read(address.trim()) is none {
-    fail refusal(number, "“{address.trim()}” isn't an email address.")
-  }
-
-  Row {
-    line: number,
-    household: name_in(number, household),
-    name: name_in(number, name),
-    address: address.trim(),
-  }
+  address = unicode.trim(email_cell)
+  if Email.read(address) is none { fail refusal(number, "“{address}” isn't an email address.") }
+  Row { line: number, household: name_in(number, household), name: name_in(number, name), address }
 }
 
 fn name_in(number: Int, cell: Str) -> Name {
