@@ -37,25 +37,28 @@ These rules read the tables without the code's helpers, and share only the roles
 
 **Proved of the overview:** it lists every closed round of the year and no open one. Its total is the one saved at the last close, and its gap is what that leaves of the budget. It calls the budget covered just when no round is open and that total reaches it.
 
+**Proved of people:** an invitation never renames or moves anyone who is already here. Once the accounts and the people have been read, making the treasurer's list of them can't panic, and it has each account that has a person.
+
 **Proved of privacy:**
-- A saved pledge is given to the treasurer and to its household's own people, unless that has left, and to nobody else. The compiler checks that the only other ways to the pledges are the rules, closing a round, counting a round's answers, the treasurer's test before a household leaves, and choosing a household's own mail.
+- A saved pledge is given to the treasurer and to its household's own people, unless that has left, and to nobody else. The compiler checks that the only other ways to learn from the pledges are the rules, closing a round, counting a round's answers, the treasurer's test before a household leaves, and choosing a household's own mail.
 - What a member or the rabbi gets from the overview, earlier years, the budget, their account, their own card or an answer doesn't depend on any other household's pledge: not its figures, who gave it or when, or whether there is one. That includes refusals. The ledger has no total for an open round.
 - Three things do get out: how many households answered each round, each closed round's total, and, to a household that could stretch, **what all who could stretch pledged together,** which it can work out from its suggestion. In a small group these can give a figure away (NOTES.md).
 
 The second of those (src/privacy.stet) covers just the calls that it names, and trusts sign-in to say who is asking. It says nothing of timing: an open page sees the count go up as someone answers.
 
-No proof covers a call that panics, and all take Stet's own libraries at their word.
+No other proof covers a call that panics, and all take Stet's own libraries at their word.
 
 **Only tested:**
 - That every other route refuses all but the treasurer, and that no route at all gives a secret away, by comparing each in two worlds that differ only in that secret.
 - Signing in, invitations, pasted lists, that households' names differ, and the download.
 - That the ledger lists every household and reads as the treasurer, its other columns, and a household's earlier rounds.
+- How many households a closed round had, and when it closed.
 - Who is mailed, and that no mail has a figure in it.
 - Whole years of steps in any order, against a plain model.
-- Races, in a sample of orders, and each single crash or disk fault as a round opens or reaches its deadline.
+- Races, in a sample of orders, the list of people while invitations come and go on the built server, and each single crash or disk fault as a round opens or reaches its deadline.
 - Everything on the page, including that it shows what it was sent.
 
-The treasurer is trusted. They choose who is in each household, so could join one and answer for it, though its people would see who had. Any treasurer can demote or disable another. Whoever runs the server can read its files.
+The treasurer is trusted. They choose who is in each household, so could join one and answer for it, under any name (NOTES.md). Any treasurer can demote or disable another. Whoever runs the server can read its files.
 
 ## Stet's parts
 The page uses the starter's look, data_table, dialog, toasts, tabs, menus, combobox and icons. It leaves out sortable, since budget lines are shown largest first, and tooltips, since every hint is written out for people on phones. The bars are plain CSS, as there's no part for charts.
