@@ -68,7 +68,6 @@ pub fn past_years_hide_pledges(one: State, other: State, user: User) -> ProofOnl
   proved require look_alike(one, other)
   claim result
 
-  proof same_rounds(one, other, 0)
   prove every year: Int {
     if progress.of_year(one, year) returns a and progress.of_year(other, year) returns b {
       identical(a, b)
@@ -165,7 +164,6 @@ proof fn same_closed_rounds(one: State, other: State, year: Int) {
   require look_alike(one, other)
   claim identical(progress.closed_rounds(one, year), progress.closed_rounds(other, year))
 
-  same_rounds(one, other, year)
   prove every id: RoundId {
     identical(progress.closed_round(one, id), progress.closed_round(other, id))
   }
