@@ -169,7 +169,7 @@ test "someone who gets no suggestion can't tell whether other households can str
   })
 }
 
-// This is a limit of privacy that follows from the brief. NOTES.md asks the owner about it.
+// This is a limit of privacy that follows from the brief, and that the owner has accepted.
 test "a suggestion does tell a household what those who can stretch pledged together" {
   play(() => {
     (ann, _, cy) = three_pledges()
