@@ -12,15 +12,24 @@ import ./state { Name, State }
 // Other changes wait while a list is saved, so a longer one has to come in parts.
 const max_rows = 500
 
-data Row { line: Int, household: Name, name: Name, address: Text }
+// A row whose address is blank has no invitee, and only adds its household.
+data Row { line: Int, household: Name, invitee: Invitee? }
+data Invitee { name: Name, address: Text }
 
-pub data Added { households: Int, people: Int, already_here: Int }
+pub data Added {
+  households: Int,
+  empty_households: Int,  // those of `households` that have nobody in them
+  people: Int,
+  already_here: Int,      // rows whose address has an account
+  known_households: Int,  // rows with no address, whose household was already here
+}
 
-// One bad row refuses the whole list. An address that already has an account is skipped, so it's
-// safe to paste a list again.
+// One bad row refuses the whole list. A row is skipped if its address already has an account, or if
+// it has no address and its household is already here. So it's safe to paste a list again.
 export mutation invite_all(_: Staff, rows: Text) -> After<Roster, Added> {
-  account_mail.check_can_send()
-  After(Roster { rows: parse(rows) })
+  parsed = parse(rows)
+  if parsed.any(row => row.invitee is not none) { account_mail.check_can_send() }
+  After(Roster { rows: parsed })
 }
 
 data Roster { rows: List<Row> }
@@ -29,7 +38,7 @@ data Roster { rows: List<Row> }
 // would see that household's figures.
 Roster is backend.Change {
   fn save(self, staff: Staff, edit db: State, edit tx: Tx) -> Added {
-    var new_ids = Map<Text, Text>(), invited = 0
+    var new_ids = Map<Text, Text>(), invited = 0, already_here = 0, known_households = 0
     for row in @rows {
       // A list only adds households, which the proofs of the rules need to know.
       invariant every id: Text {
@@ -37,15 +46,32 @@ Roster is backend.Change {
           or ((old db).households.row(id) is none and db.households.row(id)?.has_left == false)
       }
 
-      if tx.members.by_name(row.address) is not none { continue }
       name_key = households.name_key(row.household)
-      if not new_ids.has(name_key) { new_ids[name_key] = add_household(edit db, edit tx, row) }
-      profile = Profile { name: row.name, household_id: new_ids.get(name_key) }
-      people.add_invitee(staff, edit db, edit tx, profile, row.address)
-      invited += 1
+      if row.invitee is some(invitee) {
+        if tx.members.by_name(invitee.address) is not none {
+          already_here += 1
+          continue
+        }
+
+        if not new_ids.has(name_key) { new_ids[name_key] = add_household(edit db, edit tx, row) }
+        profile = Profile { name: invitee.name, household_id: new_ids.get(name_key) }
+        people.add_invitee(staff, edit db, edit tx, profile, invitee.address)
+        invited += 1
+      } else if not new_ids.has(name_key) {
+        new_ids[name_key] = households.insert(edit db, edit tx, row.household) catch _ {
+          known_households += 1  // It only fails if the name is taken.
+          continue
+        }
+      }
     }
 
-    Added { households: new_ids.size, people: invited, already_here: @rows.size - invited }
+    Added {
+      households: new_ids.size,
+      empty_households: new_ids.count((_, id) => db.people_in(id).is_empty()),
+      people: invited,
+      already_here,
+      known_households,
+    }
   }
 }
 
@@ -84,8 +110,13 @@ fn parse_row(number: Int, line: Str) -> Row {
   [[household, name, email_cell]] =
     parsed else fail refusal(number, "give a household, a name and an email address.")
   address = unicode.trim(email_cell)
+  if address.is_empty() {
+    return Row { line: number, household: name_in(number, household), invitee: none }
+  }
+
   if Email.read(address) is none { fail refusal(number, "“{address}” isn't an email address.") }
-  Row { line: number, household: name_in(number, household), name: name_in(number, name), address }
+  invitee = Invitee { name: name_in(number, name), address }
+  Row { line: number, household: name_in(number, household), invitee }
 }
 
 fn name_in(number: Int, cell: Str) -> Name {

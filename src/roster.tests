@@ -33,6 +33,46 @@ test "a pasted list adds households, invites their people, and skips those who a
   })
 }
 
+test "a row with no address adds its household and no person, and only once" with test_tabs {
+  play(() => {
+    tab = treasurer().open_tab("/households")
+    for summary in [
+      "Added 2 households, 1 with nobody in it, and invited 1 person.",
+      "Invited 0 people in 0 households. Skipped 1 who already had an account. Skipped 2 rows whose household was already here.",
+    ] {
+      tab.click("Paste a list")
+      tab.type("Rows", "Eisen, Ed Eisen,\nEisen, Eve Eisen, eve@example.com\nFine,,")
+      tab.click("Send invitations")
+      expect tab.has_text(css("body"), summary)
+      expect tab.texts(css("tbody td")).filter(it => it != "")
+        == ["Eisen", "Eve Eisen", "Fine", "Nobody invited yet"]
+      expect treasurer().send(Server.people.list()).size == 2
+    }
+  })
+}
+
+test "rows with the same household make one, whichever of them have an address" {
+  play(() => {
+    (rows, empty_households, people) = each(
+      ("Levi, Dina, dina@example.com\nlevi, Ori,", 0, 1),
+      ("Levi\t\t\nLevi\tDina\tdina@example.com", 0, 1),
+      ("Levi, Dina, \u{a0}\nLEVI\tOri\t", 1, 0),
+      ("Levi, Tova, treasurer@example.com\nLevi,,", 1, 0),
+    )
+    added = treasurer().send(Server.roster.invite_all(rows))
+    expect (added.households, added.empty_households, added.people, added.known_households)
+      == (1, empty_households, people, 0)
+  })
+}
+
+test "a row that's skipped doesn't let the next one into a household that was already here" {
+  play(() => {
+    _ = invited("ann")
+    expect treasurer().send(Server.roster.invite_all("Ann,,\nAnn, Sam, sam@example.com")) fails e
+      and e.message.starts_with("Line 2: Ann is already a household.")
+  })
+}
+
 test "a stray space doesn't split a couple into two households that look the same" {
   play(() => {
     rows = "Levi family\tDina\tdina@example.com\nLevi  family\tOri\tori@example.com"
@@ -47,6 +87,10 @@ test "one bad row refuses the whole list, and says which" {
     _ = invited("ann")
     (row, problem) = each(
       ("Katz, Sam", "give a household, a name and an email address."),
+      ("Gold", "give a household, a name and an email address."),
+      ("Gold, Gil Gold, gil@", "“gil@” isn't an email address."),
+      ("Gold, , gil@example.com", "a name is blank, or over 100 characters."),
+      (" , Gil,", "a name is blank, or over 100 characters."),
       ("Katz, Sam, sam", "“sam” isn't an email address."),
       (" , Sam, sam@example.com", "a name is blank, or over 100 characters."),
       (`"Katz, Sam, sam@example.com`, "a quotation mark is out of place."),
@@ -78,8 +122,8 @@ test "a name can have quotation marks in it, and an address a no-break space aft
     (`Katz, "Katz, Sam", sam@example.com`, "Katz", "Katz, Sam"),
     ("Katz, Sam, sam@example.com\u{a0}", "Katz", "Sam"),
   )
-  expect parse(line).map(it => (it.household[..], it.name[..], it.address[..]))
-    == [(household, name, "sam@example.com")]
+  expect parse(line)
+    == [Row { line: 1, household, invitee: Invitee { name, address: "sam@example.com" } }]
 }
 
 test "a list has from 1 to 500 rows" {

@@ -26,7 +26,8 @@ def wait_until_serving():
 def run_a_round():
     call("account/sign_in", email="treasurer@example.com", password="a long test password")
     rows = "\n".join(f"Family {n}\tPerson {n}\tperson{n}@example.com" for n in range(500))
-    assert call("roster/invite_all", rows=rows) == {"households": 500, "people": 500, "already_here": 0}
+    nothing = {"households": 0, "empty_households": 0, "people": 0, "already_here": 0, "known_households": 0}
+    assert call("roster/invite_all", rows=rows) == nothing | {"households": 500, "people": 500}
 
     lines = [{"id": 0, "label": "Everything", "amount": 900_000}]
     call("budget/start_year", number=1, budget={"name": "5788", "lines": lines})

@@ -10,6 +10,7 @@ pub view RosterDialog(on.close) {
     <p>
       "Give each person a row, with their household, their name and their email address. Rows with the same household share a pledge, so give unrelated families different names."
     </p>
+    <p>"For a household that won't sign in, leave the address blank, as in “Baum family,,”."</p>
     <form
       on.submit={
         added = await Server.roster.invite_all(form)
@@ -35,10 +36,23 @@ pub view RosterDialog(on.close) {
 }
 
 fn summary(added: Added) -> Text {
-  invited = "Invited {added.people.with_noun("person", "people")} in {added.households.with_noun("household", "households")}."
-  if added.already_here == 0 {
-    invited
+  people = added.people.with_noun("person", "people")
+  households = added.households.with_noun("household", "households")
+  var text: Text = if added.empty_households == 0 {
+    "Invited {people} in {households}."
   } else {
-    "{invited} Skipped {added.already_here} who already had an account."
+    "Added {households}, {added.empty_households} with nobody in {if added.empty_households == 1 { "it" } else { "them" }}, and invited {people}."
   }
+
+  if added.already_here > 0 {
+    text.add(" Skipped {added.already_here} who already had an account.")
+  }
+
+  if added.known_households > 0 {
+    text.add(
+      " Skipped {added.known_households.with_noun("row", "rows")} whose household was already here."
+    )
+  }
+
+  text
 }
