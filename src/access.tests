@@ -9,6 +9,7 @@ import ./main { play }
 import ./people { Profile, invited, invited_as, listed }
 import ./pledges { answering, ours_of, pledge, three_pledges }
 import ./progress { NextRound }
+import ./recording { recording_for }
 import ./rounds { close_round, day, open_round, overall, start_year }
 import ./shares { at_limit, stretching }
 import ./roster
@@ -152,6 +153,30 @@ test "they can tell how many households have answered, but not which, or when" {
   })
 }
 
+test "they can't tell a recorded answer from a household's own" {
+  set_time_limit(5m)
+  is_kept = each(false, true)
+  two_worlds.run(play, worlds => {
+    (office, ann, bo, rabbi) =
+      (treasurer(), invited("ann").0, invited("bo").0, invited("di", :rabbi).0)
+    start_year(10_000)
+    open_round()
+    (own, recorded) = (answering(ann, stretching(1_000)), recording_for("ann", stretching(1_000)))
+    _ = worlds.secretly_either(
+      owner: ann,
+      outsiders: [copy bo, copy rabbi, anonymous()],
+      () => ann.post_call(own),
+      () => office.post_call(recorded),
+    )
+    if is_kept {
+      close_round()
+      open_round()
+    }
+
+    try_writes([bo, rabbi])
+  })
+}
+
 test "someone who gets no suggestion can't tell whether other households can stretch" {
   set_time_limit(5m)
   two_worlds.run(play, worlds => {
@@ -209,6 +234,7 @@ fn try_writes(outsiders: [TestClient]) {
       for round in 1..=2 {
         guess = Edit.of(some(at_limit(5)), some(stretching(1)))
         _ = outsider.post_call(Server.pledges.answer(household.id, 1, round, guess))
+        _ = outsider.post_call(Server.recording.record(household.id, 1, round, guess))
       }
     }
 

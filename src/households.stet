@@ -55,7 +55,7 @@ export mutation set_left(staff: Staff, edit db: State, edit tx: Tx, id: Text, ha
   }
 }
 
-fn with_id(db: State, id: Str) -> Household {
+pub fn with_id(db: State, id: Str) -> Household {
   db.households.get(id) else fail calls.not_found("There's no such household.")
 }
 

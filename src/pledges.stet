@@ -194,6 +194,10 @@ fn check_may_answer(
     fail calls.forbidden("You've been moved to another household, so this wasn't saved.")
   }
 
+  check_in_time(db, id, now)
+}
+
+pub fn check_in_time(db: State, id: RoundId, now: Moment) {
   round = db.rounds.get(id) else fail calls.invalid("That round hasn't opened yet.")
   if not round.takes_answers(now) {
     fail calls.invalid("Round {id.number} has closed, so this change wasn't saved.")

@@ -10,6 +10,7 @@ import ./notices
 import ./people
 import ./pledges
 import ./progress
+import ./recording
 import ./reset
 import ./roster
 import ./rounds
@@ -33,6 +34,7 @@ pub fn add(edit router: backend.Router) {
   people.add_routes(edit router)
   pledges.add_routes(edit router)
   progress.add_routes(edit router)
+  recording.add_routes(edit router)
   reset.add_routes(edit router)
   roster.add_routes(edit router)
   rounds.add_routes(edit router)

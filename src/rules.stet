@@ -124,22 +124,41 @@ fn pledges_are_in_time(before: State, after: State, now: Moment) -> Bool {
   after.pledges.all_changes(before.pledges, ((id, _), _, _) => is_in_time(after, id, now))
 }
 
-// Each change is a household's own answer, or an exact copy of its last one where it had none.
+// Each change is a household's own answer, one that's marked as recorded by the treasurer, or an
+// exact copy of its last one where it had none.
 fn pledges_are_their_own(before: State, after: State, user_id: Str, rank: Int) -> Bool {
-  after.pledges.all_changes(before.pledges, ((id, household_id), _, new_pledge) => {
+  after.pledges.all_changes(before.pledges, ((id, household_id), old_pledge, new_pledge) => {
     pledge = new_pledge else return false
-    if pledge.answer is none { return is_carried_over(before, id, household_id, pledge) }
+    if pledge.answer is none {
+      return old_pledge is none and is_copy_of_last(before, id, household_id, pledge)
+    }
+
     pledge.figures.owner == household_id
-      and before.people.get(user_id)?.household_id == household_id
-      and rank != Role.rabbi.rank()
+      and if pledge.recorded is none {
+        before.people.get(user_id)?.household_id == household_id and rank != Role.rabbi.rank()
+      } else {
+        pledge.recorded == pledge.answer and rank >= Role.treasurer.rank()
+      }
   })
 }
 
-fn is_carried_over(before: State, id: RoundId, household_id: Str, pledge: Pledge) -> Bool {
+fn is_copy_of_last(before: State, id: RoundId, household_id: Str, pledge: Pledge) -> Bool {
   earlier = pledged_before(before, id, household_id)
-  not before.pledges.has((id, household_id)) and earlier.any(last => {
+  earlier.any(last => {
     earlier.all(other => other.number <= last.number)
-      and before.pledges.get((last, household_id))?.figures == pledge.figures
+      and before.pledges.get((last, household_id)) is some(original)
+      and pledge == Pledge { ..original, answer: none }
+  })
+}
+
+// From then until the year ends, its pledge is only kept into new rounds, or replaced by its own.
+fn own_answers_stand(before: State, after: State) -> Bool {
+  after.pledges.all_changes(before.pledges, ((id, household_id), old_pledge, new_pledge) => {
+    is_own_answer(new_pledge)
+      or (old_pledge is none and new_pledge?.answer is none)
+      or before.rounds.all().keys().all(other => {
+        other.year != id.year or not is_own_answer(before.pledges.get((other, household_id)))
+      })
   })
 }
 
@@ -160,6 +179,10 @@ fn leavers_do_not_pledge(before: State, after: State) -> Bool {
 
 fn belongs(db: State, household_id: Str) -> Bool {
   db.households.get(household_id) is some(household) and not household.has_left
+}
+
+fn is_own_answer(pledge: Pledge?) -> Bool {
+  pledge?.answer is not none and pledge?.recorded is none
 }
 
 fn has_never_pledged(db: State, household_id: Str) -> Bool {

@@ -21,15 +21,22 @@ pub spec fn State.visible_figures(self, user: User, id: RoundId, household_id: S
 pub spec fn Pledge.inside(self) -> Figures? { @figures.read(private_rows.read_as(@figures.owner)) }
 
 // What a household said in a round. `answer` is none if that was kept from the round before.
-pub data Said { figures: Figures, answer: Answer? }
+pub data Said { figures: Figures, answer: Answer?, recorded: Answer? }
 
 // Returns none if there's no such pledge, or if it isn't for this person to see.
 pub fn State.pledge(self, user: User, id: RoundId, household_id: Str) -> Said? {
   claim result?.figures == @visible_figures(user, id, household_id)
-  claim if result is some(said) { @saved_pledge(id, household_id)?.answer == said.answer }
+  claim if result is some(said) {
+    @saved_pledge(id, household_id)?.answer == said.answer
+      and @saved_pledge(id, household_id)?.recorded == said.recorded
+  }
 
   pledge = try @pledges.get((id, household_id))
-  Said { figures: try access.figures(self, user, pledge), answer: pledge.answer }
+  Said {
+    figures: try access.figures(self, user, pledge),
+    answer: pledge.answer,
+    recorded: pledge.recorded,
+  }
 }
 
 // Everyone may know this, and privacy.stet takes it as public, so it has to be only a count.
@@ -46,6 +53,23 @@ pub proof fn index_has_just_the_answers(db: State, id: RoundId, key: (RoundId, T
 
 pub fn State.has_open_pledge(self, _: Staff, household_id: Str) -> Bool {
   @rounds.all().keys().any(id => @is_open(id) and @pledges.has((id, household_id)))
+}
+
+// Whether the household has answered for itself in any round of that year.
+pub fn State.has_own_answer(self, _: Staff, year: Int, household_id: Str) -> Bool {
+  claim result == any id: RoundId {
+    id.year == year
+      and @rounds.row(id) is not none
+      and @saved_pledge(id, household_id) is some(pledge)
+      and pledge.answer is not none
+      and pledge.recorded is none
+  }
+
+  @round_ids(year).any(id => {
+    @pledges.get((id, household_id)) is some(pledge)
+      and pledge.answer is not none
+      and pledge.recorded is none
+  })
 }
 
 pub type Standing = no_pledge | kept(Stretch) | answered
@@ -73,6 +97,16 @@ pub fn State.save_answer(edit self, tx: Tx, id: RoundId, household_id: Str, figu
   @pledges.put((id, household_id), Pledge {
     figures: Private(household_id, figures),
     answer: Answer { person_id: tx.user_id, at: tx.now },
+    recorded: none,
+  })
+}
+
+pub fn State.record_answer(edit self, tx: Tx, id: RoundId, household_id: Str, figures: Figures) {
+  answer = Answer { person_id: tx.user_id, at: tx.now }
+  @pledges.put((id, household_id), Pledge {
+    figures: Private(household_id, figures),
+    answer,
+    recorded: answer,
   })
 }
 
@@ -107,7 +141,7 @@ pub fn State.carry_pledges_into(edit self, id: RoundId) {
 fn State.pledge_to_carry(self, id: RoundId, household_id: Str) -> Pledge? {
   spec is_missing = @still_belongs(household_id) and @pledges.row((id, household_id)) is none
   claim if result is some(pledge) {
-    is_missing and pledge.answer is none and is_carried_over(self, id, household_id, pledge)
+    is_missing and pledge.answer is none and is_copy_of_last(self, id, household_id, pledge)
   } else {
     not is_missing or pledged_before(self, id, household_id).is_empty()
   }
@@ -117,5 +151,5 @@ fn State.pledge_to_carry(self, id: RoundId, household_id: Str) -> Pledge? {
     .last_where(it => it.number < id.number and @pledges.has((it, household_id)))
   prove pledged_before(self, id, household_id).has(last)
   prove every other in pledged_before(self, id, household_id) { other.number <= last.number }
-  Pledge { figures: (try @pledges.get((last, household_id))).figures, answer: none }
+  Pledge { ..(try @pledges.get((last, household_id))), answer: none }
 }

@@ -59,8 +59,11 @@ pub RoundIndexes is store.Indexes<RoundId, Round> {
 }
 
 // A household's pledge in one round. It owns the figures. Opening a round copies each
-// household's last pledge, with no `answer`, and that copy stands unless the household replaces it.
-pub data Pledge { figures: Private<Figures>, answer: Answer? }
+// household's last pledge, with no `answer`, and that copy stands unless it's replaced.
+//
+// If the treasurer recorded the figures, `recorded` is that answer. A copy keeps it, so that it
+// never passes for the household's own.
+pub data Pledge { figures: Private<Figures>, answer: Answer?, recorded: Answer? = none }
 
 pub data Answer { person_id: Text, at: Moment }
 
@@ -200,6 +203,7 @@ pub State is saved_state.Stored {
     claim never uses Round.takes_answers
     claim never uses RoundId.previous
     claim never uses State.current_year
+    claim never uses State.has_own_answer
     claim never uses State.is_open
     claim never uses State.round_ids
     claim never uses State.still_belongs
@@ -248,10 +252,16 @@ pub State is saved_state.Stored {
     proved require in_time
 
     own_pledge = tx.keeps_rule(
-      "only a household changes its pledge",
+      "only a household changes its pledge, unless the treasurer records it",
       pledges_are_their_own(before, after, tx.user_id, tx.role),
     )
     proved require own_pledge
+
+    own_stands = tx.keeps_rule(
+      "nothing is recorded or taken back for a household that has answered for itself",
+      own_answers_stand(before, after),
+    )
+    proved require own_stands
 
     signed = tx.keeps_rule(
       "an answer says who gave it, and when",

@@ -6,6 +6,8 @@ import ./shares { at_limit, stretching }
 const first = RoundId { year: 1, number: 1 }
 const second = RoundId { year: 1, number: 2 }
 const deadline = Moment.epoch() + 24h
+const only_its_own = "only a household changes its pledge, unless the treasurer records it"
+const own_stands = "nothing is recorded or taken back for a household that has answered for itself"
 
 // The budget is $900, and the first round is open. Ann's household has pledged $300.
 fn open_state() -> State {
@@ -39,6 +41,12 @@ fn answer(
     figures: Private(household_id, stretching(amount)),
     answer: given,
   })
+}
+
+fn record(edit db: State, id: RoundId, household_id: Str, amount: Dollars) {
+  given = Answer { person_id: "ann", at: Moment.epoch() }
+  figures = Private(household_id, stretching(amount))
+  db.pledges.put((id, household_id), Pledge { figures, answer: given, recorded: given })
 }
 
 fn mark_left(edit db: State, household_id: Str) {
@@ -151,7 +159,7 @@ test "a new round keeps every last pledge, just as it was" {
     == "a new round keeps every last pledge"
   altered = each(stretching(900), at_limit(300))
   expect broken_rule(closed_state(), :treasurer, it => open_second(edit it, altered))
-    == "only a household changes its pledge"
+    == only_its_own
 }
 
 test "the pledge of a household that has left isn't carried over" {
@@ -169,7 +177,7 @@ test "a household that's back in time for the open round has its last pledge the
   (carried, now, rule) = each<(Figures?, Moment, Str)>(
     (some(stretching(300)), Moment.epoch(), ""),
     (none, Moment.epoch(), "a household that comes back keeps its last pledge"),
-    (some(at_limit(300)), Moment.epoch(), "only a household changes its pledge"),
+    (some(at_limit(300)), Moment.epoch(), only_its_own),
     (none, deadline, ""),
     (some(stretching(300)), deadline, "a late change is refused"),
   )
@@ -188,7 +196,7 @@ test "the pledge that's kept is the household's last, however many rounds ago th
   db.pledges.put((second, "adler"), kept(at_limit(200)))
   (carried, rule) = each<(Figures?, Str)>(
     (some(at_limit(200)), ""),
-    (some(stretching(300)), "only a household changes its pledge"),
+    (some(stretching(300)), only_its_own),
     (none, "a new round keeps every last pledge"),
   )
   expect broken_rule(db, :treasurer, it => {
@@ -203,8 +211,7 @@ test "a kept pledge never takes the place of an answer" {
   open_second(edit db, none)
   given = Answer { person_id: "ann", at: Moment.epoch() }
   db.pledges.put((second, "adler"), Pledge { ..kept(at_limit(1)), answer: given })
-  expect broken_rule(db, :treasurer, it => open_second(edit it, stretching(300)))
-    == "only a household changes its pledge"
+  expect broken_rule(db, :treasurer, it => open_second(edit it, stretching(300))) == only_its_own
 }
 
 test "a closed round never changes, and a deadline that has passed stays put" {
@@ -225,11 +232,42 @@ test "a late change is refused" {
 }
 
 test "only a household changes its pledge" {
-  rule = "only a household changes its pledge"
+  rule = only_its_own
   expect broken_rule(open_state(), each(:member, :treasurer), it => answer(edit it, "baum", 1))
     == rule
   expect broken_rule(open_state(), :rabbi, it => answer(edit it, "adler", 1)) == rule
   expect broken_rule(open_state(), :treasurer, it => it.pledges.remove((first, "adler"))) == rule
+}
+
+test "only the treasurer records an answer, and it says who did" {
+  (role, rule) = each((Role.treasurer, ""), (Role.member, only_its_own), (Role.rabbi, only_its_own))
+  expect broken_rule(open_state(), role, it => record(edit it, first, "baum", 1)) == rule
+  expect broken_rule(open_state(), :treasurer, it => {
+    record(edit it, first, "baum", 1)
+    _ = it.pledges.update((first, "baum"), pledge => {
+      pledge.recorded = Answer { person_id: "bo", at: Moment.epoch() }
+    })
+  }) == only_its_own
+}
+
+test "a recorded pledge is still marked as one when it's kept" {
+  var db = closed_state()
+  record(edit db, first, "adler", 300)
+  (recorded, rule) =
+    each<(Answer?, Str)>((db.pledges.get((first, "adler"))?.recorded, ""), (none, only_its_own))
+  expect broken_rule(db, :treasurer, it => {
+    open_second(edit it, none)
+    it.pledges.put((second, "adler"), Pledge { ..kept(stretching(300)), recorded })
+  }) == rule
+}
+
+test "nothing is recorded for a household that has answered for itself this year" {
+  expect broken_rule(open_state(), :treasurer, it => record(edit it, first, "adler", 1))
+    == own_stands
+  var db = closed_state()
+  (id, rule) = each((second, own_stands), (RoundId { year: 2, number: 1 }, ""))
+  db.rounds.put(id, Round { budget: 900, closes_at: deadline })
+  expect broken_rule(db, :treasurer, it => record(edit it, id, "adler", 1)) == rule
 }
 
 test "a household that has left doesn't pledge" {

@@ -1,0 +1,42 @@
+// Answers that come by phone or on paper, which the treasurer records for a household.
+import calls { Edit }
+import server/backend { Staff, Tx, User }
+import ./households
+import ./pledges
+import ./shares { Figures }
+import ./state { RoundId, State }
+
+// As with a household's own answer, the page names the round, and `change` has what the form began
+// from.
+export mutation record(
+  staff: Staff,
+  edit db: State,
+  edit tx: Tx,
+  household_id: Text,
+  year: Int,
+  round: Size,
+  change: Edit<Figures?>,
+) -> Figures? {
+  id = RoundId { year, number: round }
+  check_may_record(db, staff, household_id, id, tx.now)
+  figures = change.over(pledges.in_round(db, User.of_staff(staff), id, household_id)?.figures)
+    else fail calls.invalid("Enter a pledge. It can be $0.")
+  db.record_answer(tx, id, household_id, figures)
+  figures
+}
+
+// This comes before the test for someone else's change, so that a form is never offered the choice
+// of keeping what's refused.
+fn check_may_record(db: State, staff: Staff, household_id: Str, id: RoundId, now: Moment) {
+  pledges.check_in_time(db, id, now)
+  household = households.with_id(db, household_id)
+  if household.has_left {
+    fail calls.invalid("{household.name} has left, so nothing can be recorded for it.")
+  }
+
+  if db.has_own_answer(staff, id.year, household_id) {
+    fail calls.invalid(
+      "{household.name} has answered for itself this year, so only its own people can change its pledge."
+    )
+  }
+}
