@@ -6,15 +6,17 @@ import server/backend { Request, Router, Staff, User }
 import server/sheets
 import server/verbs { Verbs }
 import ./pledges
+import ./pledges { AnsweredBy }
 import ./shares { Stretch }
 import ./state { database, RoundId, State }
 
-pub type Status = answered | kept | no_pledge
+pub type Status = answered | recorded | kept | no_pledge
 
 pub data Entry {
   key id: Text,
   household: Text,
   status: Status,
+  recorded_by: AnsweredBy?,  // of a kept pledge too
   amount: Int?,
   change: Int?,  // since the round before
   stretch: Stretch?,
@@ -95,9 +97,12 @@ fn entry(db: State, user: User, id: RoundId, household_id: Str) -> Entry? {
       :no_pledge
     } else if pledge?.answered_by is none {
       :kept
-    } else {
+    } else if pledge?.recorded_by is none {
       :answered
+    } else {
+      :recorded
     },
+    recorded_by: pledge?.recorded_by,
     amount: pledge?.figures.amount,
     change: change_in(db, user, id, household_id),
     stretch: pledge?.figures.stretch,

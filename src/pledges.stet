@@ -1,16 +1,26 @@
 // A household's own pledge: what it has said so far, what's suggested to it, and its answer.
 import calls { Edit }
+import fields
 import server/backend { Tx, User }
 import ./access
 import ./account
 import ./shares
 import ./shares { Figures, Suggestion }
-import ./state { RoundId, State }
+import ./state { Answer, RoundId, State }
 
 pub data AnsweredBy { name: Text, at: Moment }
+pub AnsweredBy is fields.Fields
 
-// `answered_by` is none for a pledge that was kept from the round before.
-pub data RoundPledge { key round: Int, figures: Figures, answered_by: AnsweredBy? }
+// `answered_by` is none for a pledge that was kept from the round before. `recorded_by` is there if
+// the treasurer recorded the figures, whether in this round or in one that they were kept from.
+pub data RoundPledge {
+  key round: Int,
+  figures: Figures,
+  answered_by: AnsweredBy?,
+  recorded_by: AnsweredBy?,
+}
+
+pub data LastYear { amount: Int, was_recorded: Bool }
 
 pub data OurPledges {
   household_id: Text,
@@ -19,7 +29,7 @@ pub data OurPledges {
   rounds: List<RoundPledge>,  // this year's, oldest first
   latest: RoundPledge?,       // in the newest round
   suggestion: Suggestion?,
-  last_year: Int?,
+  last_year: LastYear?,
 }
 
 // This is none for someone who has no household.
@@ -45,7 +55,7 @@ export query ours(user: User, db: State) -> OurPledges? {
     rounds: history(db, user, year, household_id),
     latest: newest_in_year(db, user, year, household_id),
     suggestion: suggestion(db, user, household_id),
-    last_year: newest_in_year(db, user, year - 1, household_id)?.figures.amount,
+    last_year: last_year(db, user, household_id),
   }
 }
 
@@ -59,11 +69,18 @@ pub fn in_round(db: State, user: User, id: RoundId, household_id: Str) -> RoundP
   RoundPledge {
     round: id.number,
     figures: pledge.figures,
-    answered_by: pledge.answer.map(it => AnsweredBy {
-      name: account.name_of(db, it.person_id),
-      at: it.at,
-    }),
+    answered_by: pledge.answer.map(it => signature(db, it)),
+    recorded_by: pledge.recorded.map(it => signature(db, it)),
   }
+}
+
+fn signature(db: State, answer: Answer) -> AnsweredBy {
+  AnsweredBy { name: account.name_of(db, answer.person_id), at: answer.at }
+}
+
+pub fn last_year(db: State, user: User, household_id: Str) -> LastYear? {
+  pledge = try newest_in_year(db, user, db.current_year() - 1, household_id)
+  LastYear { amount: pledge.figures.amount, was_recorded: pledge.recorded_by is not none }
 }
 
 pub fn newest_in_year(db: State, user: User, year: Int, household_id: Str) -> RoundPledge? {

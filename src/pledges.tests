@@ -117,7 +117,7 @@ test "a new year starts afresh" with test_tabs {
     close_round()
     treasurer().send(Server.budget.start_year(2, budget_of(5_000, name: "5789")))
     open_round()
-    expect ours_of(bo).latest is none and ours_of(bo).last_year == 4_000
+    expect ours_of(bo).latest is none and ours_of(bo).last_year?.amount == 4_000
     expect bo.open_tab("/").has_text(css("main"), "Last year you pledged $4,000.")
     close_round()
     expect (overall().pledged, overall().gap) == (0, 5_000)

@@ -1,4 +1,5 @@
 import calls { ExportCall }
+import test_tabs { css }
 import server/scenarios { TestClient, wait }
 import ./account { treasurer }
 import ./budget { budget_of }
@@ -8,9 +9,9 @@ import ./people { invited }
 import ./pledges { ours_of, pledge }
 import ./recording
 import ./rounds { close_round, current_round, open_round, overall, start_year }
-import ./shares { at_limit, stretching }
+import ./shares { Stretch, at_limit, stretching }
 import ../share/money { Dollars }
-import ./progress
+import ./progress { comes_to_show }
 
 with scenarios
 
@@ -138,5 +139,82 @@ test "only the treasurer records an answer" {
     ((adler, _), (rabbi, _)) = (four_households(), invited("rabbi", :rabbi))
     call = recording_for(each("adler", "cohen"), stretching(1))
     for other in [adler, rabbi] { expect other.send(call) fails e and e.kind is :forbidden }
+  })
+}
+
+// ## Through the page
+
+const by_treasurer = "Recorded by Treasurer on Mar 1, 2027"
+
+test "a card says who recorded its pledge, until the household gives its own" with test_tabs {
+  play(() => {
+    (adler, _) = four_households()
+    stretch = each(Stretch.can_stretch, Stretch.cannot_stretch)
+    record_for("adler", Figures { amount: 900, stretch, note: "By phone" })
+    tab = adler.open_tab("/")
+    card = css("[aria-label='Your pledge']")
+    expect tab.is_visible("The treasurer's note: “By phone”")
+    for (step, shown) in [(1, "$900"), (2, "hasn't opened yet"), (3, "round by round")] {
+      if step == 2 { close_round() }
+      if step == 3 {
+        wait(24h)
+        open_round()
+      }
+
+      expect comes_to_show(tab, shown) and tab.has_text(card, by_treasurer)
+      expect not ["You said", "Your note", "Thank you"].any(it => tab.has_text(card, it))
+    }
+
+    if stretch is :cannot_stretch { tab.click("Change our pledge") }
+    tab.click("Send our pledge")
+    expect tab.is_visible("Thank you. adler answered round 2 on Mar 2.")
+    expect tab.count(css(".alert", text: by_treasurer)) == 0 and tab.has_text(card, "You said")
+    close_round()
+    open_round()
+    tab.reload()
+    tab.click(css("summary"))
+    expect tab.texts(css("details small"))
+      == [by_treasurer, "Answered by adler", "Kept from the round before"]
+  })
+}
+
+test "a recorded pledge is still shown as one in later rounds, and the next year" with test_tabs {
+  play(() => {
+    (adler, baum) = four_households()
+    record_for("adler", at_limit(900))
+    pledge(baum, at_limit(4_000))
+    office = treasurer().open_tab("/pledges")
+    expect office.texts(css("td .status, td small"))
+      == ["Recorded", by_treasurer, "Answered", "No pledge", "No pledge"]
+
+    close_round()
+    open_round()
+    office.reload()
+    expect office.texts(css("td .status, td small"))
+      == ["Kept last pledge", by_treasurer, "Kept last pledge", "No pledge", "No pledge"]
+    tab = adler.open_tab("/")
+    tab.click(css("summary"))
+    expect tab.texts(css("details small"))
+      == [by_treasurer, "Kept from the round before. {by_treasurer}"]
+
+    close_round()
+    treasurer().send(Server.budget.start_year(2, budget_of(5_000, name: "5789")))
+    open_round()
+    expect comes_to_show(tab, "Last year the treasurer recorded $900 for you.")
+  })
+}
+
+test "a household whose form was open is asked whether to keep what was recorded" with test_tabs {
+  play(() => {
+    tab = four_households().0.open_tab("/")
+    tab.type("Our pledge for the year", "1200")
+    tab.click("Yes, suggest a new figure")
+    record_for("adler", stretching(900))
+    if each(true, false) { expect comes_to_show(tab, by_treasurer) }
+    tab.click("Send our pledge")
+    expect entry_of("adler").amount == 900
+    tab.click("Keep mine")
+    tab.click("Send our pledge")
+    expect (entry_of("adler").amount, entry_of("adler").status) == (1_200, :answered)
   })
 }

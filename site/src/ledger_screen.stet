@@ -5,6 +5,7 @@ import widgets/tabs
 import ../../src/ledger { Entry, Ledger }
 import ./amounts { dollars }
 import ./layout { Shell }
+import ./pledge_card { recorded_line }
 
 view LedgerScreen(year: Int? = none, edit round: Size? = none) at "/pledges" in Shell {
   live found = await Server.ledger.of_round(year, @round)
@@ -68,11 +69,12 @@ view Entries(entries: List<Entry>) {
         "status" => {
           <span
             class="status"
-            class.success={entry.status is :answered}
+            class.success={entry.status is :answered | :recorded}
             class.warning={entry.status is :no_pledge}
           >
             {status_name(entry.status)}
           </span>
+          if entry.recorded_by is some(by) { <small class="recorded">{recorded_line(by)}</small> }
         }
         "amount" => <strong>{entry.amount.map(dollars) else ""}</strong>
         "change" => "{signed(entry.change else 0)}"
@@ -88,6 +90,7 @@ view Entries(entries: List<Entry>) {
 
 table status_name(status: ledger.Status) -> Str {
   :answered  => "Answered"
+  :recorded => "Recorded"
   :kept      => "Kept last pledge"
   :no_pledge => "No pledge"
 }

@@ -1,7 +1,7 @@
 // A household's own card: where its pledge stands, and what's suggested to it.
 import icons { Icon }
 import locale
-import ../../src/pledges { OurPledges, RoundPledge }
+import ../../src/pledges { AnsweredBy, OurPledges, RoundPledge }
 import ../../src/progress { OpenRound, Progress }
 import ./amounts { dollars }
 import ./pledge_form { PledgeForm, open_suggestion }
@@ -14,6 +14,11 @@ pub view PledgeCard(ours: OurPledges, overall: Progress) {
         <Icon name={icons.lock}/>"Private to {locale.list(ours.people + ["the treasurer"])}"
       </p>
     </hgroup>
+    if ours.rounds.last()?.recorded_by is some(by) {
+      <p class="alert" role="status">
+        "{recorded_line(by)}, for your household. You can replace it with your own answer while a round is open."
+      </p>
+    }
     if overall.stage is :open(round) {
       <DuringRound
         key={(ours.household_id, round.year, round.number)}
@@ -28,6 +33,10 @@ pub view PledgeCard(ours: OurPledges, overall: Progress) {
   </section>
 }
 
+pub fn recorded_line(by: AnsweredBy) -> Text {
+  "Recorded by {by.name} on {locale.moment_date(by.at)}"
+}
+
 // The form only opens by itself for a household that has something to answer. One that can't
 // stretch isn't even shown an empty field, since that would be asking.
 view DuringRound(ours: OurPledges, overall: Progress, round: OpenRound) {
@@ -36,12 +45,12 @@ view DuringRound(ours: OurPledges, overall: Progress, round: OpenRound) {
 
   if not @is_editing and ours.latest is some(pledge) {
     <Standing pledge={pledge}/>
-    if pledge.answered_by is some(by) {
+    if pledge.answered_by is none {
+      <p>"This is your last pledge. It stands in round {round.number} unless you change it."</p>
+    } else if pledge.recorded_by is none and pledge.answered_by is some(by) {
       <p class="alert success" role="status">
         "Thank you. {by.name} answered round {round.number} on {locale.moment_date(by.at, :month_and_day)}."
       </p>
-    } else {
-      <p>"This is your last pledge. It stands in round {round.number} unless you change it."</p>
     }
     <div class="row"><button on.click={@is_editing = true}>"Change our pledge"</button></div>
   } else {
@@ -78,17 +87,22 @@ view BetweenRounds(ours: OurPledges, overall: Progress) {
 }
 
 view Standing(pledge: RoundPledge) {
+  live is_own = pledge.recorded_by is none
+
   <hgroup>
     <p class="figure">{dollars(pledge.figures.amount)}</p>
     <p>
+      if @is_own { "for the year. You said" } else { "for the year. It's recorded" }
       match pledge.figures.stretch {
-        :can_stretch => "for the year. You said that you could stretch."
-        :cannot_stretch => "for the year. You said that you can't stretch, so you won't be asked for more."
+        :can_stretch => " that you could stretch."
+        :cannot_stretch => " that you can't stretch, so you won't be asked for more."
       }
     </p>
   </hgroup>
   if not pledge.figures.note.is_blank() {
-    <p class="note muted">"Your note: “{pledge.figures.note}”"</p>
+    <p class="note muted">
+      "{if @is_own { "Your note" } else { "The treasurer's note" }}: “{pledge.figures.note}”"
+    </p>
   }
 }
 
@@ -97,7 +111,13 @@ view Guidance(ours: OurPledges, overall: Progress) {
     "Name the dues that are right for you. Shared evenly, the budget would be "
     <strong>{dollars(overall.budget.ceil_div(max(1, overall.households)))}</strong>
     " a household. Some of us will give more, and some less."
-    if ours.last_year is some(amount) { " Last year you pledged {dollars(amount)}." }
+    if ours.last_year is some(last) {
+      if last.was_recorded {
+        " Last year the treasurer recorded {dollars(last.amount)} for you."
+      } else {
+        " Last year you pledged {dollars(last.amount)}."
+      }
+    }
   </p>
 }
 
@@ -123,10 +143,11 @@ view History(rounds: List<RoundPledge>) {
           <div>
             "Round {pledge.round}"
             <small>
-              if pledge.answered_by is some(by) {
-                "Answered by {by.name}"
-              } else {
-                "Kept from the round before"
+              match (pledge.answered_by, pledge.recorded_by) {
+                (some(_), some(by)) => "{recorded_line(by)}"
+                (some(by), none) => "Answered by {by.name}"
+                (none, some(by)) => "Kept from the round before. {recorded_line(by)}"
+                (none, none) => "Kept from the round before"
               }
             </small>
           </div>

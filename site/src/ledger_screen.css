@@ -1,0 +1,1 @@
+.recorded { display: block; white-space: normal }
