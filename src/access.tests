@@ -9,7 +9,7 @@ import ./main { play }
 import ./people { Profile, invited, invited_as, listed }
 import ./pledges { answering, ours_of, pledge, three_pledges }
 import ./progress { NextRound }
-import ./recording { recording_for }
+import ./recording { Recorded, recording_for }
 import ./rounds { close_round, day, open_round, overall, start_year }
 import ./shares { at_limit, stretching }
 import ./roster
@@ -235,6 +235,8 @@ fn try_writes(outsiders: [TestClient]) {
         guess = Edit.of(some(at_limit(5)), some(stretching(1)))
         _ = outsider.post_call(Server.pledges.answer(household.id, 1, round, guess))
         _ = outsider.post_call(Server.recording.record(household.id, 1, round, guess))
+        recorded = Recorded { household_id: household.id, year: 1, round, amount: 5, at: day(0) }
+        _ = outsider.post_call(Server.recording.take_back(Seen.of(recorded)))
       }
     }
 

@@ -1,5 +1,5 @@
 // Answers that come by phone or on paper, which the treasurer records for a household.
-import calls { Edit }
+import calls { Edit, Seen }
 import server/backend { Staff, Tx, User }
 import ./households
 import ./pledges
@@ -23,6 +23,22 @@ export mutation record(
     else fail calls.invalid("Enter a pledge. It can be $0.")
   db.record_answer(tx, id, household_id, figures)
   figures
+}
+
+// What the treasurer was shown of the answer that's to be taken back.
+pub data Recorded { household_id: Text, year: Int, round: Size, amount: Int, at: Moment }
+
+export mutation take_back(staff: Staff, edit db: State, edit tx: Tx, seen: Seen<Recorded>) {
+  (id, household_id) =
+    (RoundId { year: seen.value.year, number: seen.value.round }, seen.value.household_id)
+  check_may_record(db, staff, household_id, id, tx.now)
+
+  // The household has no answer of its own this year, so any answer here was recorded.
+  said = db.pledge(User.of_staff(staff), id, household_id)
+  (some(figures), some(answer)) = (said?.figures, said?.answer)
+    else fail calls.invalid("Nothing has been recorded for that household in round {id.number}.")
+  seen.check_unchanged(Recorded { ..seen.value, amount: figures.amount, at: answer.at })
+  db.take_back_answer(id, household_id)
 }
 
 // This comes before the test for someone else's change, so that a form is never offered the choice

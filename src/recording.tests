@@ -64,6 +64,20 @@ pub fn record_for(household: Str, figures: Figures) {
   _ = treasurer().send(recording_for(household, figures))
 }
 
+// The call that would take back the answer which the list shows for the open round.
+pub fn taking_back(household: Str) -> ExportCall<()> {
+  (round, entry) = (current_round(), entry_of(household))
+  Server.recording.take_back(Seen.of(Recorded {
+    household_id: entry.id,
+    year: round.year,
+    round: round.number,
+    amount: entry.amount else 0,
+    at: entry.recorded_by?.at else Moment.epoch(),
+  }))
+}
+
+pub fn take_back_for(household: Str) { treasurer().send(taking_back(household)) }
+
 fn answered_itself(household: Str) -> Text {
   "{household} has answered for itself this year, so only its own people can change its pledge."
 }
@@ -90,10 +104,12 @@ test "nothing is recorded for a household that has answered for itself, until th
   play(() => {
     (adler, _) = four_households()
     record_for("adler", stretching(900))
-    correction = recording_for("adler", stretching(950))
+    (correction, undoing) = (recording_for("adler", stretching(950)), taking_back("adler"))
     own = stretching(each(1_200, 900))
     pledge(adler, own)
     expect treasurer().send(correction) fails e and e.message == answered_itself("adler")
+    expect treasurer().send(undoing) fails e and e.message == answered_itself("adler")
+    expect entry_of("adler").status is :answered
 
     close_round()
     open_round()
@@ -134,11 +150,61 @@ test "nothing is recorded late, or for a household that has left" {
   })
 }
 
-test "only the treasurer records an answer" {
+test "an answer that's taken back leaves the last pledge, and only the open round's can be" {
+  play(() => {
+    _ = four_answers()
+    close_round()
+    open_round()
+    kept = entry_of("dorf")
+    expect (kept.status, figures_in(kept)) == (:kept, some(at_limit(500)))
+    record_for("dorf", stretching(4_125))
+    if each(false, true) { record_for("dorf", stretching(4_000)) }
+    expect overall().answered == 1
+    take_back_for("dorf")
+    expect entry_of("dorf") == kept and overall().answered == 0
+    expect take_back_for("dorf") fails e
+      and e.message == "Nothing has been recorded for that household in round 2."
+    close_round()
+    expect overall().closed.map(it => it.pledged) == [8_500, 8_500]
+  })
+}
+
+test "a first answer that's taken back leaves no pledge, so the household can leave" {
+  play(() => {
+    _ = four_households()
+    record_for("cohen", stretching(700))
+    leaving = Server.households.set_left(id_of("cohen"), true)
+    expect treasurer().send(leaving) fails e and e.kind is :invalid
+    take_back_for("cohen")
+    expect entry_of("cohen").status is :no_pledge and overall().answered == 0
+    treasurer().send(leaving)
+  })
+}
+
+test "an answer isn't taken back if it has been corrected since, or once its round is over" {
+  play(() => {
+    _ = four_answers()
+    stale = taking_back("cohen")
+    record_for("cohen", at_limit(3_000))
+    expect treasurer().send(stale) fails e and e.code == "changed_elsewhere"
+    (correction, undoing) = (recording_for("cohen", at_limit(1)), taking_back("cohen"))
+    if each(true, false) { close_round() } else { wait(169h) }
+    late = "Round 1 has closed, so this change wasn't saved."
+    expect treasurer().send(correction) fails e and e.message == late
+    expect treasurer().send(undoing) fails e and e.message == late
+    expect figures_in(entry_of("cohen")) == at_limit(3_000)
+  })
+}
+
+test "only the treasurer records an answer, or takes one back" {
   play(() => {
     ((adler, _), (rabbi, _)) = (four_households(), invited("rabbi", :rabbi))
-    call = recording_for(each("adler", "cohen"), stretching(1))
-    for other in [adler, rabbi] { expect other.send(call) fails e and e.kind is :forbidden }
+    household = each("adler", "cohen")
+    record_for(household, stretching(900))
+    for other in [adler, rabbi] {
+      expect other.send(recording_for(household, stretching(1))) fails e and e.kind is :forbidden
+      expect other.send(taking_back(household)) fails e and e.kind is :forbidden
+    }
   })
 }
 

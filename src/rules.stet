@@ -124,20 +124,26 @@ fn pledges_are_in_time(before: State, after: State, now: Moment) -> Bool {
   after.pledges.all_changes(before.pledges, ((id, _), _, _) => is_in_time(after, id, now))
 }
 
-// Each change is a household's own answer, one that's marked as recorded by the treasurer, or an
-// exact copy of its last one where it had none.
+// Each change is a household's own answer, or one that's marked as recorded by the treasurer. Or it
+// puts an exact copy of the last pledge where there was none, or where the treasurer takes back a
+// recorded answer.
 fn pledges_are_their_own(before: State, after: State, user_id: Str, rank: Int) -> Bool {
   after.pledges.all_changes(before.pledges, ((id, household_id), old_pledge, new_pledge) => {
-    pledge = new_pledge else return false
+    is_treasurer = rank >= Role.treasurer.rank()
+    is_taken_back =
+      is_treasurer and old_pledge?.answer is not none and old_pledge?.recorded is not none
+    pledge =
+      new_pledge else return is_taken_back and pledged_before(before, id, household_id).is_empty()
     if pledge.answer is none {
-      return old_pledge is none and is_copy_of_last(before, id, household_id, pledge)
+      return (old_pledge is none or is_taken_back)
+        and is_copy_of_last(before, id, household_id, pledge)
     }
 
     pledge.figures.owner == household_id
       and if pledge.recorded is none {
         before.people.get(user_id)?.household_id == household_id and rank != Role.rabbi.rank()
       } else {
-        pledge.recorded == pledge.answer and rank >= Role.treasurer.rank()
+        pledge.recorded == pledge.answer and is_treasurer
       }
   })
 }

@@ -110,6 +110,15 @@ pub fn State.record_answer(edit self, tx: Tx, id: RoundId, household_id: Str, fi
   })
 }
 
+// Leaves the household as the round found it, with its last pledge of the year or with none.
+pub fn State.take_back_answer(edit self, id: RoundId, household_id: Str) {
+  if @last_pledge(id, household_id) is some(last) {
+    @pledges.put((id, household_id), last)
+  } else {
+    @pledges.remove((id, household_id))
+  }
+}
+
 // Gives each household that has no pledge in this round a copy of its last, which stands unless
 // they answer.
 pub fn State.carry_pledges_into(edit self, id: RoundId) {
@@ -137,7 +146,6 @@ pub fn State.carry_pledges_into(edit self, id: RoundId) {
   }
 }
 
-// A last pledge is usually in the round before, but the household may have been away for that.
 fn State.pledge_to_carry(self, id: RoundId, household_id: Str) -> Pledge? {
   spec is_missing = @still_belongs(household_id) and @pledges.row((id, household_id)) is none
   claim if result is some(pledge) {
@@ -147,6 +155,18 @@ fn State.pledge_to_carry(self, id: RoundId, household_id: Str) -> Pledge? {
   }
 
   if not @still_belongs(household_id) or @pledges.has((id, household_id)) { return none }
+  @last_pledge(id, household_id)
+}
+
+// A copy of the household's last pledge before this round. That's usually in the round before, but
+// the household may have been away for that.
+fn State.last_pledge(self, id: RoundId, household_id: Str) -> Pledge? {
+  claim if result is some(pledge) {
+    pledge.answer is none and is_copy_of_last(self, id, household_id, pledge)
+  } else {
+    pledged_before(self, id, household_id).is_empty()
+  }
+
   last = try @round_ids(id.year)
     .last_where(it => it.number < id.number and @pledges.has((it, household_id)))
   prove pledged_before(self, id, household_id).has(last)

@@ -270,6 +270,32 @@ test "nothing is recorded for a household that has answered for itself this year
   expect broken_rule(db, :treasurer, it => record(edit it, id, "adler", 1)) == rule
 }
 
+test "the treasurer takes back a first answer that was recorded, and it leaves no pledge" {
+  var db = open_state()
+  record(edit db, first, "baum", 1)
+  (role, now, rule) = each<(Role, Moment, Str)>(
+    (:treasurer, Moment.epoch(), ""),
+    (:member, Moment.epoch(), only_its_own),
+    (:treasurer, deadline, "a late change is refused"),
+  )
+  expect broken_rule(db, role, it => it.pledges.remove((first, "baum")), now: now) == rule
+}
+
+test "taking back a later answer leaves exactly the last pledge, unless that was its own" {
+  var db = closed_state()
+  is_own = each(false, true)
+  if not is_own { record(edit db, first, "adler", 300) }
+  open_second(edit db, none)
+  record(edit db, second, "adler", 900)
+  last = Pledge { ..(db.pledges.get((first, "adler")) else panic("it has pledged")), answer: none }
+  altered = Pledge { ..last, figures: Private("adler", at_limit(300)) }
+  key = (second, Text("adler"))
+  expect broken_rule(db, :treasurer, it => it.pledges.put(key, last))
+    == if is_own { own_stands } else { "" }
+  expect broken_rule(db, :treasurer, it => it.pledges.put(key, altered)) == only_its_own
+  expect broken_rule(db, :treasurer, it => it.pledges.remove(key)) == only_its_own
+}
+
 test "a household that has left doesn't pledge" {
   var db = open_state()
   db.pledges.remove((first, "adler"))

@@ -90,7 +90,7 @@ view Entries(entries: List<Entry>) {
 
 table status_name(status: ledger.Status) -> Str {
   :answered  => "Answered"
-  :recorded => "Recorded"
+  :recorded  => "Recorded"
   :kept      => "Kept last pledge"
   :no_pledge => "No pledge"
 }
