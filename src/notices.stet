@@ -13,7 +13,14 @@ import ./pledges
 import ./roles
 import ./state { database, Round, RoundId, State }
 
-pub type Topic = opened | reminder | closed
+// What the treasurer did to a household's answer.
+pub table Deed | verb: Str {
+  recorded     | "recorded"
+  corrected    | "corrected"
+  taken_back   | "taken back"
+}
+
+pub type Topic = opened | reminder | closed | recording(household_id: Text, deed: Deed)
 
 data Notice { topic: Topic, year: Int, round: Size, person_id: Text }
 Notice is Json { is_saved = true }
@@ -102,6 +109,11 @@ fn wording(db: State, notice: Notice, rank: Int, now: Moment) -> (Text, Text)? {
     }
   }
 
+  // Only a household's own people hear what the treasurer has done to its answer.
+  claim if notice.topic is :recording(household, _) and result is not none {
+    access.answers_for(db, notice.person_id, rank, household)
+  }
+
   id = RoundId { year: notice.year, number: notice.round }
   round = try db.rounds.get(id)
   title = "Round {id.number} of the dues for {(try db.years.get(id.year)).budget.name}"
@@ -109,6 +121,15 @@ fn wording(db: State, notice: Notice, rank: Int, now: Moment) -> (Text, Text)? {
   if notice.topic is :closed {
     if household_id is none and roles.with_rank(rank) is :member { return none }
     return ("{title} has closed", "Sign in to see the total, and whether it covers the budget.")
+  }
+
+  // This stays true after the round has closed, but isn't for someone who has moved since.
+  if notice.topic is :recording(recorded_for, deed) {
+    if household_id != recorded_for { return none }
+    return (
+      "{title}: an answer was {deed.verb} for you",
+      "The treasurer has {deed.verb} an answer for your household. Sign in to check where your pledge stands.",
+    )
   }
 
   standing = db.standing(id, try household_id)

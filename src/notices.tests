@@ -4,9 +4,10 @@ import server/scenarios { Checkpoint, checkpoint, last_as_reply, set_peer, wait 
 import ./account { treasurer }
 import ./main { play }
 import ./notices
-import ./people { Profile, invited, listed }
+import ./people { Profile, invited, invited_as, listed }
 import ./pledges { pledge, three_pledges }
-import ./rounds { close_round, open_round }
+import ./recording { record_for, take_back_for }
+import ./rounds { close_round, open_round, start_year }
 import ./shares { at_limit, stretching }
 import ./households { household_id }
 
@@ -106,6 +107,70 @@ test "a reminder that's held up doesn't follow someone into a household that can
   })
 }
 
+test "a household's people hear when an answer is recorded, corrected or taken back" {
+  play(() => {
+    _ = (invited("ann"), invited("bo"), invited("rabbi", :rabbi))
+    for name in ["cy", "di"] {
+      _ = invited_as(Profile { name, household_id: household_id("ann") })
+    }
+
+    treasurer().send(Server.people.set_disabled(listed("di").id, true))
+    start_year(10_000)
+    open_round()
+    wait(1m)
+    for verb in ["recorded", "corrected", "taken back"] {
+      since = checkpoint()
+      if verb == "taken back" { take_back_for("ann") } else { record_for("ann", stretching(900)) }
+      expect mailed(since) == ["ann", "cy"] and since.outgoing_calls("MAIL").size == 2
+      expect last_mail(since, "ann").lines()[0]
+        == "The treasurer has {verb} an answer for your household. Sign in to check where your pledge stands."
+    }
+  })
+}
+
+test "mail about a recorded answer goes after the close too, but not to someone who has moved" {
+  play(() => {
+    _ = (invited("ann"), invited("bo"))
+    _ = invited_as(Profile { name: "cy", household_id: household_id("ann") })
+    start_year(10_000)
+    open_round()
+    wait(1m)
+    set_peer("smtp", :down)
+    record_for("ann", stretching(900))
+    (cy, moved) = (listed("cy"), Profile { name: "cy", household_id: household_id("bo") })
+    _ = treasurer().send(Server.people.update(cy.id, Edit.of(cy.profile, moved)))
+    close_round()
+    wait(1m)
+    since = checkpoint()
+    set_peer("smtp", :ok)
+    wait(15m)
+    told = ["ann", "bo", "cy"].map(name => {
+      since.outgoing_calls("MAIL {name}@example.com").count(it => it.contains("has recorded"))
+    })
+
+    expect told == [1, 0, 0]
+  })
+}
+
+test "a recorded answer stops a reminder, until it's taken back" {
+  play(() => {
+    _ = (invited("ann"), invited("bo"))
+    start_year(10_000)
+    open_round()
+    record_for("ann", stretching(900))
+    record_for("bo", at_limit(900))
+    expect treasurer().send(Server.notices.remind()) == 0
+    close_round()
+    open_round()
+    record_for("ann", stretching(1_000))
+    expect treasurer().send(Server.notices.remind()) == 0
+    take_back_for("ann")
+    wait(1m)
+    since = checkpoint()
+    expect treasurer().send(Server.notices.remind()) == 1 and mailed(since) == ["ann"]
+  })
+}
+
 test "no mail has a figure in it" {
   play(() => {
     since = checkpoint()
@@ -113,10 +178,16 @@ test "no mail has a figure in it" {
     close_round()
     open_round()
     expect treasurer().send(Server.notices.remind()) == 2
+    _ = invited("di")
+    record_for("di", stretching(900))
+    record_for("di", stretching(800))
+    take_back_for("di")
     wait(1m)
     mails = since.outgoing_calls("MAIL").filter(mail => not mail.contains("/reset#"))
     texts = mails.map(mail => "{mail.header("subject")} {mail.body}")
-    for ending in ["is open", "is still open", "has closed"] {
+    for ending in [
+      "is open", "is still open", "has closed", "recorded", "corrected", "taken back",
+    ] {
       expect texts.any(text => text.contains(ending))
     }
 

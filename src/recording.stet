@@ -2,6 +2,7 @@
 import calls { Edit, Seen }
 import server/backend { Staff, Tx, User }
 import ./households
+import ./notices
 import ./pledges
 import ./shares { Figures }
 import ./state { RoundId, State }
@@ -19,9 +20,10 @@ export mutation record(
 ) -> Figures? {
   id = RoundId { year, number: round }
   check_may_record(db, staff, household_id, id, tx.now)
-  figures = change.over(pledges.in_round(db, User.of_staff(staff), id, household_id)?.figures)
-    else fail calls.invalid("Enter a pledge. It can be $0.")
+  standing = db.pledge(User.of_staff(staff), id, household_id)
+  figures = change.over(standing?.figures) else fail calls.invalid("Enter a pledge. It can be $0.")
   db.record_answer(tx, id, household_id, figures)
+  tell(db, edit tx, id, household_id, if standing?.answer is none { :recorded } else { :corrected })
   figures
 }
 
@@ -39,6 +41,11 @@ export mutation take_back(staff: Staff, edit db: State, edit tx: Tx, seen: Seen<
     else fail calls.invalid("Nothing has been recorded for that household in round {id.number}.")
   seen.check_unchanged(Recorded { ..seen.value, amount: figures.amount, at: answer.at })
   db.take_back_answer(id, household_id)
+  tell(db, edit tx, id, household_id, :taken_back)
+}
+
+fn tell(db: State, edit tx: Tx, id: RoundId, household_id: Str, deed: notices.Deed) {
+  notices.queue(edit tx, :recording(household_id, deed), id, db.people_in(household_id))
 }
 
 // This comes before the test for someone else's change, so that a form is never offered the choice
