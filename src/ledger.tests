@@ -10,9 +10,9 @@ import ./shares { Figures, at_limit }
 
 with scenarios
 
+// An open round's rows end with a menu, which has no text.
 fn rows(tab: BrowserTab) -> List<Text> {
-  cells = tab.texts(css("tbody td"))
-  List.filled_by(cells.size / 7, i => cells[i * 7..i * 7 + 7].join("|"))
+  tab.texts(css("tbody td")).chunks(tab.count(css("thead th"))).map(row => row[..7].join("|"))
 }
 
 test "the treasurer sees each household's figures, and no total until the round closes"

@@ -1,11 +1,27 @@
 // Answers that come by phone or on paper, which the treasurer records for a household.
 import calls { Edit, Seen }
-import server/backend { Staff, Tx, User }
+import server/backend { Now, Staff, Tx, User }
 import ./households
 import ./notices
 import ./pledges
 import ./shares { Figures }
 import ./state { RoundId, State }
+
+// The standing pledge, which the form begins with, or else why nothing can be recorded.
+pub type Start = standing(Figures?) | refused(Text)
+
+export query start(
+  staff: Staff,
+  db: State,
+  now: Now,
+  household_id: Text,
+  year: Int,
+  round: Size,
+) -> Start {
+  id = RoundId { year, number: round }
+  check_may_record(db, staff, household_id, id, now) catch e { return :refused(e.message) }
+  :standing(db.pledge(User.of_staff(staff), id, household_id)?.figures)
+}
 
 // As with a household's own answer, the page names the round, and `change` has what the form began
 // from.

@@ -1,5 +1,5 @@
 import calls { ExportCall }
-import test_tabs { css }
+import test_tabs { BrowserTab, css }
 import server/scenarios { TestClient, wait }
 import ./account { treasurer }
 import ./budget { budget_of }
@@ -282,5 +282,148 @@ test "a household whose form was open is asked whether to keep what was recorded
     tab.click("Keep mine")
     tab.click("Send our pledge")
     expect (entry_of("adler").amount, entry_of("adler").status) == (1_200, :answered)
+  })
+}
+
+test "a card that's open goes back to asking when its answer is taken back" with test_tabs {
+  play(() => {
+    (adler, _) = four_households()
+    record_for("adler", stretching(1_000))
+    close_round()
+    open_round()
+    record_for("adler", at_limit(5))
+    tab = adler.open_tab("/")
+    expect tab.count(css(".suggestion, form")) == 0
+    take_back_for("adler")
+    expect comes_to_show(tab, "Could you stretch to $10,000?")
+    expect tab.value("Our pledge for the year") == "1000"
+  })
+}
+
+const amount_field = "Their pledge for the year"
+
+fn choose(office: BrowserTab, household: Str, item: Str) {
+  office.click("Actions for {household}")
+  office.click(item)
+}
+
+test "the treasurer records an answer, corrects it and takes it back" with test_tabs {
+  play(() => {
+    _ = four_households()
+    office = treasurer().open_tab("/pledges")
+    choose(office, "cohen", "Record an answer")
+    expect office.value(amount_field) == ""
+    office.type(amount_field, "700")
+    office.click("Record")
+    expect entry_of("cohen").amount is none  // It has to say whether they can stretch.
+    office.click("No, this is their limit")
+    office.type(amount_field, each("-5", "12.50", "1000000001"))
+    office.click("Record")
+    expect entry_of("cohen").amount is none
+    office.type(amount_field, "700")
+    office.type("A note, which they can read (optional)", "By phone")
+    office.click("Record")
+    said = Figures { amount: 700, stretch: :cannot_stretch, note: "By phone" }
+    expect figures_in(entry_of("cohen")) == said and office.count(css("dialog form")) == 0
+
+    choose(office, "cohen", "Correct the answer")
+    office.type(amount_field, "750")
+    office.click("Record")
+    expect figures_in(entry_of("cohen")) == Figures { ..said, amount: 750 }
+
+    choose(office, "cohen", "Take back the answer")
+    expect office.is_visible("Take back the $750 recorded for cohen?")
+    office.click("Take it back")
+    expect office.texts(css("td .status, td small")) == List.filled(4, Text("No pledge"))
+  })
+}
+
+test "the form begins with the standing pledge, and not the suggestion" with test_tabs {
+  play(() => {
+    _ = four_answers()
+    close_round()
+    office = treasurer().open_tab("/pledges")
+    expect not office.is_visible("Actions for cohen")
+    open_round()
+    office.reload()
+    choose(office, "baum", "Record an answer")
+    expect office.is_visible(answered_itself("baum")) and office.count(css("dialog form")) == 0
+    office.click("Close")
+
+    office.click("Actions for cohen")
+    expect not office.is_visible("Take back the answer")
+    office.click("Record an answer")
+    expect office.value(amount_field) == "3000" and office.is_checked("Yes, suggest a new figure")
+    office.click("Record")
+    expect entry_of("cohen").status is :recorded and overall().answered == 1
+  })
+}
+
+test "a form that's already open is refused with the reason, and no choice to keep it"
+    with test_tabs {
+  play(() => {
+    (adler, _) = four_households()
+    record_for("adler", stretching(900))
+    office = treasurer().open_tab("/pledges")
+    choose(office, "adler", "Correct the answer")
+    office.type(amount_field, "950")
+    if each(false, true) {
+      office.set_network(:late_request(5s), only: "/_calls/recording/record")
+      office.click("Record")
+    }
+
+    (event, reason, amount) = each<(Str, Text, Int?)>(
+      ("answer", answered_itself("adler"), 1_200),
+      ("leave", "adler has left, so nothing can be recorded for it.", none),
+      ("close", "Round 1 has closed, so this change wasn't saved.", 900),
+    )
+    match event {
+      "answer" => pledge(adler, stretching(1_200))
+      "leave" => {
+        take_back_for("adler")
+        treasurer().send(Server.households.set_left(id_of("adler"), true))
+      }
+      else => {
+        close_round()
+        open_round()
+      }
+    }
+
+    wait(20s)
+    expect office.has_text(css("dialog"), reason)
+    expect not office.is_visible("Keep mine") and not office.is_visible("Record")
+    entries = treasurer().send(Server.ledger.of_round(none, none))?.entries else []
+    expect entries.first_where(it => it.household == "adler")?.amount == amount
+  })
+}
+
+test "taking back is refused with the reason if the household answers meanwhile" with test_tabs {
+  play(() => {
+    (adler, _) = four_households()
+    record_for("adler", stretching(900))
+    office = treasurer().open_tab("/pledges")
+    choose(office, "adler", "Take back the answer")
+    pledge(adler, stretching(1_200))
+    expect comes_to_show(office, "$1,200")
+    office.click("Take it back")
+    expect comes_to_show(office, answered_itself("adler")) and entry_of("adler").amount == 1_200
+  })
+}
+
+test "a treasurer is asked which to keep if the answer has changed since the form began"
+    with test_tabs {
+  play(() => {
+    _ = four_answers()
+    office = treasurer().open_tab("/pledges")
+    choose(office, "cohen", "Correct the answer")
+    office.type(amount_field, "3200")
+    is_taken_back = each(false, true)
+    if is_taken_back { take_back_for("cohen") } else { record_for("cohen", stretching(3_100)) }
+    if each(false, true) { wait(20s) }
+    office.click("Record")
+    expect entry_of("cohen").amount == if is_taken_back { none } else { some(3_100) }
+    office.click("Keep mine")
+    office.click("Record")
+    expect figures_in(entry_of("cohen")) == stretching(3_200)
   })
 }

@@ -12,8 +12,10 @@ import ./main { play }
 import ./people { Profile, invited, invited_as, listed }
 import ./pledges { answering, ours_of, pledge, three_pledges }
 import ./progress { NextRound, OpenRound, comes_to_show }
+import ./recording { entry_of, record_for, recording_for, taking_back }
 import ./rounds { close_round, current_round, day, open_round, overall, start_year }
 import ./shares { at_limit, stretching }
+import ./ledger
 
 with scenarios
 
@@ -95,6 +97,30 @@ test "when one household's answers race each other and the close, at most one co
     saved = if is_accepted[0] { 100 } else if is_accepted[1] { 200 } else { 0 }
     expect office.send(Server.progress.current())?.pledged == saved
     expect (ours_of(office).latest?.figures.amount else 0) == saved
+  })
+}
+
+test "when a household's answer races a correction and a taking back, just one of them counts" {
+  set_time_limit(3m)
+  play(() => {
+    ((ann, _), office) = (invited("ann"), treasurer())
+    start_year(10_000)
+    open_round()
+    record_for("ann", stretching(900))
+    racing = [
+      ann.new_call(answering(ann, stretching(1_200))),
+      office.new_call(recording_for("ann", stretching(950))),
+      office.new_call(taking_back("ann")),
+    ]
+    first = each(0..3)
+    is_accepted = simulate(
+      only: [],
+      () => tasks.map_index(3, i => racing[(first + i) % 3].send().status() == 200),
+    )
+    expect is_accepted.count(it => it) == 1
+    winner = (first + (is_accepted.find(true) else panic("one was"))) % 3
+    outcomes: [(ledger.Status, Int?)] = [(:answered, 1_200), (:recorded, 950), (:no_pledge, none)]
+    expect (entry_of("ann").status, entry_of("ann").amount) == outcomes[winner]
   })
 }
 

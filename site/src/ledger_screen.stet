@@ -1,14 +1,35 @@
 // Every household's figures, round by round. For anyone but the treasurer the query is refused.
+import calls { Seen }
 import icons { Icon }
 import extra/data_table { DataTable, FilterOption }
+import widgets/dialog
+import widgets/menus
 import widgets/tabs
 import ../../src/ledger { Entry, Ledger }
+import ../../src/recording { Recorded }
 import ./amounts { dollars }
 import ./layout { Shell }
 import ./pledge_card { recorded_line }
+import ./record_dialog { RecordDialog, Subject }
 
 view LedgerScreen(year: Int? = none, edit round: Size? = none) at "/pledges" in Shell {
   live found = await Server.ledger.of_round(year, @round)
+  var subject: Subject? = none
+
+  // This asks from here since the row's menu may go meanwhile, and they should still hear why.
+  action take_back(household: Text, answer: Recorded) {
+    skip if running
+
+    if await dialog.confirm(
+      "Take back the {dollars(answer.amount)} recorded for {household}?",
+      detail: "It will have its last pledge of the year again, or none.",
+      accept: "Take it back",
+      is_destructive: true,
+    ) {
+      // allow(unchecked-edit): `answer` is what the question showed, and no refresh can change it.
+      await Server.recording.take_back(Seen.of(answer))
+    }
+  }
 
   <title>"Pledges"</title>
   if @found is some(shown) {
@@ -39,7 +60,18 @@ view LedgerScreen(year: Int? = none, edit round: Size? = none) at "/pledges" in 
     >
       view label(number) { "Round {number}" }
     </tabs.Tabs>
-    <tabs.Panel id="rounds"><Entries entries={shown.entries}/></tabs.Panel>
+    <tabs.Panel id="rounds">
+      <Entries entries={shown.entries} is_open={shown.total is none}>
+        view actions(entry) {
+          <EntryMenu
+            shown={shown}
+            entry={entry}
+            on.record={@subject = value}
+            on.take_back={take_back(entry.household, value)}
+          />
+        }
+      </Entries>
+    </tabs.Panel>
   } else {
     <div class="empty">
       <Icon name={icons.hand_coins}/>
@@ -47,9 +79,12 @@ view LedgerScreen(year: Int? = none, edit round: Size? = none) at "/pledges" in 
       <p>"They'll be listed here once a round has opened."</p>
     </div>
   }
+  if @subject is some(subject) {
+    <RecordDialog subject={subject} on.close={@subject = none}/>
+  }
 }
 
-view Entries(entries: List<Entry>) {
+view Entries(entries: List<Entry>, is_open: Bool, actions: view(Entry)) {
   live statuses =
     ledger.Status.all.map(it => FilterOption { value: it.name, label: status_name(it) })
   live columns = [
@@ -60,7 +95,8 @@ view Entries(entries: List<Entry>) {
     data_table.column("suggested", "Suggested"),
     data_table.column("stretch", "Can stretch", searchable: false),
     data_table.column("note", "Note", cell_class: "wrap"),
-  ]
+    data_table.actions_column("Actions"),
+  ].filter(it => is_open or not it.is_actions)
   live table = data_table.table(entries, it => it.id, @columns, default_sort: "household")
 
   <DataTable table={@table} label="Pledges" empty="Nobody pledged in this round.">
@@ -82,10 +118,32 @@ view Entries(entries: List<Entry>) {
         "stretch" => if entry.stretch is some(stretch) {
           if stretch is :can_stretch { "Yes" } else { "No" }
         }
+        "actions" => actions(entry)
         else => "{@table.cell_text(entry, field)}"
       }
     }
   </DataTable>
+}
+
+// Every row offers recording, and the dialog says why if it isn't allowed.
+view EntryMenu(shown: Ledger, entry: Entry, on.record: Subject, on.take_back: Recorded) {
+  (household_id, year, round) = (entry.id, shown.year, Size(shown.round))
+
+  <menus.Menu class="ghost icon small" aria-label="Actions for {entry.household}">
+    view label() { <Icon name={icons.ellipsis}/> }
+    <menus.MenuItem
+      on.click={on.record(Subject { household_id, household: entry.household, year, round })}
+    >
+      if entry.status is :recorded { "Correct the answer" } else { "Record an answer" }
+    </menus.MenuItem>
+    if (entry.status, entry.amount, entry.recorded_by) is (:recorded, some(amount), some(by)) {
+      <menus.MenuItem
+        on.click={on.take_back(Recorded { household_id, year, round, amount, at: by.at })}
+      >
+        "Take back the answer"
+      </menus.MenuItem>
+    }
+  </menus.Menu>
 }
 
 table status_name(status: ledger.Status) -> Str {

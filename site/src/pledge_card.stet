@@ -16,7 +16,7 @@ pub view PledgeCard(ours: OurPledges, overall: Progress) {
     </hgroup>
     if ours.rounds.last()?.recorded_by is some(by) {
       <p class="alert" role="status">
-        "{recorded_line(by)}, for your household. You can replace it with your own answer while a round is open."
+        "{recorded_line(by)}. This pledge was entered for you, and you can replace it with your own answer while a round is open."
       </p>
     }
     if overall.stage is :open(round) {
@@ -40,8 +40,16 @@ pub fn recorded_line(by: AnsweredBy) -> Text {
 // The form only opens by itself for a household that has something to answer. One that can't
 // stretch isn't even shown an empty field, since that would be asking.
 view DuringRound(ours: OurPledges, overall: Progress, round: OpenRound) {
-  var is_editing =
+  live is_asked =
     ours.latest is none or (ours.latest?.answered_by is none and ours.suggestion is not none)
+  var is_editing = @is_asked
+
+  // It has something to answer again if a recorded answer is taken back.
+  task reopen {
+    run while @is_asked
+
+    @is_editing = true
+  }
 
   if not @is_editing and ours.latest is some(pledge) {
     <Standing pledge={pledge}/>
