@@ -36,3 +36,8 @@ h2 { font-family: var(--font-heading); font-size: 1.35rem }
 td { vertical-align: middle }
 dialog [role=combobox] { width: 100% }
 .account { max-width: 9rem; overflow: hidden; text-overflow: ellipsis; white-space: nowrap }
+
+/* The first letter goes to a household too, so nothing is printed above it. */
+@media print {
+  .screen-only, .shell:has(.letters) > header { display: none }
+}

@@ -94,7 +94,7 @@ fn send(mailer: Mailer, site_url: Href, notice: Notice) {
 }
 
 // Every notice leads to the sign-in form, so it's no use to anyone else.
-fn can_sign_in(account: members.Member) -> Bool { not account.disabled and not account.invited }
+pub fn can_sign_in(account: members.Member) -> Bool { not account.disabled and not account.invited }
 
 // Returns the subject and the text, or none if the notice isn't for this person. That's decided as
 // it's sent, since a mail that was held up may no longer be true.

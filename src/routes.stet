@@ -6,6 +6,7 @@ import ./account_mail
 import ./budget
 import ./households
 import ./ledger
+import ./letters
 import ./notices
 import ./people
 import ./pledges
@@ -30,6 +31,7 @@ pub fn add(edit router: backend.Router) {
   households.add_routes(edit router)
   ledger.add_routes(edit router)
   ledger.add_download(edit router)
+  letters.add_routes(edit router)
   notices.add_routes(edit router)
   people.add_routes(edit router)
   pledges.add_routes(edit router)

@@ -7,6 +7,7 @@ import ./budget_screen
 import ./home_screen
 import ./households_screen
 import ./ledger_screen
+import ./letters_screen
 import ./people_screen
 import ./reset_screens
 import ./welcome { Welcome }

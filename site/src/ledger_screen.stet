@@ -45,6 +45,9 @@ view LedgerScreen(year: Int? = none, edit round: Size? = none) at "/pledges" in 
           " Only a treasurer can see this page."
         </p>
       </hgroup>
+      if year is none {
+        <a class="button" href="/pledges/letters"><Icon name={icons.mail}/>"Letters to print"</a>
+      }
       if shown.total is not none {
         <a class="button" href="/downloads/{shown.year}/{shown.round}" download>
           <Icon name={icons.download}/>"Download for billing"

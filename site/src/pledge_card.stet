@@ -1,8 +1,9 @@
 // A household's own card: where its pledge stands, and what's suggested to it.
 import icons { Icon }
 import locale
-import ../../src/pledges { AnsweredBy, OurPledges, RoundPledge }
+import ../../src/pledges { AnsweredBy, LastYear, OurPledges, RoundPledge }
 import ../../src/progress { OpenRound, Progress }
+import ../../src/shares
 import ./amounts { dollars }
 import ./pledge_form { PledgeForm, open_suggestion }
 
@@ -63,7 +64,7 @@ view DuringRound(ours: OurPledges, overall: Progress, round: OpenRound) {
     <div class="row"><button on.click={@is_editing = true}>"Change our pledge"</button></div>
   } else {
     if ours.latest is none {
-      <Guidance ours={ours} overall={overall}/>
+      <Guidance last_year={ours.last_year} overall={overall}/>
     } else {
       <Suggestion ours={ours} overall={overall}/>
     }
@@ -77,9 +78,7 @@ view BetweenRounds(ours: OurPledges, overall: Progress) {
     if overall.stage is :covered { <p>"These are your dues for {overall.name}. Thank you."</p> }
     <Suggestion ours={ours} overall={overall}/>
   } else if ours.rounds.last() is some(pledge) {
-    <p>
-      "Your household was away for round {overall.closed.size}, so its last pledge of {dollars(pledge.figures.amount)} wasn't counted."
-    </p>
+    <Away pledge={pledge} overall={overall}/>
   } else if not overall.closed.is_empty() {
     <p>"Your household hasn't made a pledge for {overall.name}."</p>
   }
@@ -94,7 +93,15 @@ view BetweenRounds(ours: OurPledges, overall: Progress) {
   }
 }
 
-view Standing(pledge: RoundPledge) {
+pub view Away(pledge: RoundPledge, overall: Progress) {
+  newest = if overall.stage is :open(round) { round.number } else { overall.closed.size }
+
+  <p>
+    "Your household was away for round {newest}, so its last pledge of {dollars(pledge.figures.amount)} wasn't counted."
+  </p>
+}
+
+pub view Standing(pledge: RoundPledge) {
   live is_own = pledge.recorded_by is none
 
   <hgroup>
@@ -114,12 +121,13 @@ view Standing(pledge: RoundPledge) {
   }
 }
 
-view Guidance(ours: OurPledges, overall: Progress) {
+pub view Guidance(last_year: LastYear?, overall: Progress) {
   <p>
-    "Name the dues that are right for you. Shared evenly, the budget would be "
+    if overall.stage is not :covered { "Name the dues that are right for you. " }
+    "Shared evenly, the budget would be "
     <strong>{dollars(overall.budget.ceil_div(max(1, overall.households)))}</strong>
     " a household. Some of us will give more, and some less."
-    if ours.last_year is some(last) {
+    if last_year is some(last) {
       if last.was_recorded {
         " Last year the treasurer recorded {dollars(last.amount)} for you."
       } else {
@@ -130,16 +138,21 @@ view Guidance(ours: OurPledges, overall: Progress) {
 }
 
 view Suggestion(ours: OurPledges, overall: Progress) {
-  if open_suggestion(ours) is some(suggestion) {
-    is_unchanged = ours.latest?.figures.amount == suggestion.amount - suggestion.share
-    more: Text = if is_unchanged { "more" } else { "more than in round {overall.closed.size}" }
-    <div class="suggestion">
-      <p>"Could you stretch to " <strong>{dollars(suggestion.amount)}</strong> "?"</p>
-      <small>
-        "That's {dollars(suggestion.share)} {more}, which is your share of the {dollars(overall.gap)} gap. It's only a suggestion."
-      </small>
-    </div>
+  if open_suggestion(ours) is some(suggestion) and ours.latest is some(pledge) {
+    <Offer suggestion={suggestion} pledged={pledge.figures.amount} overall={overall}/>
   }
+}
+
+pub view Offer(suggestion: shares.Suggestion, pledged: Int, overall: Progress) {
+  is_unchanged = pledged == suggestion.amount - suggestion.share
+  more: Text = if is_unchanged { "more" } else { "more than in round {overall.closed.size}" }
+
+  <div class="suggestion">
+    <p>"Could you stretch to " <strong>{dollars(suggestion.amount)}</strong> "?"</p>
+    <small>
+      "That's {dollars(suggestion.share)} {more}, which is your share of the {dollars(overall.gap)} gap. It's only a suggestion."
+    </small>
+  </div>
 }
 
 view History(rounds: List<RoundPledge>) {
