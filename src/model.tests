@@ -1,5 +1,6 @@
 // Plays random years against the real server, and compares what each household is told with a
-// plain model of the brief. The model shares no code with the server.
+// plain model of the brief, and of the rules for recording and letters. The model shares no code
+// with the server.
 import calls { Edit, Seen }
 import server/scenarios
 import server/scenarios { TestClient, kill, start, wait }
@@ -10,15 +11,20 @@ import ./main { play }
 import ./people { invited }
 import ./pledges { ours_of, pledge }
 import ./progress { NextRound, OpenRound }
+import ./recording { Recorded, entry_of, record_for }
 import ./rounds { close_round, open_round, overall, start_year }
 import ./shares { Figures, at_limit, stretching }
 import ./ledger
+import ./letters
 
 type Amount = Int where 0 <= it <= 600
 data Said { amount: Amount, can_stretch: Bool }
 
-// What each of three households says in a round, if it answers.
-type Answers = [Said?; 3]
+// What each household says in a round, if it answers. The last has nobody who can sign in, so the
+// treasurer records its answers.
+type Answers = [Said?; 4]
+
+const on_paper = 3
 
 const first_budget = 1_000
 
@@ -43,14 +49,20 @@ test "totals and suggestions match a plain model" (year: [Answers; 3]) with scen
   set_time_limit(3m)
   play(() => {
     members = ["ann", "bo", "cy"].map(name => invited(name).0)
+    _ = treasurer().send(Server.households.add("di"))
     start_year(first_budget)
-    var standing: Answers = [none; 3]
+    var standing: Answers = [none; 4]
     for answers in year {
       if total(standing) >= first_budget { break }
       open_round()
       for i, answer in answers {
         said = answer else continue
-        pledge(members[i], said.figures())
+        if i == on_paper {
+          record_for("di", said.figures())
+        } else {
+          pledge(members[i], said.figures())
+        }
+
         standing[i] = said
       }
 
@@ -69,17 +81,21 @@ fn compare(members: [TestClient], standing: [Said?]) {
     expect (ours.latest?.figures.amount else -1) == (standing[i]?.amount else -1)
     expect ours.suggestion?.amount == expected_suggestion(standing, standing[i])
   }
+
+  expect entry_of("di").suggested == expected_suggestion(standing, standing[on_paper])
 }
 
 // ## Steps in any order
 // These come whether or not they're allowed, so the model also says which are refused.
 
-type Who = Int where 0 <= it < 3
+type Who = Int where 0 <= it < 4
 type Target = Int where 1 <= it <= 2_000
 
 type Step =
   | answer(Answers)
   | open_and_answer(Answers)
+  | record(Who, Said)
+  | take_back(Who)
   | close
   | pass_deadline
   | leave_or_return(Who)
@@ -92,12 +108,15 @@ data Model {
   target: Target = first_budget,
   closed: List<Answers> = [],  // this year's rounds
   open: Answers? = none,
-  last_said: Answers = [none; 3],  // this year
+  last_said: Answers = [none; 4],          // this year
+  said_before: Answers = [none; 4],        // this year, when the newest round opened
+  has_answered: [Bool; 4] = [false; 4],    // in the newest round
+  has_own_answer: [Bool; 4] = [false; 4],  // this year
   deadline: Moment = Moment.epoch(),
-  has_left: [Bool; 3] = [false; 3],
+  has_left: [Bool; 4] = [false; 4],
 }
 
-fn Model.last_closed(self) -> Answers { @closed.last() else [none; 3] }
+fn Model.last_closed(self) -> Answers { @closed.last() else [none; 4] }
 fn Model.latest(self) -> Answers { @open else @last_closed() }
 
 fn Model.round(self) -> Size {
@@ -107,6 +126,16 @@ fn Model.round(self) -> Size {
 fn Model.suggestion(self, who: Int) -> Int? {
   if @has_left[who] or @latest()[who]?.can_stretch != true { return none }
   expected_suggestion(@last_closed(), @last_closed()[who], target: @target)
+}
+
+fn Model.may_record(self, who: Int) -> Bool {
+  @open is not none and not @has_left[who] and not @has_own_answer[who]
+}
+
+fn Model.set_pledge(edit self, who: Int, said: Said?, has_answered: Bool) {
+  if edit @open is some(pledges) { pledges[who] = said }
+  @last_said[who] = said
+  @has_answered[who] = has_answered
 }
 
 data Congregation { office: TestClient, members: List<TestClient>, household_ids: List<Text> }
@@ -119,7 +148,8 @@ test "any steps match a plain model, and just the right ones are refused" (steps
     shul = Congregation {
       office: treasurer(),
       members: names.map(name => invited(name).0),
-      household_ids: names.map(name => household_id(name)),
+      household_ids: names.map(name => household_id(name))
+        + [treasurer().send(Server.households.add("di"))],
     }
 
     start_year(first_budget)
@@ -144,6 +174,8 @@ fn take_step(edit model: Model, shul: Congregation, step: Step) {
       open(edit model, shul)
       answer_all(edit model, shul, answers)
     }
+    :record(who, said) => record(edit model, shul, who, said)
+    :take_back(who) => take_back(edit model, shul, who)
     :close => {
       round = OpenRound { year: model.year, number: model.round(), closes_at: model.deadline }
       _ = expect_accepted(is_open, office.post_call(Server.rounds.close_now(Seen.of(round))))
@@ -196,24 +228,56 @@ fn open(edit model: Model, shul: Congregation) {
   }
 
   var kept = model.last_said
-  for who in 0..3 {
+  for who in 0..4 {
     if model.has_left[who] { kept[who] = none }
   }
 
   (model.open, model.deadline) = (kept, deadline)
+  (model.said_before, model.has_answered) = (model.last_said, [false; 4])
 }
 
 fn answer_all(edit model: Model, shul: Congregation, answers: Answers) {
   for who, answer in answers {
     said = answer else continue
+    if who == on_paper {
+      record(edit model, shul, who, said)
+      continue
+    }
+
     change = Edit.of(model.latest()[who].map(it => it.figures()), some(said.figures()))
     call = Server.pledges.answer(shul.household_ids[who], model.year, model.round(), change)
     reply = shul.members[who].post_call(call)
-    if expect_accepted(model.open is not none and not model.has_left[who], reply)
-        and edit model.open is some(pledges) {
-      pledges[who] = said
-      model.last_said[who] = said
+    if expect_accepted(model.open is not none and not model.has_left[who], reply) {
+      model.set_pledge(who, said, true)
+      model.has_own_answer[who] = true
     }
+  }
+}
+
+fn record(edit model: Model, shul: Congregation, who: Int, said: Said) {
+  change = Edit.of(model.latest()[who].map(it => it.figures()), some(said.figures()))
+  call = Server.recording.record(shul.household_ids[who], model.year, model.round(), change)
+  if expect_accepted(model.may_record(who), shul.office.post_call(call)) {
+    model.set_pledge(who, said, true)
+  }
+}
+
+fn take_back(edit model: Model, shul: Congregation, who: Int) {
+  listed = shul.office.send(Server.ledger.of_round(none, none))
+  entry = listed?.entries.first_where(it => it.id == shul.household_ids[who])
+  call = Server.recording.take_back(Seen.of(Recorded {
+    household_id: shul.household_ids[who],
+    year: model.year,
+    round: model.round(),
+    amount: entry?.amount else 0,
+    at: entry?.recorded_by?.at else Moment.epoch(),
+  }))
+
+  if expect_accepted(
+    model.may_record(who) and model.has_answered[who],
+    shul.office.post_call(call),
+  ) {
+    model.set_pledge(who, model.said_before[who], false)
   }
 }
 
@@ -222,16 +286,39 @@ fn compare_all(model: Model, shul: Congregation) {
   expect shown.closed.map(it => it.pledged) == model.closed.map(it => total(it))
   expect shown.gap == max(0, model.target - total(model.last_closed()))
   ledger = shul.office.send(Server.ledger.of_round(none, none))
-  for who, member in shul.members {
-    entry = ledger?.entries.first_where(it => it.id == shul.household_ids[who])
+  expect shown.answered == if model.open is none { 0 } else { model.has_answered.count(it => it) }
+  compare_letters(model, shul)
+  for who, id in shul.household_ids {
+    entry = ledger?.entries.first_where(it => it.id == id)
+    is_recorded = model.latest()[who] is not none and not model.has_own_answer[who]
+    expect (entry?.recorded_by is not none) == is_recorded
     expect (entry?.amount else -1) == (model.latest()[who]?.amount else -1)
     expect entry?.suggested == model.suggestion(who)
+    member = shul.members.get(who) else continue
     if model.has_left[who] {
       expect ours_of(member) fails e and e.kind is :forbidden
     } else {
       ours = ours_of(member)
       expect ours.latest?.figures == model.latest()[who].map(it => it.figures())
       expect ours.suggestion?.amount == model.suggestion(who)
+      expect (ours.latest?.recorded_by is not none) == is_recorded
     }
   }
+}
+
+fn compare_letters(model: Model, shul: Congregation) {
+  printed = shul.office.send(Server.letters.to_print())?.letters else []
+  expect printed.size == if model.round() == 0 or model.has_left[on_paper] { 0 } else { 1 }
+  letter = printed.first() else return
+  (is_open, said) = (model.open is not none, model.last_said[on_paper])
+  suggested = if is_open and model.has_answered[on_paper] {
+    none
+  } else {
+    model.suggestion(on_paper)
+  }
+
+  expect letter.pledge?.figures == said.map(it => it.figures())
+  expect letter.was_away == (said is not none and model.latest()[on_paper] is none)
+  expect letter.suggestion?.amount == suggested
+  expect letter.has_slip == (is_open and (said is none or suggested is not none))
 }
