@@ -1,5 +1,5 @@
 #!/usr/bin/env python3
-"""Runs the built server through a round with 500 households, which is the longest list it takes."""
+"""Runs the built server through a round with two lists of 500 households, the longest that it takes."""
 import datetime, http.cookiejar, json, os, subprocess, time, urllib.request
 
 URL = os.environ["URL"]
@@ -28,17 +28,32 @@ def run_a_round():
     rows = "\n".join(f"Family {n}\tPerson {n}\tperson{n}@example.com" for n in range(500))
     nothing = {"households": 0, "empty_households": 0, "people": 0, "already_here": 0, "known_households": 0}
     assert call("roster/invite_all", rows=rows) == nothing | {"households": 500, "people": 500}
+    rows = "\n".join(f"On paper {n}\t\t" for n in range(500))
+    assert call("roster/invite_all", rows=rows) == nothing | {"households": 500, "empty_households": 500}
+    assert call("roster/invite_all", rows=rows) == nothing | {"known_households": 500}
 
     lines = [{"id": 0, "label": "Everything", "amount": 900_000}]
     call("budget/start_year", number=1, budget={"name": "5788", "lines": lines})
     tomorrow = datetime.datetime.now(datetime.timezone.utc) + datetime.timedelta(days=1)
     deadline = tomorrow.strftime("%Y-%m-%dT%H:%M:00.000Z")
     call("rounds/open", seen={"year": 1, "number": 1, "budget": 900_000}, closes_at=deadline)
-    assert len(call("ledger/of_round")["entries"]) == 500
+    entries = call("ledger/of_round")["entries"]
+    assert len(entries) == 1000
+
+    said = {"amount": 1000, "stretch": "can_stretch", "note": "n" * 500}
+    for entry in entries[500:]:
+        call("recording/record", household_id=entry["id"], year=1, round=1, change={"was": None, "now": said})
+    last = call("ledger/of_round")["entries"][-1]
+    seen = {"household_id": last["id"], "year": 1, "round": 1, "amount": 1000, "at": last["recorded_by"]["at"]}
+    call("recording/take_back", seen=seen)
+
+    # Nobody has accepted an invitation, so every household has a letter.
+    letters = call("letters/to_print")["letters"]
+    assert (len(letters), sum(letter["has_slip"] for letter in letters)) == (1000, 501)
 
     call("rounds/close_now", seen={"year": 1, "number": 1, "closes_at": deadline})
     [closed] = call("progress/current")["closed"]
-    assert (closed["households"], closed["gap"]) == (500, 900_000)
+    assert (closed["households"], closed["gap"]) == (1000, 401_000)
 
 
 settings = {
