@@ -86,6 +86,11 @@ fn entry(db: State, user: User, id: RoundId, household_id: Str) -> Entry? {
   }
 
   claim if pledges.has_said_no(db, household_id) { result?.suggested is none }
+  claim if result is some(row)
+      and row.amount is not none
+      and db.saved_pledge(id, household_id)?.recorded is some(answer) {
+    row.status is not :answered and row.recorded_by?.at == answer.at
+  }
 
   is_live = db.newest_round(db.current_year()) == id and db.still_belongs(household_id)
   pledge = pledges.in_round(db, user, id, household_id)

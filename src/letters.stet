@@ -6,6 +6,7 @@ import ./pledges
 import ./pledges { LastYear, RoundPledge }
 import ./progress
 import ./progress { Progress }
+import ./roles { Role }
 import ./shares { Figures, Suggestion }
 import ./state { database, State }
 
@@ -27,6 +28,13 @@ export query to_print(staff: Staff) -> Mailing? {
 }
 
 fn mailing(db: State, accounts: members.Members, user: User) -> Mailing? {
+  claim if result is some(shown) {
+    every it in shown.letters {
+      db.households.row(it.household_id)?.has_left == false
+        and letter(db, user, it.household_id) == it
+    }
+  }
+
   year = db.current_year()
   if db.newest_round(year) is none { return none }
   offline = db.households.all().keys().filter(household_id => {
@@ -42,10 +50,38 @@ fn mailing(db: State, accounts: members.Members, user: User) -> Mailing? {
 }
 
 pub fn letter(db: State, user: User, household_id: Str) -> Letter? {
+  claim if result is some(shown) {
+    shown.household_id == household_id and (shown.pledge?.figures.note else "") == ""
+  }
+
+  // It has the card's pledge and suggestion, and a slip just if there's something to answer.
+  claim if result is some(shown)
+      and pledges.newest_in_year(db, user, db.current_year(), household_id) is some(card) {
+    shown.pledge == RoundPledge { ..card, figures: Figures { ..card.figures, note: "" } }
+      and shown.suggestion
+        == (if db.open_round() is not none and card.answered_by is not none {
+          none
+        } else {
+          pledges.suggestion(db, user, household_id)
+        })
+      and shown.has_slip == (db.open_round() is not none and shown.suggestion is not none)
+  }
+
+  claim if result is some(shown) and shown.pledge is none {
+    shown.has_slip == (db.open_round() is not none)
+  }
+
+  // Nothing is asked of a household that can't stretch. Its pledge takes the even share's place.
+  claim if result is some(shown)
+      and user.role >= Role.treasurer.rank()
+      and pledges.has_said_no(db, household_id) {
+    shown.suggestion is none and not shown.has_slip and shown.pledge is not none
+  }
+
   year = db.current_year()
   is_open = db.open_round() is not none
   latest = pledges.newest_in_year(db, user, year, household_id)
-  last = if latest is none { pledges.history(db, user, year, household_id).last() } else { latest }
+  last = if latest is none { last_pledge(db, user, household_id) } else { latest }
 
   // As on the card, a suggestion isn't put again once it has been answered.
   has_answered = is_open and latest?.answered_by is not none
@@ -65,4 +101,14 @@ pub fn letter(db: State, user: User, household_id: Str) -> Letter? {
     last_year: pledges.last_year(db, user, household_id),
     has_slip: is_open and is_asked,
   }
+}
+
+// A household that was away for the newest round may have a pledge in an earlier one.
+pub fn last_pledge(db: State, user: User, household_id: Str) -> RoundPledge? {
+  claim if user.role >= Role.treasurer.rank() and pledges.has_said_no(db, household_id) {
+    result?.figures.stretch == :cannot_stretch
+  }
+
+  by_round = db.round_ids(db.current_year()).map(id => pledges.in_round(db, user, id, household_id))
+  try by_round.last_where(it => it is not none)
 }

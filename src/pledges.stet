@@ -65,6 +65,11 @@ pub fn history(db: State, user: User, year: Int, household_id: Str) -> List<Roun
 }
 
 pub fn in_round(db: State, user: User, id: RoundId, household_id: Str) -> RoundPledge? {
+  // A recorded pledge never passes for the household's own, or the other way round.
+  claim if result is some(shown) {
+    shown.recorded_by?.at == db.saved_pledge(id, household_id)?.recorded?.at
+  }
+
   pledge = try db.pledge(user, id, household_id)
   RoundPledge {
     round: id.number,
@@ -87,6 +92,7 @@ pub fn newest_in_year(db: State, user: User, year: Int, household_id: Str) -> Ro
   claim every id: RoundId {
     if id.year == year and db.is_newest(id) {
       result?.figures == db.visible_figures(user, id, household_id)
+        and result == in_round(db, user, id, household_id)
     }
   }
 
@@ -170,6 +176,7 @@ export mutation answer(
       and result == typed
       and db.saved_figures(named, household_id) == typed
       and db.saved_pledge(named, household_id)?.answer is not none
+      and db.saved_pledge(named, household_id)?.recorded is none
   }
 
   // Nothing else is accepted, and no other pledge is touched.

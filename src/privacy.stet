@@ -1,11 +1,13 @@
-// Proves that what a member or the rabbi is sent doesn't depend on any other household's pledge.
-// Nothing calls this code. Each proof takes two congregations that look alike, and compares a reply
-// in one with the same reply in the other. Add one for each new export that doesn't take `Staff`.
+// Proves that what a member or the rabbi is sent doesn't depend on any other household's pledge,
+// and nor does a letter. Nothing calls this code. Each proof takes two congregations that look
+// alike, and compares a reply in one with the same reply in the other. Add one for each new export
+// that doesn't take `Staff`.
 import calls { Edit }
 import server/backend { Tx, User }
 import ./access
 import ./account
 import ./budget
+import ./letters
 import ./pledges
 import ./progress
 import ./shares { Figures, Totals }
@@ -34,15 +36,19 @@ spec fn public_part(saved: Round?) -> Round? {
   }
 }
 
-// They also agree on this person's own household. If that could stretch in a round, its suggestion
-// reveals what all who could stretch pledged together, so they have to agree on that too.
+// They also agree on one household. If that could stretch in a round, its suggestion reveals what
+// all who could stretch pledged together, so they have to agree on that too.
+spec fn agree_on(one: State, other: State, household: Str) -> Bool {
+  every id: RoundId {
+    identical(one.saved_pledge(id, household), other.saved_pledge(id, household))
+      and (one.saved_figures(id, household)?.stretch != :can_stretch
+        or identical(one.rounds.row(id), other.rounds.row(id)))
+  }
+}
+
 spec fn look_alike_at_home(one: State, other: State, user: User) -> Bool {
-  every id: RoundId, household: Text {
-    if access.answers_for(one, user.id, user.role, household) {
-      identical(one.saved_pledge(id, household), other.saved_pledge(id, household))
-        and (one.saved_figures(id, household)?.stretch != :can_stretch
-          or identical(one.rounds.row(id), other.rounds.row(id)))
-    }
+  every household: Text {
+    if access.answers_for(one, user.id, user.role, household) { agree_on(one, other, household) }
   }
 }
 
@@ -137,6 +143,37 @@ pub fn answering_hides_other_pledges(
   proof_only(identical(a, b))
 }
 
+// The rest of a letter is the overview, which `same_progress` covers.
+pub fn letter_hides_other_pledges(
+  one: State,
+  other: State,
+  user: User,
+  household: Text,
+) -> ProofOnly<Bool> fails nothing {
+  proved require look_alike(one, other) and agree_on(one, other, household)
+  proved require one.current_year() > 0  // Years count from 1.
+  claim result
+
+  proof {
+    same_rounds(one, other, one.current_year())
+    same_history(one, other, user, one.current_year(), household)
+    same_history(one, other, user, one.current_year() - 1, household)
+  }
+
+  prove identical(
+    pledges.last_year(one, user, household),
+    pledges.last_year(other, user, household),
+  )
+  (a, b) = (letters.letter(one, user, household), letters.letter(other, user, household))
+  prove (a is none) == (b is none)
+  prove identical(a?.household, b?.household)
+  prove identical(a?.suggestion, b?.suggestion)
+  prove identical(a?.last_year, b?.last_year)
+  prove a?.has_slip == b?.has_slip and a?.was_away == b?.was_away
+  prove identical(a?.pledge, b?.pledge)
+  proof_only(identical(a, b))
+}
+
 // ## Lemmas
 
 proof fn same_rounds(one: State, other: State, year: Int) {
@@ -170,8 +207,7 @@ proof fn same_closed_rounds(one: State, other: State, year: Int) {
 }
 
 proof fn same_history(one: State, other: State, user: User, year: Int, household: Str) {
-  require look_alike(one, other) and look_alike_at_home(one, other, user)
-  require access.answers_for(one, user.id, user.role, household)
+  require look_alike(one, other) and agree_on(one, other, household)
   claim identical(
     pledges.history(one, user, year, household),
     pledges.history(other, user, year, household),
@@ -183,6 +219,10 @@ proof fn same_history(one: State, other: State, user: User, year: Int, household
   claim identical(
     pledges.suggestion(one, user, household),
     pledges.suggestion(other, user, household),
+  )
+  claim identical(
+    letters.last_pledge(one, user, household),
+    letters.last_pledge(other, user, household),
   )
 
   same_rounds(one, other, year)

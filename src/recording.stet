@@ -7,6 +7,27 @@ import ./pledges
 import ./shares { Figures }
 import ./state { RoundId, State }
 
+// The round is open, and the household hasn't left, or answered for itself this year.
+spec fn may_record(db: State, household_id: Str, id: RoundId, now: Moment) -> Bool {
+  db.rounds.row(id) is some(round)
+    and round.outcome is none
+    and now < round.closes_at
+    and db.households.row(household_id)?.has_left == false
+    and every other: RoundId {
+      if other.year == id.year and db.rounds.row(other) is not none {
+        db.saved_pledge(other, household_id)?.answer is none
+          or db.saved_pledge(other, household_id)?.recorded is not none
+      }
+    }
+}
+
+spec fn differs_only_at(db: State, before: State, id: RoundId, household_id: Str) -> Bool {
+  every other_id: RoundId, other: Text {
+    (other_id == id and other == household_id)
+      or db.saved_pledge(other_id, other) == before.saved_pledge(other_id, other)
+  }
+}
+
 // The standing pledge, which the form begins with, or else why nothing can be recorded.
 pub type Start = standing(Figures?) | refused(Text)
 
@@ -34,6 +55,22 @@ export mutation record(
   round: Size,
   change: Edit<Figures?>,
 ) -> Figures? {
+  spec named = RoundId { year, number: round }
+  spec was_allowed = may_record(old db, household_id, named, (old tx).now)
+  spec standing_before = (old db).visible_figures(User.of_staff(staff), named, household_id)
+
+  // Just what's allowed is accepted. It's saved as it was sent, and marked as recorded.
+  claim if was_allowed and change.over(standing_before) returns some(_) { succeeds }
+
+  claim if succeeds {
+    was_allowed
+      and change.over(standing_before) returns some(typed)
+      and db.saved_figures(named, household_id) == typed
+      and db.saved_pledge(named, household_id)?.answer is not none
+      and db.saved_pledge(named, household_id)?.recorded is not none
+      and differs_only_at(db, old db, named, household_id)
+  }
+
   id = RoundId { year, number: round }
   check_may_record(db, staff, household_id, id, tx.now)
   standing = db.pledge(User.of_staff(staff), id, household_id)
@@ -47,6 +84,17 @@ export mutation record(
 pub data Recorded { household_id: Text, year: Int, round: Size, amount: Int, at: Moment }
 
 export mutation take_back(staff: Staff, edit db: State, edit tx: Tx, seen: Seen<Recorded>) {
+  spec named = RoundId { year: seen.value.year, number: seen.value.round }
+  spec whose = seen.value.household_id
+
+  // Only the answer that was shown goes. The rules say that what's left is the last pledge.
+  claim if succeeds {
+    may_record(old db, whose, named, (old tx).now)
+      and (old db).saved_pledge(named, whose)?.answer?.at == seen.value.at
+      and db.saved_pledge(named, whose)?.answer is none
+      and differs_only_at(db, old db, named, whose)
+  }
+
   (id, household_id) =
     (RoundId { year: seen.value.year, number: seen.value.round }, seen.value.household_id)
   check_may_record(db, staff, household_id, id, tx.now)
@@ -67,6 +115,8 @@ fn tell(db: State, edit tx: Tx, id: RoundId, household_id: Str, deed: notices.De
 // This comes before the test for someone else's change, so that a form is never offered the choice
 // of keeping what's refused.
 fn check_may_record(db: State, staff: Staff, household_id: Str, id: RoundId, now: Moment) {
+  claim succeeds == may_record(db, household_id, id, now)
+
   pledges.check_in_time(db, id, now)
   household = households.with_id(db, household_id)
   if household.has_left {
