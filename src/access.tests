@@ -234,6 +234,7 @@ fn try_writes(outsiders: [TestClient]) {
       for round in 1..=2 {
         guess = Edit.of(some(at_limit(5)), some(stretching(1)))
         _ = outsider.post_call(Server.pledges.answer(household.id, 1, round, guess))
+        _ = outsider.post_call(Server.recording.start(household.id, 1, round))
         _ = outsider.post_call(Server.recording.record(household.id, 1, round, guess))
         recorded = Recorded { household_id: household.id, year: 1, round, amount: 5, at: day(0) }
         _ = outsider.post_call(Server.recording.take_back(Seen.of(recorded)))
