@@ -1,11 +1,9 @@
 # Notes
 
 ## Open questions
-The ticket on recording and letters is silent on these. Each line gives the answer that the app goes by today.
+The ticket on adding up the list of pledges doesn't mention an open round. This gives the answer that the app goes by today.
 
-- **What if a household answers for itself, and then has nobody who can sign in?** It gets a letter, which may have a slip, but the slip can't be recorded that year. The treasurer has to enable or invite one of its people.
-- **Does a letter repeat a suggestion that has been answered with less?** No. Nor does the card, until someone goes to change the pledge.
-- **May the number who have answered go down?** It does when an answer is taken back, so anyone who is watching can tell that one was, though not whose.
+- **May the treasurer see sums of Pledge and Change while a round is open?** No, since rule 2 says that nobody sees its total, and the brief says so too. That goes for a filtered list as well: "Yes" and "No" add up to the total, and Change gives it from the last one. The line has the number of households and the sum of Suggested, which doesn't depend on the open round's amounts. So slips can only be checked against a sum after the close, when it's too late to correct them. To allow it sooner, rule 2 would have to change.
 
 ## Rules that must always hold
 Who may see and do what:
@@ -31,11 +29,12 @@ The rounds:
 12. Once a household has answered for itself in a year, nothing that the treasurer records or takes back changes its pledge that year.
 13. A recorded answer is never shown as the household's own, even when it's kept into a later round. Other households and the rabbi can't tell that it was recorded.
 14. A letter has no other household's figures, and never asks more of one that can't stretch.
+15. A sum under the list of pledges is exactly that of the rows that match, however the list is sorted or paged. Only a treasurer sees these sums.
 
 ## Other rules that people will notice
 - Amounts are whole US dollars. A pledge may be $0, and may go down as well as up.
 - A household can change its answer until the round closes. If two of its people change it at once, the second is asked which to keep.
-- During a round, everyone sees how many households have answered, and nothing about money. The treasurer sees each figure, but no total.
+- During a round, everyone sees how many households have answered, and nothing about money. The treasurer sees each figure, but no sum of the pledges or of their changes.
 - "Can't stretch" lasts until the household's next answer says otherwise, or the year ends. If nobody can stretch, nobody is asked for more, and the treasurer can trim the budget or open another round.
 - A household that has never pledged counts as $0 and gets no suggestion. Nor does one that pledged $0, since its proportion is nothing.
 - A suggestion comes from the last closed round. It goes as soon as the household says that it can't stretch. One that newly says it can is included after the next close. Until then the others' shares stay as they are, even if a household has left.
@@ -54,11 +53,19 @@ The rounds:
 - The treasurer can send a reminder once in 24 hours. It goes to households that have no pledge, or haven't answered a suggestion, and so never to one that can't stretch, even if it's held up and someone has moved there since.
 - A closed round can be downloaded for billing. The file has names and amounts, and no notes.
 
+The list of pledges:
+
+- A line under it says how many households match the search and the filters, on any page, with labeled sums of Pledge, Change and Suggested. It follows the list, in any round of any year, and there's no line when no row matches.
+- Blank cells add nothing. A column has no sum if it's hidden, or blank in every matching row. A pledge of $0 isn't blank, and a change of $0 is.
+- Change has its sign, and changes that cancel out come to $0. A first pledge has no change, and a household that has left has no row, so that sum may not be the difference between two rounds' totals.
+- "Can stretch" can be filtered to Yes or No, together with the search and "Answer". A household with no pledge is neither.
+
 Recorded answers:
 
 - The treasurer records an answer in the open round from the list of pledges. The form begins with the standing pledge, never the suggestion. If recording isn't allowed, or stops being allowed while the form is open, the treasurer is told why.
 - A recorded answer counts as any other does. The treasurer can correct it, and the household's people can replace it with their own. If it has changed since a form began, the sender is asked which to keep.
-- The treasurer can take back an answer that was recorded in the open round. The household then has its last pledge of the year, or none.
+- The treasurer can take back an answer that was recorded in the open round. The household then has its last pledge of the year, or none. The number who have answered goes down, so anyone who is watching can tell that one was taken back, though not whose.
+- If a household answers for itself and then has nobody who can sign in, it gets a letter, but a slip from it can't be recorded that year. The treasurer has to enable or invite one of its people.
 - Recording, correcting and taking back are all refused after the deadline or the close, whenever the slip was posted.
 - The list of pledges, and the household's card, history and letter, say who recorded a pledge and on what day. Its people can read the note. Answers from before recording was possible are the households' own.
 - Those of its people who can sign in are mailed when an answer is recorded, corrected or taken back. A mail that's held up still goes after the close, but not to someone who has since moved.
@@ -68,4 +75,5 @@ Letters:
 - Once the year's first round has opened, there's a letter for each household that hasn't left and has nobody who can sign in, which someone who is disabled or only invited can't. They're in order of name, each begins a new sheet, and the menus don't print.
 - A letter gives the household's name, the year, the budget, any last closed round's total, the gap to the budget as it is now, and any open round's deadline, in the treasurer's time zone.
 - It gives the pledge and the suggestion as the card would, or before a first pledge, the even share and last year's pledge. Once the budget is covered, it gives the dues. It never has a note.
+- It doesn't repeat a suggestion that has been answered with less. Nor does the card, until someone goes to change the pledge.
 - While a round is open, it ends with a reply slip just if the household has no pledge, or has a suggestion and hasn't answered. The slip has its name, the round, and room for an amount and whether it can stretch.
