@@ -1,10 +1,11 @@
 import test_tabs { BrowserTab, css, role }
-import server/scenarios { anonymous }
+import server/scenarios { TestClient, anonymous, wait }
 import ./account { treasurer }
 import ./main { play }
 import ./people { invited }
 import ./pledges { pledge, three_pledges }
 import ./progress { comes_to_show }
+import ./recording { four_answers }
 import ./rounds { close_round, open_round }
 import ./shares { Figures, at_limit }
 
@@ -85,5 +86,46 @@ test "nobody else can read the ledger or download it" with test_tabs {
     expect other.get("/downloads/1/1").status() == 403
     expect anonymous().get("/downloads/1/1").status() == 401
     expect other.open_tab("/pledges").texts(css("h1")) == ["You don't have permission to do that."]
+  })
+}
+
+// Round 1 has closed with four answers, and Eisen has said nothing. Returns Adler, Baum and Eisen.
+fn five_households() -> (TestClient, TestClient, TestClient) {
+  ((adler, baum), (eisen, _)) = (four_answers(), invited("eisen"))
+  close_round()
+  (adler, baum, eisen)
+}
+
+// Checks or unchecks one of a filter's choices.
+fn toggle_filter(tab: BrowserTab, column: Str, choice: Str) {
+  tab.click(css("button[aria-label^='Filter by {column}']"))
+  tab.click(role(:checkbox, choice))
+  tab.press("escape")
+}
+
+fn search_for(tab: BrowserTab, words: Str) {
+  tab.type("Search", words)
+  wait(1s)
+}
+
+fn households_in(tab: BrowserTab) -> List<Text> { tab.texts(css("tbody td:first-child")) }
+
+test "the list is filtered by who can stretch, along with the answer and the search"
+    with test_tabs {
+  play(() => {
+    _ = five_households()
+    tab = treasurer().open_tab("/pledges")
+    toggle_filter(tab, "Can stretch", "Yes")
+    expect households_in(tab) == ["adler", "cohen"]
+    toggle_filter(tab, "Can stretch", "No")
+    expect households_in(tab) == ["adler", "baum", "cohen", "dorf"]  // Eisen is neither.
+    toggle_filter(tab, "Can stretch", "Yes")
+    expect households_in(tab) == ["baum", "dorf"]
+
+    search_for(tab, "Baum")
+    expect households_in(tab) == ["baum"]
+    search_for(tab, "")
+    toggle_filter(tab, "Answer", "Recorded")
+    expect households_in(tab) == ["dorf"]
   })
 }

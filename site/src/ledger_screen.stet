@@ -7,6 +7,7 @@ import widgets/menus
 import widgets/tabs
 import ../../src/ledger { Entry, Ledger }
 import ../../src/recording { Recorded }
+import ../../src/shares { Stretch }
 import ./amounts { dollars }
 import ./layout { Shell }
 import ./pledge_card { recorded_line }
@@ -90,13 +91,14 @@ view LedgerScreen(year: Int? = none, edit round: Size? = none) at "/pledges" in 
 view Entries(entries: List<Entry>, is_open: Bool, actions: view(Entry)) {
   live statuses =
     ledger.Status.all.map(it => FilterOption { value: it.name, label: status_name(it) })
+  live stretches = Stretch.all.map(it => FilterOption { value: it.name, label: stretch_name(it) })
   live columns = [
     data_table.column("household", "Household"),
     data_table.column("status", "Answer", options: @statuses),
     data_table.column("amount", "Pledge"),
     data_table.column("change", "Change"),
     data_table.column("suggested", "Suggested"),
-    data_table.column("stretch", "Can stretch", searchable: false),
+    data_table.column("stretch", "Can stretch", options: @stretches, searchable: false),
     data_table.column("note", "Note", cell_class: "wrap"),
     data_table.actions_column("Actions"),
   ].filter(it => is_open or not it.is_actions)
@@ -118,9 +120,7 @@ view Entries(entries: List<Entry>, is_open: Bool, actions: view(Entry)) {
         "amount" => <strong>{entry.amount.map(dollars) else ""}</strong>
         "change" => "{signed(entry.change else 0)}"
         "suggested" => "{entry.suggested.map(dollars) else ""}"
-        "stretch" => if entry.stretch is some(stretch) {
-          if stretch is :can_stretch { "Yes" } else { "No" }
-        }
+        "stretch" => if entry.stretch is some(stretch) { "{stretch_name(stretch)}" }
         "actions" => actions(entry)
         else => "{@table.cell_text(entry, field)}"
       }
@@ -154,6 +154,11 @@ table status_name(status: ledger.Status) -> Str {
   :recorded  => "Recorded"
   :kept      => "Kept last pledge"
   :no_pledge => "No pledge"
+}
+
+table stretch_name(stretch: Stretch) -> Str {
+  :can_stretch    => "Yes"
+  :cannot_stretch => "No"
 }
 
 fn signed(change: Int) -> Text {
