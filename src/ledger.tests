@@ -1,5 +1,5 @@
 import test_tabs { BrowserTab, css, role }
-import server/scenarios { TestClient, anonymous, wait }
+import server/scenarios { TestClient, anonymous, becomes_true, wait }
 import ./account { treasurer }
 import ./main { play }
 import ./people { invited }
@@ -7,7 +7,7 @@ import ./pledges { pledge, three_pledges }
 import ./progress { comes_to_show }
 import ./recording { four_answers }
 import ./rounds { close_round, open_round }
-import ./shares { Figures, at_limit }
+import ./shares { Figures, at_limit, stretching }
 
 with scenarios
 
@@ -127,5 +127,104 @@ test "the list is filtered by who can stretch, along with the answer and the sea
     search_for(tab, "")
     toggle_filter(tab, "Answer", "Recorded")
     expect households_in(tab) == ["dorf"]
+  })
+}
+
+// ## The line under the list
+
+// It's "" if there's no line.
+fn sums(tab: BrowserTab) -> Text { tab.texts(css(".sums > div")).join(" | ") }
+
+// Waits for the line to catch up with someone else's change.
+fn comes_to_sum(tab: BrowserTab, line: Str) -> Bool { becomes_true(15s, () => sums(tab) == line) }
+
+fn toggle_column(tab: BrowserTab, column: Str) {
+  tab.click("Columns")
+  tab.click(role(:checkbox, column))
+  tab.press("escape")
+}
+
+// Round 2 is open after `five_households`, and those who can sign in have answered. Returns Adler.
+fn second_answers() -> TestClient {
+  (adler, baum, eisen) = five_households()
+  open_round()
+  pledge(adler, stretching(1_375))
+  pledge(baum, at_limit(3_500))
+  pledge(eisen, at_limit(600))
+  adler
+}
+
+test "a column has a sum unless it's blank or hidden" with test_tabs {
+  play(() => {
+    _ = five_households()
+    tab = treasurer().open_tab("/pledges")
+    expect sums(tab) == "5 households | Pledge $8,500 | Suggested $5,500"
+    toggle_column(tab, "Suggested")
+    expect sums(tab) == "5 households | Pledge $8,500"
+    toggle_column(tab, "Suggested")
+    toggle_column(tab, "Pledge")
+    expect sums(tab) == "5 households | Suggested $5,500"
+  })
+}
+
+test "the sums follow the filters and the search" with test_tabs {
+  play(() => {
+    _ = five_households()
+    tab = treasurer().open_tab("/pledges")
+    toggle_filter(tab, "Answer", "Recorded")
+    expect sums(tab) == "2 households | Pledge $3,500 | Suggested $4,125"
+    toggle_filter(tab, "Can stretch", "No")
+    expect sums(tab) == "1 household | Pledge $500"
+    toggle_filter(tab, "Answer", "Recorded")
+    expect sums(tab) == "2 households | Pledge $4,500"
+    toggle_filter(tab, "Can stretch", "No")
+    toggle_filter(tab, "Can stretch", "Yes")
+    expect sums(tab) == "2 households | Pledge $4,000 | Suggested $5,500"
+    toggle_filter(tab, "Can stretch", "Yes")
+
+    search_for(tab, "Eisen")
+    expect sums(tab) == "1 household"
+    search_for(tab, "Zimmer")
+    expect tab.count(css(".sums")) == 0
+  })
+}
+
+test "each round has its own sums, and a kept pledge has no change to add" with test_tabs {
+  play(() => {
+    _ = second_answers()
+    close_round()
+    tab = treasurer().open_tab("/pledges")
+    expect sums(tab) == "5 households | Pledge $8,975 | Change −$125 | Suggested $5,401"
+    toggle_filter(tab, "Answer", "Kept last pledge")
+    expect sums(tab) == "2 households | Pledge $3,500 | Suggested $3,703"
+    toggle_filter(tab, "Answer", "Kept last pledge")
+    toggle_filter(tab, "Can stretch", "Yes")
+    expect sums(tab) == "2 households | Pledge $4,375 | Change +$375 | Suggested $5,401"
+    toggle_column(tab, "Change")
+    expect sums(tab) == "2 households | Pledge $4,375 | Suggested $5,401"
+    toggle_filter(tab, "Can stretch", "Yes")
+
+    tab.click(role(:tab, "Round 1"))
+    expect sums(tab) == "4 households | Pledge $8,500"
+  })
+}
+
+test "an open round has no sum of pledges or changes, however it's filtered" with test_tabs {
+  play(() => {
+    _ = second_answers()
+    tab = treasurer().open_tab("/pledges")
+    expect sums(tab) == "5 households | Suggested $5,500"
+    expect tab.is_visible("Pledges are added up once the round has closed.")
+    expect not tab.screen().contains("8,975")
+    toggle_filter(tab, "Can stretch", "No")
+    expect sums(tab) == "3 households"
+
+    tab.click(role(:tab, "Round 1"))
+    expect sums(tab) == "2 households | Pledge $4,500"
+    tab.click(role(:tab, "Round 2"))
+    expect sums(tab) == "3 households"
+    close_round()
+    expect comes_to_sum(tab, "3 households | Pledge $4,600 | Change −$500")
+    expect not tab.is_visible("Pledges are added up once the round has closed.")
   })
 }

@@ -10,6 +10,7 @@ import ../../src/recording { Recorded }
 import ../../src/shares { Stretch }
 import ./amounts { dollars }
 import ./layout { Shell }
+import ./ledger_sums { Sums, change_shown }
 import ./pledge_card { recorded_line }
 import ./record_dialog { RecordDialog, Subject }
 
@@ -103,6 +104,8 @@ view Entries(entries: List<Entry>, is_open: Bool, actions: view(Entry)) {
     data_table.actions_column("Actions"),
   ].filter(it => is_open or not it.is_actions)
   live table = data_table.table(entries, it => it.id, @columns, default_sort: "household")
+  live sums =
+    ledger_sums.add_up(@table.matching_rows(), @table.visible_columns.map(it => it.field), is_open)
 
   <DataTable table={@table} label="Pledges" empty="Nobody pledged in this round.">
     view cell(entry, field) {
@@ -118,7 +121,7 @@ view Entries(entries: List<Entry>, is_open: Bool, actions: view(Entry)) {
           if entry.recorded_by is some(by) { <small class="recorded">{recorded_line(by)}</small> }
         }
         "amount" => <strong>{entry.amount.map(dollars) else ""}</strong>
-        "change" => "{signed(entry.change else 0)}"
+        "change" => "{change_shown(entry).map(signed) else ""}"
         "suggested" => "{entry.suggested.map(dollars) else ""}"
         "stretch" => if entry.stretch is some(stretch) { "{stretch_name(stretch)}" }
         "actions" => actions(entry)
@@ -126,6 +129,19 @@ view Entries(entries: List<Entry>, is_open: Bool, actions: view(Entry)) {
       }
     }
   </DataTable>
+  if @sums is some(sums) { <SumsLine sums={sums} is_open={is_open}/> }
+}
+
+view SumsLine(sums: Sums, is_open: Bool) {
+  <div class="sums" role="status">
+    <div>{sums.households.with_noun("household", "households")}</div>
+    if sums.amount is some(sum) { <div>"Pledge " <strong>{dollars(sum)}</strong></div> }
+    if sums.change is some(sum) { <div>"Change " <strong>{signed(sum)}</strong></div> }
+    if sums.suggested is some(sum) { <div>"Suggested " <strong>{dollars(sum)}</strong></div> }
+    if is_open {
+      <small class="muted">"Pledges are added up once the round has closed."</small>
+    }
+  </div>
 }
 
 // Every row offers recording, and the dialog says why if it isn't allowed.
@@ -163,7 +179,7 @@ table stretch_name(stretch: Stretch) -> Str {
 
 fn signed(change: Int) -> Text {
   if change == 0 {
-    ""
+    dollars(0)
   } else {
     "{if change > 0 { "+" } else { "−" }}{dollars(change.abs())}"
   }
