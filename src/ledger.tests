@@ -1,13 +1,17 @@
+import calls { Edit }
 import test_tabs { BrowserTab, css, role }
 import server/scenarios { TestClient, anonymous, becomes_true, wait }
 import ./account { treasurer }
+import ./budget { budget_of }
 import ./main { play }
-import ./people { invited }
+import ./people { Profile, invited, listed }
 import ./pledges { pledge, three_pledges }
 import ./progress { comes_to_show }
-import ./recording { four_answers }
-import ./rounds { close_round, open_round }
+import ./recording { four_answers, four_households, record_for, take_back_for }
+import ./rounds { close_round, open_round, start_year }
+import ./roster
 import ./shares { Figures, at_limit, stretching }
+import ./households
 
 with scenarios
 
@@ -226,5 +230,100 @@ test "an open round has no sum of pledges or changes, however it's filtered" wit
     close_round()
     expect comes_to_sum(tab, "3 households | Pledge $4,600 | Change −$500")
     expect not tab.is_visible("Pledges are added up once the round has closed.")
+  })
+}
+
+test "the sums follow the rows as they change" with test_tabs {
+  play(() => {
+    (adler, _, _) = five_households()
+    (office, tab) = (treasurer(), treasurer().open_tab("/pledges"))
+    _ = office.send(Server.budget.revise(1, Edit.of(budget_of(10_000), budget_of(8_900))))
+    expect comes_to_sum(tab, "5 households | Pledge $8,500 | Suggested $4,400")
+    _ = office.send(Server.households.add("fried"))
+    expect comes_to_sum(tab, "6 households | Pledge $8,500 | Suggested $4,400")
+
+    open_round()
+    expect comes_to_sum(tab, "6 households | Suggested $4,400")
+    toggle_filter(tab, "Can stretch", "Yes")
+    record_for("cohen", at_limit(3_000))
+    expect comes_to_sum(tab, "1 household | Suggested $1,100")
+    pledge(adler, at_limit(1_000))
+    expect comes_to_sum(tab, "")
+    take_back_for("cohen")
+    expect comes_to_sum(tab, "1 household | Suggested $3,300")
+  })
+}
+
+test "a pledge of $0 isn't a blank" with test_tabs {
+  play(() => {
+    pledge(four_households().0, at_limit(0))
+    close_round()
+    expect sums(treasurer().open_tab("/pledges")) == "4 households | Pledge $0"
+  })
+}
+
+test "an earlier year has its sums too, and only for a treasurer" with test_tabs {
+  play(() => {
+    (adler, (rabbi, _)) = (second_answers(), invited("rabbi", :rabbi))
+    close_round()
+    treasurer().send(Server.budget.start_year(2, budget_of(11_000, name: "5789")))
+    address = "/pledges?year=1&round=2"
+    expect sums(treasurer().open_tab(address)) == "5 households | Pledge $8,975 | Change −$125"
+    for other in [adler, rabbi] {
+      expect other.send(Server.ledger.of_round(1, 2)) fails e and e.kind is :forbidden
+      tab = other.open_tab(address)
+      expect tab.texts(css("h1")) == ["You don't have permission to do that."] and sums(tab) == ""
+    }
+  })
+}
+
+test "a treasurer who is demoted stops seeing the sums" with test_tabs {
+  play(() => {
+    _ = five_households()
+    (other, id) = invited("tova", :treasurer)
+    tab = other.open_tab("/pledges")
+    expect sums(tab) == "5 households | Pledge $8,500 | Suggested $5,500"
+    demotion = Edit.of(listed("tova").profile, Profile { name: "tova", role: :rabbi })
+    _ = treasurer().send(Server.people.update(id, demotion))
+    expect comes_to_sum(tab, "")
+  })
+}
+
+// What the line says on each of three pages, under each column's order in both directions.
+fn sums_on_every_page(tab: BrowserTab) -> List<Text> {
+  var lines = Set<Text>()
+  for column in ["Pledge", "Change", "Household"] {
+    for _ in 0..2 {
+      tab.click(role(:button, column))
+      for page, row_count in [25, 25, 10] {
+        tab.click("Page {page + 1}")
+        expect households_in(tab).size == row_count
+        lines.add(sums(tab))
+      }
+    }
+  }
+
+  lines.keys()
+}
+
+test "the sums cover every page in any order, and changes that cancel out come to $0"
+    with test_tabs {
+  set_time_limit(2m)
+  play(() => {
+    names = List.filled_by(60, i => Text("Family {i}"))
+    _ = treasurer().send(Server.roster.invite_all(names.map(it => "{it}\t\t").join("\n")))
+    start_year(10_000)
+    open_round()
+    for name in names { record_for(name, at_limit(100)) }
+    close_round()
+    tab = treasurer().open_tab("/pledges")
+    expect sums_on_every_page(tab) == ["60 households | Pledge $6,000"]
+
+    open_round()
+    record_for("Family 7", at_limit(150))
+    record_for("Family 42", at_limit(50))
+    close_round()
+    expect comes_to_show(tab, "Round 2 closed")
+    expect sums_on_every_page(tab) == ["60 households | Pledge $6,000 | Change $0"]
   })
 }
