@@ -327,3 +327,15 @@ test "the sums cover every page in any order, and changes that cancel out come t
     expect sums_on_every_page(tab) == ["60 households | Pledge $6,000 | Change $0"]
   })
 }
+
+test "the line fits on a phone, even with the largest pledges" with test_tabs {
+  play(() => {
+    _ = second_answers()
+    for name in ["cohen", "dorf"] { record_for(name, stretching(1_000_000_000)) }
+    close_round()
+    tab = treasurer().open_tab("/pledges")
+    tab.resize(320, 640)
+    expect sums(tab) == "5 households | Pledge $2,000,005,475 | Change +$1,999,996,375"
+    expect not tab.overflows_horizontally(css(".sums"))
+  })
+}
