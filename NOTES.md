@@ -57,7 +57,7 @@ The list of pledges:
 
 - A line under it says how many households match the search and the filters, on any page, with labeled sums of Pledge, Change and Suggested. It follows the list, in any round of any year, and there's no line when no row matches.
 - Blank cells add nothing. A column has no sum if it's hidden, or blank in every matching row. A pledge of $0 isn't blank, and a change of $0 is.
-- Change has its sign, and changes that cancel out come to $0. A first pledge has no change, and a household that has left has no row, so that sum may not be the difference between two rounds' totals.
+- Change has its sign, and changes that cancel out come to $0. A first pledge has no change, and a household that has left has no row in later rounds, so that sum may not be the difference between two rounds' totals.
 - "Can stretch" can be filtered to Yes or No, together with the search and "Answer". A household with no pledge is neither.
 
 Recorded answers:

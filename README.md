@@ -1,6 +1,6 @@
 # Dues We Choose Ourselves
 
-A synagogue's households name their own dues in private rounds, until together they cover the year's budget. The treasurer enters the budget and opens a round. When it closes, everyone sees the total and the gap, and each household that could stretch is offered its share of that gap. For households that don't sign in, the treasurer prints letters and records the answers that come back, both from the Pledges screen. NOTES.md has the rules and the open questions.
+A synagogue's households name their own dues in private rounds, until together they cover the year's budget. The treasurer enters the budget and opens a round. When it closes, everyone sees the total and the gap, and each household that could stretch is offered its share of that gap. For households that don't sign in, the treasurer prints letters and records the answers that come back, both from the Pledges screen. A line under its list adds up the rows that match the search and the filters. NOTES.md has the rules and the open questions.
 
 ## Starting it
 It's written in Stet, and needs Node 22.15 or later for `stet run --watch` and the tests.
@@ -48,6 +48,12 @@ These rules read the tables without the code's helpers, and share only the roles
 - The shares of all who could stretch at the close cover the gap, with under a dollar a household over. That no longer holds if one of them has since left, or said that it can't stretch.
 
 **Proved of the overview:** it lists every closed round of the year and no open one. Its total is the one saved at the last close, and its gap is what that leaves of the budget. It calls the budget covered just when no round is open and that total reaches it.
+
+**Proved of the line under the list of pledges** (site/src/ledger_sums.stet), given the rows that match, the columns that are showing and whether the round is open:
+- There's a line just if a row matches. It counts those rows, and each of its sums is exactly that of their figures.
+- A column has a sum just if it's showing and isn't blank in every row, except that Pledge and Change have none in an open round. There, the line depends only on how many rows match and on their suggestions.
+
+Finding the rows that match, on every page and in any order, is only tested. So are that the page passes on which columns are showing and whether the round is open, how it writes the sums, and that only a treasurer gets the list.
 
 **Proved of people:** an invitation never renames or moves anyone who is already here. Once the accounts and the people have been read, making the treasurer's list of them can't panic, and it has each account that has a person.
 
