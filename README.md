@@ -16,6 +16,8 @@ Sign in at http://127.0.0.1:8081. Enter a budget, add households or paste a list
 Start reading at src/state.stet and src/rules.stet for the data, src/shares.stet for the arithmetic, and src/access.stet and src/saved_pledges.stet for who sees what. The page is in site/src/.
 
 ## What's proved, and what's only tested
+Here a *card* is what a household sees of its own pledge, and *the list* is the treasurer's list of pledges.
+
 **Proved of every change to the saved data** (src/rules.stet), and checked as each is made:
 - No pledge changes after its round's deadline or close, and a closed round never changes.
 - Only a household's own people change its pledge, unless the treasurer records an answer or takes a recorded one back. The rabbi never does, and the pledge of a household that has left never changes. An answer names the person who sent it, and when.
@@ -27,25 +29,30 @@ Start reading at src/state.stet and src/rules.stet for the data, src/shares.stet
 - A year that has had a round is never removed, and nor is a household that has pledged. A household can't leave while it has a pledge in the open round.
 - Only the treasurer changes budgets, households, who is in them, or rounds, except that a round closes itself at its deadline.
 
-These rules read the tables without the code's helpers, and share only the roles' ranks with it. They're about changes, so say nothing of rows that were saved before a rule was added. Most would hold if every request were refused: that the treasurer can open a round, revise a budget and so on is only tested, as is that the deadline's job runs.
+These rules say what can't happen. That the treasurer can open a round, revise a budget and so on is only tested, as is that a round does close at its deadline. They say nothing of data that was saved before a rule was added.
 
-**Proved of answering:** an answer from someone in the household that it names is accepted and saved as it was sent, if it's in time and the pledge hasn't changed since their form began. It's saved as their own. No other answer is accepted, and no other pledge is touched.
+**Proved of answering:** a household's answer is accepted just if it comes from one of its people, it's in time, the household hasn't left, and the pledge hasn't changed since their form began. It's saved as it was sent, as the household's own, and no other pledge is touched.
 
-**Proved of recording:** an answer is accepted just if it's in time, the household hasn't left or answered for itself this year, and the pledge hasn't changed since the form began. It's saved as it was sent, and marked as recorded. Taking back has the same limits on time and household, and only removes an answer that was given at the time that the treasurer was shown. Neither touches another pledge. That an answer can be taken back at all is only tested.
-- The standing pledge that's sent to a card, and each pledge that's sent to the ledger, says when it was recorded if it was. The ledger never calls such a one "Answered".
-- The function that words each mail tells only that household's people of a recording.
+**Proved of recording:** an answer is accepted just if it's in time, the household hasn't left or answered for itself this year, and the pledge hasn't changed since the form began. It's saved as it was sent, and marked as recorded. Taking back has the same limits on time and household, and removes only the answer that the treasurer was looking at. Neither touches another pledge. That an answer can be taken back at all is only tested.
+- If a pledge was recorded, the list is told when, and never gets it as "Answered". A card is told the same of its newest pledge.
+- Mail about a recording is written only for that household's people.
 
 **Proved of letters,** as the server sends them:
 - None is for a household that has left, and none has a note.
-- If the household has a pledge in the newest round, its letter has the card's pledge. It has the card's suggestion too, unless it has answered the open round, and a slip just if a round is open and it has that suggestion. A letter with no pledge has a slip just while a round is open.
-- A household whose last word this year is that it can't stretch gets its pledge, and no suggestion or slip.
-- A letter doesn't depend on any other household's pledge, apart from the three things that get out (below).
+- If the household has a pledge in the newest round, its letter has the same pledge as its card. It has the same suggestion too, unless the household has answered the open round.
+- Such a letter has a reply slip just if it has a suggestion and a round is open. A letter with no pledge has one just while a round is open.
+- A household whose last word this year is that it can't stretch gets no suggestion or slip.
+- The household's own part of a letter doesn't depend on any other household's pledge, apart from the three things that get out (below).
 
-**Proved of suggestions,** from the saved rows to the replies that fill a household's card and the ledger:
-- A household whose last word this year is that it can't stretch gets no suggestion. The function that words each mail gives no reminder for one whose pledge in that round says so.
+The part that's the same in every letter is only tested: the budget, total, gap, deadline and even share, and that none of them gives away an open round's total. So is which households get a letter.
+
+**Proved of suggestions,** as the server sends them to a card, and to the list for the newest round:
+- A household whose last word this year is that it can't stretch gets no suggestion. No reminder is written for one whose pledge in that round says so.
 - Nobody gets one before a round has closed, or once the budget is covered.
 - Otherwise each household that pledged over $0 and can stretch, both at the last close and now, gets one. Its share is its exact proportion of the gap, rounded up to the dollar.
-- The shares of all who could stretch at the close cover the gap, with under a dollar a household over. That no longer holds if one of them has since left, or said that it can't stretch.
+- If there are any such shares, together they cover the gap, with under a dollar a household over. That no longer holds if one of those households has since left, or said that it can't stretch.
+
+That the list has no suggestions in earlier rounds, or for a household that has left, is only tested.
 
 **Proved of the overview:** it lists every closed round of the year and no open one. Its total is the one saved at the last close, and its gap is what that leaves of the budget. It calls the budget covered just when no round is open and that total reaches it.
 
@@ -53,30 +60,30 @@ These rules read the tables without the code's helpers, and share only the roles
 - There's a line just if a row matches. It counts those rows, and each of its sums is exactly that of their figures.
 - A column has a sum just if it's showing and isn't blank in every row, except that Pledge and Change have none in an open round. There, the line depends only on how many rows match and on their suggestions.
 
-Finding the rows that match, on every page and in any order, is only tested. So are that the page passes on which columns are showing and whether the round is open, how it writes the sums, and that only a treasurer gets the list.
+So the adding is proved, and most of what goes into it is only tested: that the list has every household, each row's Change and "Can stretch", which rows match on every page, which columns are showing, and whether the round is open. How the sums are written is only tested too.
 
-**Proved of people:** an invitation never renames or moves anyone who is already here. Once the accounts and the people have been read, making the treasurer's list of them can't panic, and it has each account that has a person.
+**Proved of people:** an invitation never renames or moves anyone who is already here. The People screen is sent everyone whose account and name the server has read, and an invitation that arrives meanwhile can't crash it.
 
 **Proved of privacy:**
-- A saved pledge is given to the treasurer and to its household's own people, unless that has left, and to nobody else. The compiler checks that the only other ways to learn from the pledges are the rules, closing a round, counting a round's answers, the treasurer's tests before a household leaves or an answer is recorded, taking one back, and choosing a household's own mail.
-- What a member or the rabbi gets from the overview, earlier years, the budget, their account, their own card or an answer doesn't depend on any other household's pledge: not its figures, who gave or recorded it or when, or whether there is one. That includes refusals. The ledger has no total for an open round.
+- A pledge's figures can be read only for the treasurer, or for its household's own people unless it has left. The compiler checks that nothing else looks at them but closing a round, choosing a household's own mail, and the rules on saved data.
+- What a member or the rabbi gets from the overview, earlier years, the budget, their account, their own card or an answer doesn't depend on any other household's pledge: not its figures, who gave or recorded it or when, or whether there is one. That includes refusals.
+- The list is sent no total for an open round.
 - Three things do get out: how many households answered each round, each closed round's total, and, to a household that could stretch, **what all who could stretch pledged together,** which it can work out from its suggestion. In a small group these can give a figure away (NOTES.md).
 
-The second of those (src/privacy.stet) covers just the calls that it names, and trusts sign-in to say who is asking. It says nothing of timing: an open page sees the count go up as someone answers, and down as an answer is taken back.
+Who has answered, and when, is proved private only in those six replies and a letter's own part (src/privacy.stet). Anywhere else, including code that's added later, it's only tested. Timing isn't private: an open page sees the count go up as someone answers, and down as an answer is taken back.
 
-No other proof covers a call that panics, and all take Stet's own libraries at their word.
+Apart from the one on the People screen, no proof says anything of a call that crashes. All of them trust sign-in to say who is asking, and take Stet's own libraries at their word.
 
-**Only tested:**
-- That every other route refuses all but the treasurer, and that no route at all gives a secret away, by comparing each in two worlds that differ only in that secret.
-- Signing in, invitations, pasted lists, that households' names differ, and the download.
-- That the ledger lists every household, its other columns, and a household's earlier rounds and last year's pledge.
-- That the ledger, recording and the letters read as the treasurer, and the name that's shown for whoever answered or recorded.
-- Which households get a letter, and its budget, total, gap, deadline and even share.
+**Also only tested:**
+- That only a treasurer gets the list, its sums, the letters and the rest of the treasurer's screens, and that they get every household's figures there.
+- That no reply at all gives a secret away, by comparing each in two congregations that differ only in that secret.
+- Signing in, giving roles, invitations, pasted lists, that households' names differ, and the billing file.
+- The notes in the list, a card's earlier rounds and last year's pledge, and the name that's shown for whoever answered or recorded.
 - How many households a closed round had, and when it closed.
 - Who is mailed, and that no mail has a figure in it.
 - Whole years of steps in any order, against a plain model.
-- Races, in a sample of orders, the list of people while invitations come and go on the built server, and each single crash or disk fault as a round opens or reaches its deadline.
-- Everything on the page, including that it shows what it was sent, words a recorded pledge as one, and prints no menus. That each letter begins a new sheet was only checked by hand, in Chromium.
+- Races, in a sample of orders, the People screen while invitations come and go on the built server, and each single crash or disk fault as a round opens or reaches its deadline.
+- Everything else on the page, including that it shows what it was sent, words a recorded pledge as one, and prints no menus. That each letter begins a new sheet was only checked by hand, in Chromium.
 
 The treasurer is trusted. They choose who is in each household, so could join one and answer for it, under any name, and that would count as its own answer. Any treasurer can demote or disable another. Whoever runs the server can read its files.
 
