@@ -34,3 +34,29 @@ In a scratch copy, these four slips together still passed `stet prove`, so READM
 - A new query tells any member which households have pledged.
 - The list's Change has the wrong sign, and its "Can stretch" is always Yes.
 - The list has wrong suggestions in an earlier round.
+
+## 2027-01-09, of d0b548b: one bug
+
+### The bug
+**"Overview" in the menu doesn't work, for anyone.**
+- **Input:** sign in as a member, press "Budget", and then press "Overview". The rabbi and the treasurer get the same, from each of the menu's other screens, and so does a phone, where it's the first button in the bottom bar. This shows it too: `echo 'tab = signed_in("treasurer").open_tab("/budget"); tab.click("Overview")' | stet eval src/main.stet`.
+- **Right answer:** the overview opens. It's the only screen where a household pledges, the rabbi follows the progress, and the treasurer opens or closes a round.
+- **What it did:** the screen stays as it was, with no message, and the page panics with "this link has data that doesn't fit in its address, such as an empty part of its path". The keyboard can't focus the item at all. The logo still leads to the overview. No test presses "Overview".
+
+### What was tried
+This looked where the review above didn't. All of it was on the built server, with the page in Chromium.
+- **Getting around:** the menu and the screens' links, Back, odd addresses, and a phone. Only "Overview" failed.
+- **Accounts:** changing and resetting a password, a role that changes while its invitation waits, and restarts with TREASURER_EMAIL set to a member's, an invitee's and a new address. Signing out cleared another tab, and Back showed nothing private.
+- **Forms:** adding and removing budget lines, two treasurers revising at once, a year discarded or a round opened under a budget form, two people moving the deadline, and choosing among Katz, Katzman and Ben Katz. An answer sent during a restart was saved, and one held offline past the close was refused with the reason.
+- **Mail:** odd addresses, years named with Hebrew or a tab, 500 invitations of the longest names, and a relay that kept deferring 30 of 120 addresses, which didn't hold up the rest.
+- **Saved data:** a damaged log, one cut in half, a missing folder with DATA_THERE and a second server were all refused. A folder reached through a link worked, and so did 3,000 pledges with the longest notes. Backups weren't tried, since out/backup can't be made here.
+- **Paper:** 500 letters came to 500 sheets, on Letter and on A4. A notice that quoted one household's figures didn't print on the letters.
+
+### For the owner to decide
+1. **A disabled treasurer can come back by an invitation that they sent.** Tess, a treasurer, invites a second address as a treasurer, and is then disabled. The link still works, and that account reads every pledge and note. It's the same if she invites it into Adler's household. Disabling her gives no warning, and People doesn't say who sent an invitation. README.md trusts a treasurer, but this outlasts the trust.
+2. **Mail is said to be on its way when none can be sent.** After a restart without SITE_URL, a new invitation is refused, as it should be. But "Invite again" ends the link that worked and says "A new invitation is on its way", and a reminder is accepted too. Neither went until the setting was put back.
+
+### Small things
+- The limit of one reminder in 24 hours is for each round, which NOTES.md doesn't say. Adler was reminded of rounds 2 and 3 within seconds.
+- Baum pledged $4,000, was marked as left for the year's last round, and came back. The next year, it isn't shown what it pledged last year.
+- An amount of "$2,000" or "1000.00" is refused with "Enter a whole number."
