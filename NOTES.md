@@ -1,9 +1,7 @@
 # Notes
 
 ## Open questions
-The ticket on adding up the list of pledges doesn't mention an open round. This gives the answer that the app goes by today.
-
-- **May the treasurer see sums of Pledge and Change while a round is open?** No, since rule 2 says that nobody sees its total, and the brief says so too. That goes for a filtered list as well: "Yes" and "No" add up to the total, and Change gives it from the last one. The line has the number of households and the sum of Suggested, which doesn't depend on the open round's amounts. So slips can only be checked against a sum after the close, when it's too late to correct them. To allow it sooner, rule 2 would have to change.
+There are none.
 
 ## Rules that must always hold
 Who may see and do what:
@@ -57,6 +55,7 @@ The list of pledges:
 
 - A line under it says how many households match the search and the filters, on any page, with labeled sums of Pledge, Change and Suggested. It follows the list, in any round of any year, and there's no line when no row matches.
 - Blank cells add nothing. A column has no sum if it's hidden, or blank in every matching row. A pledge of $0 isn't blank, and a change of $0 is.
+- An open round has no sum of Pledge or Change, however it's filtered, since those would give its total.
 - Change has its sign, and changes that cancel out come to $0. A first pledge has no change, and a household that has left has no row in later rounds, so that sum may not be the difference between two rounds' totals.
 - "Can stretch" can be filtered to Yes or No, together with the search and "Answer". A household with no pledge is neither.
 
