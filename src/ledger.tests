@@ -94,7 +94,7 @@ test "nobody else can read the ledger or download it" with test_tabs {
 }
 
 // Round 1 has closed with four answers, and Eisen has said nothing. Returns Adler, Baum and Eisen.
-fn five_households() -> (TestClient, TestClient, TestClient) {
+pub fn five_households() -> (TestClient, TestClient, TestClient) {
   ((adler, baum), (eisen, _)) = (four_answers(), invited("eisen"))
   close_round()
   (adler, baum, eisen)
