@@ -40,12 +40,12 @@ pub view Shell(children: view()) in Layout {
         <span class="narrow-only">"Dues"</span>
       </a>
       <nav>
-        <NavLink section=""><Icon name={icons.gauge}/>"Overview"</NavLink>
-        <NavLink section="budget"><Icon name={icons.scroll_text}/>"Budget"</NavLink>
+        <NavLink to="/"><Icon name={icons.gauge}/>"Overview"</NavLink>
+        <NavLink to="/budget"><Icon name={icons.scroll_text}/>"Budget"</NavLink>
         if @me.role is :treasurer {
-          <NavLink section="pledges"><Icon name={icons.hand_coins}/>"Pledges"</NavLink>
-          <NavLink section="households"><Icon name={icons.house}/>"Households"</NavLink>
-          <NavLink section="people"><Icon name={icons.users}/>"People"</NavLink>
+          <NavLink to="/pledges"><Icon name={icons.hand_coins}/>"Pledges"</NavLink>
+          <NavLink to="/households"><Icon name={icons.house}/>"Households"</NavLink>
+          <NavLink to="/people"><Icon name={icons.users}/>"People"</NavLink>
         }
       </nav>
       <div class="row">
@@ -57,10 +57,10 @@ pub view Shell(children: view()) in Layout {
   </div>
 }
 
-view NavLink(section: Str, children: view()) {
-  live is_current = (router.segments().first() else "") == section
+view NavLink(to: Href, children: view()) {
+  live is_current = "{to}" == "/{router.segments().first() else ""}"
 
-  <a href="/{section}" aria-current={if @is_current { "page" }}>
+  <a href={to} aria-current={if @is_current { "page" }}>
     children()
   </a>
 }
