@@ -1,12 +1,18 @@
 // What becomes of a waiting invitation when the treasurer who sent it goes.
 import calls { Edit }
-import server/scenarios { TestClient, anonymous, checkpoint, kill, set_peer, start, wait }
+import tasks
+import server/scenarios {
+  Checkpoint, TestClient, anonymous, checkpoint, kill, last_as_reply, set_peer, start, wait,
+}
 import ./account { mailed_code, signed_in, treasurer }
 import ./households { household_id }
 import ./ledger { five_households }
 import ./main { play }
 import ./people { Profile, invited, listed }
 import ./reset
+import ./roles { Role }
+import ./roster
+import ./state { Name }
 
 with scenarios
 
@@ -88,4 +94,125 @@ test "making a treasurer a member stops the invitations that they were the last 
     expect not gets_in(t2)
     expect gets_in(t3)
   })
+}
+
+// Tries every link that they've been mailed.
+fn gets_in_by_any(name: Str, since: Checkpoint) -> Bool {
+  mails = since.outgoing_calls("MAIL {name}@")
+  for i in 0..mails.size {
+    first_line = copy (last_as_reply(mails[..i + 1]).body.lines().first() else "")
+    if first_line.cut('#').1 is some(code) and gets_in(code) { return true }
+  }
+
+  false
+}
+
+test "an invitation that races its sender's removal is refused or stopped" {
+  play(() => {
+    ((tess, id), office, since) = (invited("tess", :treasurer), treasurer(), checkpoint())
+    demotion = Edit.of(listed("tess").profile, Profile { name: "tess", role: :rabbi })
+    removal = if each(true, false) {
+      office.new_call(Server.people.set_disabled(id, true))
+    } else {
+      office.new_call(Server.people.update(id, demotion))
+    }
+
+    racing = [
+      tess.new_call(
+        Server.people.invite(Profile { name: "t2", role: :treasurer }, "t2@example.com")
+      ),
+      removal,
+      tess.new_call(Server.roster.invite_all("Levi, t3, t3@example.com")),
+    ]
+    replies = simulate(only: [], () => tasks.map_index(racing.size, i => racing[i].send()))
+    expect replies[1].status() < 300
+    wait(1m)
+    expect not gets_in_by_any("t2", since) and not gets_in_by_any("t3", since)
+  })
+}
+
+// ## Steps in any order, against a plain model
+
+type Sender = tess | uri
+type Guest = gil | hal | ida
+
+// The ways to be invited.
+type Way = as_treasurer | as_rabbi | in_a_list
+
+type Step =
+  | invite_again(Sender, Guest)
+  | disable(Sender)
+  | demote(Sender)
+  | restore(Sender)
+  | change_role(Guest)
+  | enable(Guest)
+  | forget_password(Guest)
+  | restart
+
+test "an invitation works just if its last sender has been a treasurer ever since" (
+  first: [(Sender, Way); 3],
+  steps: [Step; 6],
+  is_mail_held: Bool,
+) {
+  set_time_limit(3m)
+  play(() => {
+    for sender in Sender.all { _ = invited(sender.name, :treasurer) }
+    if is_mail_held { set_peer("smtp", :down) }
+    since = checkpoint()
+    var serving = Set.of(Sender.all), working = Map<Guest, Sender>()
+    for guest in Guest.all {
+      (sender, way) = first[Int(guest)]
+      send_invitation(signed_in(sender.name), guest.name, way)
+      working[guest] = sender
+    }
+
+    for step in steps {
+      wait(1s)
+      match step {
+        :invite_again(sender, guest) => if serving.has(sender) {
+          signed_in(sender.name).send(Server.people.invite_again(listed(guest.name).id))
+          working[guest] = sender
+        }
+        :disable(sender) => {
+          set_disabled(sender.name, true)
+          _ = serving.swap_remove(sender)
+        }
+        :demote(sender) => {
+          change_to(Profile { name: sender.name, role: :rabbi })
+          _ = serving.swap_remove(sender)
+        }
+        :restore(sender) => {
+          set_disabled(sender.name, false)
+          change_to(Profile { name: sender.name, role: :treasurer })
+          serving.add(sender)
+        }
+        :change_role(guest) => change_to(Profile { name: guest.name, role: :rabbi })
+        :enable(guest) =>
+          _ = treasurer().post_call(Server.people.set_disabled(listed(guest.name).id, false))
+        :forget_password(guest) => _ = forgot_password_mails(guest.name)
+        :restart => {
+          kill()
+          start([])
+        }
+      }
+
+      working.retain((_, sender) => serving.has(sender))
+    }
+
+    set_peer("smtp", :ok, optional: true)
+    wait(61m)
+    for guest in Guest.all {
+      _ = forgot_password_mails(guest.name)
+      expect gets_in_by_any(guest.name, since) == working.has(guest)
+    }
+  })
+}
+
+fn send_invitation(sender: TestClient, name: Name, way: Way) {
+  if way is :in_a_list {
+    _ = sender.send(Server.roster.invite_all("{name}, {name}, {name}@example.com"))
+  } else {
+    role: Role = if way is :as_treasurer { :treasurer } else { :rabbi }
+    sender.send(Server.people.invite(Profile { name, role }, "{name}@example.com"))
+  }
 }
