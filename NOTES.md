@@ -1,7 +1,7 @@
 # Notes
 
 ## Open questions
-There are none.
+- **When do invitations from before senders were saved stop?** The ticket could mean when someone is next disabled or demoted. The app stops them as this version first starts, since their sender may have gone already, and nothing saved shows who used to be a treasurer. Waiting would break the rule below on invitations. The cost is an "Invite again" for each one that's waiting at the upgrade.
 
 ## Rules that must always hold
 Who may see and do what:
@@ -9,7 +9,7 @@ Who may see and do what:
 - **A member** sees the budget, the overall progress and their own household's figures. They answer for their household, and for no other.
 - **The rabbi** sees the budget and the overall progress, and nothing about any one household. The rabbi doesn't pledge.
 - **The treasurer** enters the budget, opens and closes rounds, keeps the lists of households and people, and sees every household's figures. The treasurer may belong to a household, and answers as that one alone. Only the treasurer records an answer, takes one back or opens the letters.
-- **Anyone else** sees nothing. People get in only by the treasurer's invitation.
+- **Anyone else** sees nothing. People get in only by the treasurer's invitation, and never by a waiting one from someone who has since been disabled or stopped being a treasurer.
 
 The rounds:
 
@@ -45,6 +45,8 @@ The rounds:
 - A household can be marked as left, unless it has a pledge in the open round. It stays in closed rounds, and so in the gap, the suggestions and the billing file. It isn't carried into the next, and its members see nothing more. If it comes back, its last pledge of the year counts again from the open round, or else from the next.
 - No two households have the same name, whatever its case, spacing or invisible marks. Someone who is moved to another household sees its figures, past ones included, and no longer sees the old one's. An answer that they had typed for the old one isn't saved. A household isn't told when its people change, even if the treasurer joins it.
 - Each person needs an address of their own. One whose invitation is still waiting can't be invited as someone else.
+- When someone is disabled or stops being a treasurer, each waiting invitation that they were the last to send stops, even if its mail hasn't gone. Restoring them doesn't revive it, and nor does "Forgot your password?". Editing an invitee doesn't count as sending.
+- Someone whose invitation has stopped stays under People, marked as needing a new one, and can be invited again or withdrawn.
 - A pasted list has up to 500 rows, and one bad row refuses it all. It skips addresses that have an account, and never adds anyone to a household that was already there.
 - A pasted row may leave its address blank, with or without a name, but still has three cells. It adds its household and no person, or is skipped if that household was already there. Rows with the same household make one. The summary says how many households were added with nobody in them.
 - Households are emailed when a round opens, and everyone when it closes. No mail has a figure in it, and only people who can sign in get any.

@@ -81,11 +81,12 @@ Apart from the one on the People screen, no proof says anything of a call that c
 - The notes in the list, a card's earlier rounds and last year's pledge, and the name that's shown for whoever answered or recorded.
 - How many households a closed round had, and when it closed.
 - Who is mailed, and that no mail has a figure in it.
+- That a former treasurer's waiting invitations stop, against a plain model, with restarts, held-up mail and races.
 - Whole years of steps in any order, against a plain model.
 - Races, in a sample of orders, the People screen while invitations come and go on the built server, and each single crash or disk fault as a round opens or reaches its deadline.
 - Everything else on the page, including that it shows what it was sent, words a recorded pledge as one, and prints no menus. That each letter begins a new sheet was only checked by hand, in Chromium.
 
-The treasurer is trusted. They choose who is in each household, so could join one and answer for it, under any name, and that would count as its own answer. Any treasurer can demote or disable another. Whoever runs the server can read its files.
+The treasurer is trusted. They choose who is in each household, so could join one and answer for it, under any name, and that would count as its own answer. Any treasurer can demote or disable another, which stops the waiting invitations that they sent. **Invitations that were already accepted stay,** so when a treasurer goes, look through People for anyone who shouldn't be there. Whoever runs the server can read its files.
 
 ## Stet's parts
 The page uses the starter's look, data_table, dialog, toasts, tabs, menus, combobox and icons. It leaves out sortable, since budget lines are shown largest first, and tooltips, since every hint is written out for people on phones. The bars are plain CSS, as there's no part for charts.
@@ -93,7 +94,7 @@ The page uses the starter's look, data_table, dialog, toasts, tabs, menus, combo
 ## Putting it online
 Stet's pages are experimental.
 
-For a hosting service, run `stet release --verify --target x86_64-linux-gnu` and then `stet deploy docker`, which adds a Dockerfile and out/backup. Ship everything in out/, and give it these settings. `stet doc DEPLOY BACKUPS` has the rest. Once this version has saved a pledge, one from before recording may refuse the data, so take a backup before upgrading.
+For a hosting service, run `stet release --verify --target x86_64-linux-gnu` and then `stet deploy docker`, which adds a Dockerfile and out/backup. Ship everything in out/, and give it these settings. `stet doc DEPLOY BACKUPS` has the rest. An earlier version may refuse the data that this one has saved, so take a backup before upgrading. Invitations that are waiting from a version that didn't save their sender stop as this one starts, so look under People afterward.
 - HOST=0.0.0.0 serves other machines, and PORT is 8080 by default. HOSTS lists the names that people call it by, separated by commas, such as notes.example.com or a router's nas.lan or nas.fritz.box. The server refuses any other, apart from an address or a local name such as localhost.
 - STET_BEHIND_PROXY=https says that a proxy in front of it handles TLS. With no proxy, as on a local network, set it to `none`. Passwords and cookies then travel unencrypted.
 - DATA is the folder that it saves in, which has to be on a disk that lasts. After the first start, set DATA_THERE=1, so that it won't start empty if that disk is missing. Back it up with `out/backup --from FOLDER --to NEW_FOLDER`, and never with cp.

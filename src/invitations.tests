@@ -1,18 +1,23 @@
 // What becomes of a waiting invitation when the treasurer who sent it goes.
 import calls { Edit }
 import tasks
+import server/members
+import server/saved_state
+import server/scenarios
 import server/scenarios {
   Checkpoint, TestClient, anonymous, checkpoint, kill, last_as_reply, set_peer, start, wait,
 }
 import ./account { mailed_code, signed_in, treasurer }
 import ./households { household_id }
 import ./ledger { five_households }
-import ./main { play }
+import ./main
+import ./main { play, usual_settings }
 import ./people { Profile, invited, listed }
 import ./reset
 import ./roles { Role }
 import ./roster
-import ./state { Name }
+import ./state
+import ./state { database, Name }
 
 with scenarios
 
@@ -93,6 +98,66 @@ test "making a treasurer a member stops the invitations that they were the last 
     change_to(Profile { name: "tess", household_id: household_id("eisen") })
     expect not gets_in(t2)
     expect gets_in(t3)
+  })
+}
+
+test "an invitation that was accepted stays, and so do the ones that its treasurer has sent" {
+  play(() => {
+    (t2, t3) = tess_invites_two()
+    expect gets_in(t2) and gets_in(t3)
+    fay = invite(signed_in("t2"), Profile { name: "fay", role: :rabbi })
+    set_disabled("tess", true)
+    expect ["t2", "t3"].all(it => listed(it).status is :active) and gets_in(fay)
+  })
+}
+
+test "a stopped invitation's address can't be invited as someone else" {
+  play(() => {
+    _ = tess_invites_two()
+    set_disabled("tess", true)
+    other = Profile { name: "Someone else", role: :rabbi }
+    expect treasurer().send(Server.people.invite(other, "t3@example.com")) fails e
+      and e.message == "That address's invitation has stopped. Press “Invite again” under People."
+    expect treasurer().send(Server.roster.invite_all("adler, Someone, t3@example.com")).people == 0
+    expect listed("t3").status is :needs_invitation
+  })
+}
+
+// Makes the saved people as an earlier version left them. Only a treasurer may change them, so this
+// does it while it adds one.
+fn forget_senders() {
+  with saved_state.Store = database.open(state.store_options) {
+    rank = Role.treasurer.rank()
+    members.add_admin_from_env_with(
+      "OLD_EMAIL",
+      "TREASURER_PASSWORD",
+      database,
+      rank,
+      (draft, _) => {
+        for id in draft.state.people.all().keys() {
+          _ = draft.state.people.update(id, person => { person.invited_by = none })
+        }
+      },
+    )
+  }
+}
+
+fn main_on_old_data() -> u8 {
+  if Env.get("OLD_EMAIL") is not none {
+    forget_senders() catch _ { return 1 }
+  }
+
+  main.main()
+}
+
+test "an invitation whose sender isn't known stops, since they may have gone already" {
+  scenarios.run(main_on_old_data, settings: usual_settings().map(it => it[..]), () => {
+    (t2, t3) = tess_invites_two()
+    expect gets_in(t3)
+    start(["OLD_EMAIL=old@example.com"])
+    expect not gets_in(t2) and not forgot_password_mails("t2")
+    expect listed("t2").status is :needs_invitation and listed("t3").status is :active
+    expect gets_in(invite_again("t2"))
   })
 }
 

@@ -3,11 +3,15 @@
 //
 // Nothing here sets a password or an address, since whoever can do that can sign in as anyone.
 // People choose their own passwords, by a link that's mailed to them.
+//
+// An invitation is stopped by disabling the account that it's for. That ends its link, and no mail
+// goes to a disabled account, whether it was already queued or is asked for later.
 import calls { Edit }
 import fields
 import server/backend { After, Staff, Tx }
 import server/members
 import server/password_reset
+import server/rules
 import ./account_mail
 import ./roles
 import ./roles { Role }
@@ -30,7 +34,7 @@ pub fn add_first_treasurer() {
 
 pub data Profile { name: Name, role: Role = :member, household_id: Text? = none }
 
-pub type Status = active | invited | disabled
+pub type Status = active | invited | needs_invitation | disabled
 
 pub data Listed {
   key id: Text,
@@ -62,16 +66,17 @@ fn listing(db: State, accounts: [members.Member], my_id: Str) -> List<Listed> {
       household: db.households.get(profile.household_id else "")?.name else "",
       profile,
       email: account.name,
-      status: if account.disabled {
-        :disabled
-      } else if account.invited {
-        :invited
-      } else {
-        :active
-      },
+      status: status_of(account.invited, account.disabled),
       is_me: account.id == my_id,
     }
   })
+}
+
+table status_of(is_invited: Bool, is_disabled: Bool) -> Status {
+  false | false => :active
+  false | true  => :disabled
+  true  | false => :invited
+  true  | true  => :needs_invitation
 }
 
 fn profile_of(db: State, account: members.Member) -> Profile? {
@@ -107,6 +112,10 @@ pub fn add_invitee(staff: Staff, edit db: State, edit tx: Tx, profile: Profile, 
     }
   }
 
+  if tx.members.by_name(email) is some(holder) and holder.invited and holder.disabled {
+    fail calls.invalid("That address's invitation has stopped. Press “Invite again” under People.")
+  }
+
   // This refuses an address that's in use, but not one whose invitation is still waiting.
   account = password_reset.invite(edit tx, email, members.as_staff(staff), database)
   if db.people.has(account.id) {
@@ -116,17 +125,47 @@ pub fn add_invitee(staff: Staff, edit db: State, edit tx: Tx, profile: Profile, 
   }
 
   members.set_role(edit tx, account.id, profile.role.rank(), members.as_staff(staff), database)
-  save_person(edit db, account.id, profile)
+  save_person(edit db, account.id, profile, invited_by: staff.id)
 }
 
 // Sends a new link, which ends the old one.
-export mutation invite_again(staff: Staff, edit _db: State, edit tx: Tx, id: Text) {
+export mutation invite_again(staff: Staff, edit db: State, edit tx: Tx, id: Text) {
   account = account_with_id(tx, id)
   if not account.invited {
     fail calls.invalid("They've already accepted their invitation.")
   }
 
+  if account.disabled {
+    members.enable(edit tx, id, members.as_staff(staff), database)
+  }
+
   _ = password_reset.invite(edit tx, account.name, members.as_staff(staff), database)
+  _ = db.people.update(id, person => { person.invited_by = staff.id })
+}
+
+// Stops each waiting invitation unless its sender is known, and is a treasurer who can sign in.
+// Call this in any change that disables someone or changes their role.
+fn stop_orphaned_invitations(db: State, edit tx: Tx, permission: members.Permission) {
+  orphans = tx.members.list().items.filter(account => {
+    account.invited and not account.disabled and not has_serving_sender(db, tx.members, account.id)
+  })
+
+  for account in orphans { members.disable(edit tx, account.id, permission, database) }
+}
+
+fn has_serving_sender(db: State, accounts: members.Members, id: Str) -> Bool {
+  db.people.get(id)?.invited_by is some(sender_id)
+    and accounts.get(sender_id) is some(sender)
+    and not sender.disabled
+    and roles.with_rank(sender.role) is :treasurer
+}
+
+// Whoever sent an invitation under an earlier version may have gone already, so this can't wait for
+// the next treasurer to go.
+pub fn stop_invitations_of_unknown_senders() {
+  database.change(rules.no_caller(), (db, tx) => {
+    stop_orphaned_invitations(db, edit tx, members.allowed_by_app())
+  })
 }
 
 fn account_with_id(tx: Tx, id: Str) -> members.Member {
@@ -148,19 +187,24 @@ export mutation update(
     }
 
     members.set_role(edit tx, id, profile.role.rank(), members.as_staff(staff), database)
+    stop_orphaned_invitations(db, edit tx, members.as_staff(staff))
   }
 
-  save_person(edit db, id, profile)
+  save_person(edit db, id, profile, invited_by: db.people.get(id)?.invited_by)
   profile
 }
 
-fn save_person(edit db: State, id: Str, profile: Profile) {
+fn save_person(edit db: State, id: Str, profile: Profile, invited_by: Text?) {
   match (profile.role, profile.household_id) {
     (:member, none) => fail calls.invalid("Choose the household that they belong to.")
     (:rabbi, some(_)) => fail calls.invalid("The rabbi doesn't pledge, so has no household.")
     (_, some(chosen)) if not db.households.has(chosen) =>
       fail calls.invalid("Choose a household from the list.")
-    else => db.people.put(id, Person { name: profile.name, household_id: profile.household_id })
+    else => db.people.put(id, Person {
+      name: profile.name,
+      household_id: profile.household_id,
+      invited_by,
+    })
   }
 }
 
@@ -173,13 +217,17 @@ export mutation withdraw(staff: Staff, edit db: State, edit tx: Tx, id: Text) {
 // Someone who is disabled is signed out and can't sign in. Their household's pledge stays.
 export mutation set_disabled(
   staff: Staff,
-  edit _db: State,
+  edit db: State,
   edit tx: Tx,
   id: Text,
   is_disabled: Bool,
 ) {
   if is_disabled {
     members.disable(edit tx, id, members.as_staff(staff), database)
+    stop_orphaned_invitations(db, edit tx, members.as_staff(staff))
+  } else if tx.members.get(id)?.invited == true {
+    // Enabling would let a stopped invitation's mail go, or "Forgot your password?" send another.
+    fail calls.invalid("They haven't accepted an invitation. Invite them again instead.")
   } else {
     members.enable(edit tx, id, members.as_staff(staff), database)
   }

@@ -19,8 +19,9 @@ pub type Name = Text
 // A household that has left is kept, since its pledges are part of past rounds.
 pub data Household { name: Name, has_left: Bool = false }
 
-// The rabbi has no household, and a treasurer needn't have one.
-pub data Person { name: Name, household_id: Text? = none }
+// The rabbi has no household, and a treasurer needn't have one. `invited_by` is the account that
+// last sent them an invitation, which earlier versions didn't save.
+pub data Person { name: Name, household_id: Text? = none, invited_by: Text? = none }
 
 pub data PersonIndexes { household: store.Index<Text> }
 

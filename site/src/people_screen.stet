@@ -49,6 +49,7 @@ view AccountStatus(status: people.Status) {
   match status {
     :active => <span class="status success">"Active"</span>
     :invited => <span class="status warning">"Invited"</span>
+    :needs_invitation => <span class="status danger">"Needs a new invitation"</span>
     :disabled => <span class="status">"Disabled"</span>
   }
 }
@@ -59,7 +60,7 @@ view PersonMenu(person: Listed, on.edit) {
   <menus.Menu class="ghost icon small" aria-label="Actions for {person.profile.name}">
     view label() { <Icon name={icons.ellipsis}/> }
     <menus.MenuItem on.click={on.edit()}>"Edit"</menus.MenuItem>
-    if person.status is :invited {
+    if person.status is :invited | :needs_invitation {
       <menus.MenuItem
         on.click={
           await Server.people.invite_again(person.id)
