@@ -46,7 +46,7 @@ The rounds:
 - No two households have the same name, whatever its case, spacing or invisible marks. Someone who is moved to another household sees its figures, past ones included, and no longer sees the old one's. An answer that they had typed for the old one isn't saved. A household isn't told when its people change, even if the treasurer joins it.
 - Each person needs an address of their own. One whose invitation is still waiting can't be invited as someone else.
 - When someone is disabled or stops being a treasurer, each waiting invitation that they were the last to send stops, even if its mail hasn't gone. Restoring them doesn't revive it, and nor does "Forgot your password?". Editing an invitee doesn't count as sending.
-- Someone whose invitation has stopped stays under People, marked as needing a new one, and can be invited again or withdrawn.
+- Someone whose invitation has stopped stays under People, marked as needing a new one, and can be invited again or withdrawn. That screen says how many there are.
 - A pasted list has up to 500 rows, and one bad row refuses it all. It skips addresses that have an account, and never adds anyone to a household that was already there.
 - A pasted row may leave its address blank, with or without a name, but still has three cells. It adds its household and no person, or is skipped if that household was already there. Rows with the same household make one. The summary says how many households were added with nobody in them.
 - Households are emailed when a round opens, and everyone when it closes. No mail has a figure in it, and only people who can sign in get any.

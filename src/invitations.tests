@@ -1,6 +1,7 @@
 // What becomes of a waiting invitation when the treasurer who sent it goes.
 import calls { Edit }
 import tasks
+import test_tabs { BrowserTab, css }
 import server/members
 import server/saved_state
 import server/scenarios
@@ -98,6 +99,47 @@ test "making a treasurer a member stops the invitations that they were the last 
     change_to(Profile { name: "tess", household_id: household_id("eisen") })
     expect not gets_in(t2)
     expect gets_in(t3)
+  })
+}
+
+fn choose(tab: BrowserTab, name: Str, action: Str) {
+  tab.click("Actions for {name}")
+  tab.click(action)
+}
+
+fn needing_invitations(tab: BrowserTab) -> List<Text> {
+  rows = tab.texts(css("tbody td")).chunks(6)
+  rows.filter(row => row[4] == "Needs a new invitation").map(row => copy row[0])
+}
+
+test "the treasurer is told how many have stopped, and can invite them again or withdraw them"
+    with test_tabs {
+  play(() => {
+    _ = tess_invites_two()
+    _ = invite(treasurer(), Profile { name: "fay", household_id: household_id("eisen") })
+    var tab = treasurer().open_tab("/people")
+    expect tab.count(css("main .alert")) == 0
+    if each(true, false) {
+      choose(tab, "tess", "Disable account")
+    } else {
+      choose(tab, "tess", "Edit")
+      tab.type(css("dialog select"), "rabbi")
+      tab.click("Save")
+    }
+
+    expect tab.is_visible("2 invitations have stopped.")
+    expect needing_invitations(tab) == ["t2", "t3"]
+    tab.close()
+    wait(200h)  // That's longer than an invitation lasts.
+    tab = treasurer().open_tab("/people")
+    expect tab.has_text(css("main .alert"), "2 people need a new invitation")
+
+    ((kept, withdrawn), since) = (each(("t2", "t3"), ("t3", "t2")), checkpoint())
+    choose(tab, kept, "Invite again")
+    expect tab.has_text(css("main .alert"), "1 person needs a new invitation")
+    choose(tab, withdrawn, "Withdraw invitation")
+    expect tab.count(css("main .alert")) == 0 and not tab.is_visible(withdrawn)
+    expect gets_in(mailed_code(kept, since))
   })
 }
 

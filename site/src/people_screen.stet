@@ -29,6 +29,7 @@ view PeopleScreen() at "/people" in Shell {
     </hgroup>
     <button class="primary" on.click={@is_inviting = true}>"Invite someone"</button>
   </header>
+  <StoppedInvitations count={@everyone.count(it => it.status is :needs_invitation)}/>
   <DataTable table={@table} label="People">
     view cell(person, field) {
       match field {
@@ -42,6 +43,27 @@ view PeopleScreen() at "/people" in Shell {
   if @is_inviting { <InviteDialog on.close={@is_inviting = false}/> }
   if @everyone.first_where(it => it.id == @editing_id) is some(person) {
     <PersonDialog person={person} on.close={@editing_id = ""}/>
+  }
+}
+
+// There's a toast too, since this may be scrolled out of sight when a treasurer is removed.
+view StoppedInvitations(count: Int) {
+  var counted = count
+
+  task announce {
+    restart on count
+
+    if count > @counted {
+      toasts.show("{(count - @counted).with_noun("invitation has", "invitations have")} stopped.")
+    }
+
+    @counted = count
+  }
+
+  if count > 0 {
+    <p class="alert warning">
+      "{count.with_noun("person needs", "people need")} a new invitation, since the last came from someone who may no longer be a treasurer. Invite them again, or withdraw it."
+    </p>
   }
 }
 
