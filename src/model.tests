@@ -288,6 +288,7 @@ fn compare_all(model: Model, shul: Congregation) {
   ledger = shul.office.send(Server.ledger.of_round(none, none))
   expect shown.answered == if model.open is none { 0 } else { model.has_answered.count(it => it) }
   compare_letters(model, shul)
+  compare_billing(model, shul)
   for who, id in shul.household_ids {
     entry = ledger?.entries.first_where(it => it.id == id)
     is_recorded = model.latest()[who] is not none and not model.has_own_answer[who]
@@ -303,6 +304,21 @@ fn compare_all(model: Model, shul: Congregation) {
       expect ours.suggestion?.amount == model.suggestion(who)
       expect (ours.latest?.recorded_by is not none) == is_recorded
     }
+  }
+}
+
+// Whichever round is billed, each household is there for what it pledged, and is marked just if it
+// has now left.
+fn compare_billing(model: Model, shul: Congregation) {
+  for index, pledges in model.closed {
+    var rows: List<Text> = ["Household,Year,Pledge,Status"]
+    for who, name in ["ann", "bo", "cy", "di"] {
+      said = pledges[who] else continue
+      rows.push("{name},5788,{said.amount},{if model.has_left[who] { "Left" } else { "" }}")
+    }
+
+    expect shul.office.get("/downloads/{model.year}/{index + 1}").body.lines().map(it => Text(it))
+      == rows
   }
 }
 
