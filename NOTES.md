@@ -28,6 +28,7 @@ The rounds:
 13. A recorded answer is never shown as the household's own, even when it's kept into a later round. Other households and the rabbi can't tell that it was recorded.
 14. A letter has no other household's figures, and never asks more of one that can't stretch.
 15. A sum under the list of pledges is exactly that of the rows that match, however the list is sorted or paged. Only a treasurer sees these sums.
+16. Only a treasurer sees the "Left" marks, or the notice of what those households pledged. Leaving changes no closed round's total, and no gap or other household's suggestion that comes from it.
 
 ## Other rules that people will notice
 - Amounts are whole US dollars. A pledge may be $0, and may go down as well as up.
@@ -51,10 +52,12 @@ The rounds:
 - A pasted row may leave its address blank, with or without a name, but still has three cells. It adds its household and no person, or is skipped if that household was already there. Rows with the same household make one. The summary says how many households were added with nobody in them.
 - Households are emailed when a round opens, and everyone when it closes. No mail has a figure in it, and only people who can sign in get any.
 - The treasurer can send a reminder once in 24 hours. It goes to households that have no pledge, or haven't answered a suggestion, and so never to one that can't stretch, even if it's held up and someone has moved there since.
-- A closed round can be downloaded for billing. The file has names and amounts, and no notes.
+- A closed round can be downloaded for billing. The file has names, amounts and a last column, "Status", which is "Left" for a household that has now left. Its amount stays, since whether to collect is up to the treasurer. There are no notes.
+- While no round is open, the treasurer's overview says how many households that have left are counted in this year's last round, if any are, and what they pledged in it together. One that pledged $0 is among them, and one with no pledge isn't.
 
 The list of pledges:
 
+- In any round of any year, the row of a household that has now left is marked "Left".
 - A line under it says how many households match the search and the filters, on any page, with labeled sums of Pledge, Change and Suggested. It follows the list, in any round of any year, and there's no line when no row matches.
 - Blank cells add nothing. A column has no sum if it's hidden, or blank in every matching row. A pledge of $0 isn't blank, and a change of $0 is.
 - An open round has no sum of Pledge or Change, however it's filtered, since those would give its total.

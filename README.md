@@ -54,6 +54,8 @@ The part that's the same in every letter is only tested: the budget, total, gap,
 
 That the list has no suggestions in earlier rounds, or for a household that has left, is only tested.
 
+**Proved of households that have left:** a row of the list is sent as "Left" just if its household has now left. The treasurer is sent a notice just if no round is open and such a household has a pledge in this year's last round. The notice's number and sum are only tested, as is the billing file's "Status".
+
 **Proved of the overview:** it lists every closed round of the year and no open one. Its total is the one saved at the last close, and its gap is what that leaves of the budget. It calls the budget covered just when no round is open and that total reaches it.
 
 **Proved of the line under the list of pledges** (site/src/ledger_sums.stet), given the rows that match, the columns that are showing and whether the round is open:
@@ -75,7 +77,7 @@ Who has answered, and when, is proved private only in those six replies and a le
 Apart from the one on the People screen, no proof says anything of a call that crashes. All of them trust sign-in to say who is asking, and take Stet's own libraries at their word.
 
 **Also only tested:**
-- That only a treasurer gets the list, its sums, the letters and the rest of the treasurer's screens, and that they get every household's figures there.
+- That only a treasurer gets the list, its sums and marks, the notice of households that have left, the letters and the rest of the treasurer's screens, and that they get every household's figures there.
 - That no reply at all gives a secret away, by comparing each in two congregations that differ only in that secret.
 - Signing in, giving roles, invitations, pasted lists, that households' names differ, and the billing file.
 - The notes in the list, a card's earlier rounds and last year's pledge, and the name that's shown for whoever answered or recorded.

@@ -15,6 +15,7 @@ pub type Status = answered | recorded | kept | no_pledge
 pub data Entry {
   key id: Text,
   household: Text,
+  has_left: Bool,  // now, whichever round this is
   status: Status,
   recorded_by: AnsweredBy?,  // of a kept pledge too
   amount: Int?,
@@ -85,6 +86,7 @@ fn entry(db: State, user: User, id: RoundId, household_id: Str) -> Entry? {
     result?.suggested == pledges.suggestion(db, user, household_id)?.amount
   }
 
+  claim if result is some(row) { db.households.row(household_id)?.has_left == row.has_left }
   claim if pledges.has_said_no(db, household_id) { result?.suggested is none }
   claim if result is some(row)
       and row.amount is not none
@@ -95,9 +97,11 @@ fn entry(db: State, user: User, id: RoundId, household_id: Str) -> Entry? {
   is_live = db.newest_round(db.current_year()) == id and db.still_belongs(household_id)
   pledge = pledges.in_round(db, user, id, household_id)
   if pledge is none and not is_live { return none }
+  household = try db.households.get(household_id)
   Entry {
     id: household_id,
-    household: try db.households.get(household_id)?.name,
+    household: household.name,
+    has_left: household.has_left,
     status: if pledge is none {
       :no_pledge
     } else if pledge?.answered_by is none {
@@ -137,6 +141,30 @@ export query outlook(staff: Staff, db: State) -> Outlook? {
   }
 }
 
+// The households that have left but still count in the year's last round, and what they pledged in
+// it. The total keeps them, since a change in it would tell everyone that amount.
+pub data Leavers { round: Int, households: Int, pledged: Int }
+
+// This is none if there aren't any, or while a round is open.
+export query leavers(staff: Staff, db: State) -> Leavers? {
+  claim if succeeds {
+    (result is not none)
+      == (db.open_round() is none and any id: RoundId, household_id: Text {
+        id.year == db.current_year()
+          and db.is_last_closed(id)
+          and db.households.row(household_id)?.has_left == true
+          and db.visible_figures(User.of_staff(staff), id, household_id) is not none
+      })
+  }
+
+  if db.open_round() is not none { return none }
+  (id, _) = try db.last_outcome(db.current_year())
+  gone = db.households.all().keys().filter(it => not db.still_belongs(it))
+  amounts = gone.filter_map(it => db.pledge(User.of_staff(staff), id, it)?.figures.amount)
+  if amounts.is_empty() { return none }
+  Leavers { round: id.number, households: amounts.size, pledged: amounts.sum(it => Int(it)) }
+}
+
 // A closed round's pledges, for billing. It leaves out the notes and who could stretch, since a
 // file gets passed around.
 pub fn add_download(edit router: Router) {
@@ -155,10 +183,15 @@ pub fn add_download(edit router: Router) {
 
 fn sheet_of(closed: Ledger) -> csv.Writer {
   var sheet = csv.Writer.for_people(',')
-  sheet.write_row(["Household", "Year", "Pledge"])
+  sheet.write_row(["Household", "Year", "Pledge", "Status"])
   for row in closed.entries.sorted_by(it => it.household.lower_ascii()) {
     if row.amount is some(amount) {
-      sheet.write_row([row.household, closed.year_name, "{amount}"])
+      sheet.write_row([
+        row.household,
+        closed.year_name,
+        "{amount}",
+        if row.has_left { "Left" } else { "" },
+      ])
     }
   }
 

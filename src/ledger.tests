@@ -70,11 +70,11 @@ test "a closed round can be downloaded, and a name can't run as a formula" {
     expect treasurer().get("/downloads/1/1").status() == 409
     close_round()
     expect treasurer().get("/downloads/1/1").body.lines() == [
-      "Household,Year,Pledge",
-      `"'=di","5788","0"`,
-      "ann,5788,1000",
-      "bo,5788,4000",
-      "cy,5788,3000",
+      "Household,Year,Pledge,Status",
+      `"'=di","5788","0",""`,
+      "ann,5788,1000,",
+      "bo,5788,4000,",
+      "cy,5788,3000,",
     ]
     expect treasurer().get("/downloads/1/2").status() == 404
   })
@@ -87,6 +87,7 @@ test "nobody else can read the ledger or download it" with test_tabs {
     (other, _) = invited("di", each(:member, :rabbi))
     expect other.send(Server.ledger.of_round(none, none)) fails e and e.kind is :forbidden
     expect other.send(Server.ledger.outlook()) fails e and e.kind is :forbidden
+    expect other.send(Server.ledger.leavers()) fails e and e.kind is :forbidden
     expect other.get("/downloads/1/1").status() == 403
     expect anonymous().get("/downloads/1/1").status() == 401
     expect other.open_tab("/pledges").texts(css("h1")) == ["You don't have permission to do that."]

@@ -289,12 +289,14 @@ fn compare_all(model: Model, shul: Congregation) {
   expect shown.answered == if model.open is none { 0 } else { model.has_answered.count(it => it) }
   compare_letters(model, shul)
   compare_billing(model, shul)
+  compare_leavers(model, shul)
   for who, id in shul.household_ids {
     entry = ledger?.entries.first_where(it => it.id == id)
     is_recorded = model.latest()[who] is not none and not model.has_own_answer[who]
     expect (entry?.recorded_by is not none) == is_recorded
     expect (entry?.amount else -1) == (model.latest()[who]?.amount else -1)
     expect entry?.suggested == model.suggestion(who)
+    expect entry is none or entry?.has_left == model.has_left[who]
     member = shul.members.get(who) else continue
     if model.has_left[who] {
       expect ours_of(member) fails e and e.kind is :forbidden
@@ -319,6 +321,20 @@ fn compare_billing(model: Model, shul: Congregation) {
 
     expect shul.office.get("/downloads/{model.year}/{index + 1}").body.lines().map(it => Text(it))
       == rows
+  }
+}
+
+fn compare_leavers(model: Model, shul: Congregation) {
+  var counted = List<Said?>()
+  for who, said in model.last_closed() {
+    if model.open is none and model.has_left[who] and said is not none { counted.push(said) }
+  }
+
+  notice = shul.office.send(Server.ledger.leavers())
+  expect (notice is none) == counted.is_empty()
+  if notice is some(shown) {
+    expect (shown.round, shown.households, shown.pledged)
+      == (model.closed.size, counted.size, total(counted))
   }
 }
 

@@ -92,7 +92,7 @@ test "a recorded answer counts in the turnout, the total, the suggestions and th
     expect ours_of(adler).suggestion?.amount == 1_375
     expect entry_of("cohen").suggested == 4_125 and entry_of("dorf").suggested is none
     expect treasurer().get("/downloads/1/1").body.lines()[1..]
-      == ["adler,5788,1000", "baum,5788,4000", "cohen,5788,3000", "dorf,5788,500"]
+      == ["adler,5788,1000,", "baum,5788,4000,", "cohen,5788,3000,", "dorf,5788,500,"]
 
     open_round()
     close_round()

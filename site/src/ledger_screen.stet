@@ -110,6 +110,10 @@ view Entries(entries: List<Entry>, is_open: Bool, actions: view(Entry)) {
   <DataTable table={@table} label="Pledges" empty="Nobody pledged in this round.">
     view cell(entry, field) {
       match field {
+        "household" => {
+          "{entry.household} "
+          if entry.has_left { <span class="badge">"Left"</span> }
+        }
         "status" => {
           <span
             class="status"

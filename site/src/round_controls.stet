@@ -8,6 +8,7 @@ import ../../src/ledger
 import ../../src/notices
 import ../../src/progress { NextRound, OpenRound, Progress }
 import ../../src/rounds
+import ./amounts { dollars }
 import ./layout { DialogButtons }
 
 pub view RoundControls(overall: Progress) {
@@ -21,7 +22,18 @@ pub view RoundControls(overall: Progress) {
         <div class="row"><a class="button" href="/pledges">"See the pledges"</a></div>
       }
     }
+    if overall.stage is not :open(_) { <LeaversNotice/> }
   </section>
+}
+
+view LeaversNotice() {
+  live found = Server.ledger.leavers()
+
+  if @found is some(some(leavers)) {
+    <p class="alert warning leavers">
+      "{leavers.households.with_noun("household that has", "households that have")} left pledged {dollars(leavers.pledged)} in round {leavers.round}. That still counts in the total, and is in the billing file."
+    </p>
+  }
 }
 
 view Opening(next: NextRound, households: Int) {
