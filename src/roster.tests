@@ -1,5 +1,5 @@
 import test_tabs { css }
-import server/scenarios { checkpoint }
+import server/scenarios { checkpoint, wait }
 import ./account { mailed_code, treasurer }
 import ./main { play }
 import ./people { invited }
@@ -131,4 +131,43 @@ test "a list has from 1 to 500 rows" {
   expect parse(row.repeat(500)).size == 500
   expect parse(row.repeat(each(0, 501))) fails e
     and e.message == "Paste from 1 to 500 rows at a time."
+}
+
+fn left_out(line: Int, household: Str) -> Text {
+  "Line {line}: that address is already in use, so {household} would be left out. Leave the address blank, or use another."
+}
+
+fn household_names() -> List<Text> {
+  treasurer().send(Server.households.list()).map(it => Text(it.name)).sorted()
+}
+
+test "a list is refused if an address that's in use would leave a household out" with test_tabs {
+  play(() => {
+    (tab, since) = (treasurer().open_tab("/households"), checkpoint())
+    rows = "Katz,Ruth Katz,ruth@example.com\nGold,Mrs Gold,ruth@example.com"
+    tab.click("Paste a list")
+    tab.type("Rows", rows)
+    tab.click("Send invitations")
+    expect tab.is_visible(left_out(2, "Gold"))
+    wait(1m)
+    expect household_names() == [] and since.outgoing_calls("MAIL").is_empty()
+
+    mended = "{rows}\nGold,,"
+    nothing = Added {
+      households: 0,
+      empty_households: 0,
+      people: 0,
+      already_here: 0,
+      known_households: 0,
+    }
+
+    expect treasurer().send(Server.roster.invite_all(mended))
+      == Added { ..nothing, households: 2, empty_households: 1, people: 1, already_here: 1 }
+    expect household_names() == ["Gold", "Katz"] and mailed_code("ruth", since) != ""
+    expect treasurer().send(Server.roster.invite_all(mended))
+      == Added { ..nothing, already_here: 2, known_households: 1 }
+
+    expect treasurer().send(Server.roster.invite_all("Levi,Tova,treasurer@example.com")) fails e
+      and e.message == left_out(1, "Levi")
+  })
 }
