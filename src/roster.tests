@@ -171,3 +171,43 @@ test "a list is refused if an address that's in use would leave a household out"
       and e.message == left_out(1, "Levi")
   })
 }
+
+// Ann's household is already here, and so is the treasurer's address.
+type Family = ann | gold | katz
+type Address = treasurer | ruth | sam
+data Pasted { family: Family, address: Address?, is_upper_case: Bool }
+
+fn Pasted.text(self) -> Text {
+  line: Text = "{@family.name},Someone,{@address.map(it => Text("{it.name}@example.com")) else ""}"
+  if @is_upper_case { line.upper_ascii() } else { line }
+}
+
+test "a list either ends with every household in it here, or changes nothing" (rows: [Pasted; 4]) {
+  play(() => {
+    _ = invited("ann")
+    invites = List.filled_by(rows.size, i => {
+      rows[i].address is some(address)
+        and address is not :treasurer
+        and rows[..i].all(earlier => earlier.address != address)
+    })
+
+    var will_be_here = Set.of([Family.ann]), joins_ann = false
+    for i, row in rows {
+      if invites[i] or row.address is none { will_be_here.add(row.family) }
+      if invites[i] and row.family is :ann { joins_ann = true }
+    }
+
+    lost = rows.find_where(row => not will_be_here.has(row.family))
+    pasting = Server.roster.invite_all(rows.map(it => it.text()).join("\n"))
+    reply = treasurer().post_call(pasting)
+    here = household_names().map(it => it.lower_ascii())
+    if reply.status() == 200 {
+      expect rows.all(row => here.has(row.family.name))
+      expect lost is none and not joins_ann and reply.int_at("people") == invites.count(it => it)
+    } else {
+      expect here == ["ann"] and treasurer().send(Server.people.list()).size == 2
+      expect joins_ann
+        or (lost is some(i) and reply.contains(left_out(i + 1, rows[i].text().cut(',').0)))
+    }
+  })
+}
