@@ -49,6 +49,7 @@ The rounds:
 - When someone is disabled or stops being a treasurer, each waiting invitation that they were the last to send stops, even if its mail hasn't gone. Restoring them doesn't revive it, and nor does "Forgot your password?". Editing an invitee doesn't count as sending.
 - Someone whose invitation has stopped stays under People, marked as needing a new one, and can be invited again or withdrawn. That screen says how many there are.
 - A pasted list has up to 500 rows, and one bad row refuses it all. It skips addresses that have an account, and never adds anyone to a household that was already there.
+- If a pasted row's address is in use, and its household isn't here already or added by another row, the whole list is refused. The refusal names the first such line and its household. A household that has left counts as here.
 - A pasted row may leave its address blank, with or without a name, but still has three cells. It adds its household and no person, or is skipped if that household was already there. Rows with the same household make one. The summary says how many households were added with nobody in them.
 - Households are emailed when a round opens, and everyone when it closes. No mail has a figure in it, and only people who can sign in get any.
 - The treasurer can send a reminder once in 24 hours. It goes to households that have no pledge, or haven't answered a suggestion, and so never to one that can't stretch, even if it's held up and someone has moved there since.

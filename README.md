@@ -9,6 +9,8 @@ It's written in Stet, and needs Node 22.15 or later for `stet run --watch` and t
 
 Sign in at http://127.0.0.1:8081. Enter a budget, add households or paste a list of them, and open a round. Invitations are printed in the terminal until mail is set up. The server also starts with no settings, but then nobody can sign in.
 
+Pasting a list again adds nothing. But a list is refused if a row's address is in use and its household would be left out, so **an old list may be refused after a household is renamed.** Put the new name in that row, or remove the row.
+
     stet prove              # proves the claims
     stet test --scripts     # runs the tests, and then the built server
     stet accept             # records the saved types, after they change

@@ -24,8 +24,8 @@ pub data Added {
   known_households: Int,  // rows with no address, whose household was already here
 }
 
-// One bad row refuses the whole list. A row is skipped if its address already has an account, or if
-// it has no address and its household is already here. So it's safe to paste a list again.
+// One bad row refuses the whole list. A row that invites nobody, since its address is blank or has
+// an account, is skipped if its household is here without it. So it's safe to paste a list again.
 export mutation invite_all(_: Staff, rows: Text) -> After<Roster, Added> {
   parsed = parse(rows)
   if parsed.any(row => row.invitee is not none) { account_mail.check_can_send() }
@@ -38,7 +38,7 @@ data Roster { rows: List<Row> }
 // would see that household's figures.
 Roster is backend.Change {
   fn save(self, staff: Staff, edit db: State, edit tx: Tx) -> Added {
-    var new_ids = Map<Text, Text>(), invited = 0, already_here = 0, known_households = 0
+    var new_ids = Map<Text, Text>(), invited = 0, skipped = List<Row>(), known_households = 0
     for row in @rows {
       // A list only adds households, which the proofs of the rules need to know.
       invariant every id: Text {
@@ -49,7 +49,7 @@ Roster is backend.Change {
       name_key = households.name_key(row.household)
       if row.invitee is some(invitee) {
         if tx.members.by_name(invitee.address) is not none {
-          already_here += 1
+          skipped.push(row)
           continue
         }
 
@@ -65,14 +65,25 @@ Roster is backend.Change {
       }
     }
 
+    check_none_left_out(db, skipped)
     Added {
       households: new_ids.size,
       empty_households: new_ids.count((_, id) => db.people_in(id).is_empty()),
       people: invited,
-      already_here,
+      already_here: skipped.size,
       known_households,
     }
   }
+}
+
+// This comes last, since a later row may add a skipped row's household.
+fn check_none_left_out(db: State, skipped: [Row]) {
+  here = Set.of(db.households.all().map(it => households.name_key(it.value().name)))
+  row = skipped.first_where(it => not here.has(households.name_key(it.household))) else return
+  fail refusal(
+    row.line,
+    "that address is already in use, so {row.household} would be left out. Leave the address blank, or use another.",
+  )
 }
 
 fn add_household(edit db: State, edit tx: Tx, row: Row) -> Text {

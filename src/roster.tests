@@ -1,8 +1,10 @@
+import calls { Edit }
 import test_tabs { css }
 import server/scenarios { checkpoint, wait }
 import ./account { mailed_code, treasurer }
 import ./main { play }
 import ./people { invited }
+import ./recording { id_of }
 import ./roster
 
 with scenarios
@@ -18,7 +20,7 @@ test "a pasted list adds households, invites their people, and skips those who a
       "",
       `"Katz, Sam", Sam, sam@example.com`,
       "levi, Ori, ori@example.com",
-      "Other, Ann, ANN@example.com",
+      "Ann, Ann, ANN@example.com",
       "Levi, Dina, dina@example.com",
     ]
     tab.type("Rows", rows.join("\n"))
@@ -169,6 +171,15 @@ test "a list is refused if an address that's in use would leave a household out"
 
     expect treasurer().send(Server.roster.invite_all("Levi,Tova,treasurer@example.com")) fails e
       and e.message == left_out(1, "Levi")
+  })
+}
+
+test "an old list is refused once one of its households has been renamed" {
+  play(() => {
+    (office, rows) = (treasurer(), "Katz,Ruth,ruth@example.com")
+    _ = office.send(Server.roster.invite_all(rows))
+    _ = office.send(Server.households.rename(id_of("Katz"), Edit.of("Katz", "Katz-Gold")))
+    expect office.send(Server.roster.invite_all(rows)) fails e and e.message == left_out(1, "Katz")
   })
 }
 
