@@ -3,9 +3,10 @@ import test_tabs { BrowserTab, css }
 import server/scenarios { anonymous, checkpoint }
 import ./account { mailed_code, treasurer }
 import ./budget { budget_of }
+import ./ledger { five_households }
 import ./letters
 import ./main { play }
-import ./people { invited }
+import ./people { invited, listed }
 import ./pledges { pledge }
 import ./progress { comes_to_show }
 import ./recording { four_answers, four_households, id_of, record_for, take_back_for }
@@ -176,6 +177,41 @@ test "a household has a letter just while none of its people can sign in, in ord
     expect addressees() == ["ann", "Éban", "Eisen", "Fine"]
     anonymous().send(Server.reset.set_password(mailed_code("eve", since), "a-password"))
     expect addressees() == ["ann", "Éban", "Fine"]
+  })
+}
+
+const sign_in_line = "To change your pledge, one of your household's people has to sign in. The treasurer can arrange that."
+
+test "a household that has answered for itself is told to sign in, where it would have had a slip" {
+  play(() => {
+    _ = five_households()
+    for name in ["adler", "baum"] {
+      treasurer().send(Server.people.set_disabled(listed(name).id, true))
+    }
+
+    expect not letter_to("adler").has(sign_in_line)  // No round is open.
+    open_round()
+    expect letter_to("adler")[5..] == [
+      "$1,000",
+      "for the year. You said that you could stretch.",
+      "Could you stretch to $1,375?",
+      "That's $375 more, which is your share of the $1,500 gap. It's only a suggestion.",
+      "Your pledge stands unless you change it.",
+      sign_in_line,
+    ]
+    for name in ["baum", "dorf"] {
+      expect letter_to(name).last() == "Your pledge stands unless you change it."
+    }
+
+    expect letter_to("cohen")[8] == "Could you stretch to $4,125?"
+    expect letter_to("cohen")[11..] == slip("cohen", 2)
+    record_for("cohen", stretching(4_125))
+
+    close_round()
+    treasurer().send(Server.budget.start_year(2, budget_of(5_000, name: "5789")))
+    open_round()
+    expect letter_to("adler")[6..] == slip("adler", 1, year: "5789")
+    record_for("adler", stretching(1_200))
   })
 }
 
