@@ -1,11 +1,12 @@
 // What goes in the letters that the treasurer prints, for households with nobody who can sign in.
-import server/backend { Staff, User }
+import server/backend { Now, Staff, User }
 import server/members
 import ./notices
 import ./pledges
 import ./pledges { LastYear, RoundPledge }
 import ./progress
 import ./progress { Progress }
+import ./recording
 import ./roles { Role }
 import ./shares { Figures, Suggestion }
 import ./state { database, State }
@@ -23,11 +24,20 @@ pub data Letter {
 pub data Mailing { overall: Progress, letters: List<Letter> }
 
 // This is none until the year's first round has opened.
-export query to_print(staff: Staff) -> Mailing? {
-  mailing(database.state(), database.members(), User.of_staff(staff))
+export query to_print(staff: Staff, now: Now) -> Mailing? {
+  mailing(database.state(), database.members(), User.of_staff(staff), now)
 }
 
-fn mailing(db: State, accounts: members.Members, user: User) -> Mailing? {
+fn mailing(db: State, accounts: members.Members, user: User, now: Moment) -> Mailing? {
+  // Nobody is sent a slip that the treasurer couldn't record.
+  claim if result is some(shown) {
+    every it in shown.letters {
+      if it.has_slip {
+        db.open_round() is some(id) and recording.may_record(db, it.household_id, id, now)
+      }
+    }
+  }
+
   claim if result is some(shown) {
     every it in shown.letters {
       db.households.row(it.household_id)?.has_left == false

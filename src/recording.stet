@@ -8,7 +8,7 @@ import ./shares { Figures }
 import ./state { RoundId, State }
 
 // The round is open, and the household hasn't left, or answered for itself this year.
-spec fn may_record(db: State, household_id: Str, id: RoundId, now: Moment) -> Bool {
+pub spec fn may_record(db: State, household_id: Str, id: RoundId, now: Moment) -> Bool {
   db.rounds.row(id) is some(round)
     and round.outcome is none
     and now < round.closes_at
