@@ -29,6 +29,7 @@ The rounds:
 14. A letter has no other household's figures, and never asks more of one that can't stretch.
 15. A sum under the list of pledges is exactly that of the rows that match, however the list is sorted or paged. Only a treasurer sees these sums.
 16. Only a treasurer sees the "Left" marks, or the notice of what those households pledged. Leaving changes no closed round's total, and no gap or other household's suggestion that comes from it.
+17. When a letter is printed with a slip, the treasurer can record that household's answer.
 
 ## Other rules that people will notice
 - Amounts are whole US dollars. A pledge may be $0, and may go down as well as up.
@@ -70,7 +71,7 @@ Recorded answers:
 - The treasurer records an answer in the open round from the list of pledges. The form begins with the standing pledge, never the suggestion. If recording isn't allowed, or stops being allowed while the form is open, the treasurer is told why.
 - A recorded answer counts as any other does. The treasurer can correct it, and the household's people can replace it with their own. If it has changed since a form began, the sender is asked which to keep.
 - The treasurer can take back an answer that was recorded in the open round. The household then has its last pledge of the year, or none. The number who have answered goes down, so anyone who is watching can tell that one was taken back, though not whose.
-- If a household answers for itself and then has nobody who can sign in, it gets a letter, but a slip from it can't be recorded that year. The treasurer has to enable or invite one of its people.
+- If a household answers for itself and then has nobody who can sign in, it gets a letter, but nothing can be recorded for it that year. The treasurer has to enable or invite one of its people.
 - Recording, correcting and taking back are all refused after the deadline or the close, whenever the slip was posted.
 - The list of pledges, and the household's card, history and letter, say who recorded a pledge and on what day. Its people can read the note. Answers from before recording was possible are the households' own.
 - Those of its people who can sign in are mailed when an answer is recorded, corrected or taken back. A mail that's held up still goes after the close, but not to someone who has since moved.
@@ -81,4 +82,5 @@ Letters:
 - A letter gives the household's name, the year, the budget, any last closed round's total, the gap to the budget as it is now, and any open round's deadline, in the treasurer's time zone.
 - It gives the pledge and the suggestion as the card would, or before a first pledge, the even share and last year's pledge. Once the budget is covered, it gives the dues. It never has a note.
 - It doesn't repeat a suggestion that has been answered with less. Nor does the card, until someone goes to change the pledge.
-- While a round is open, it ends with a reply slip just if the household has no pledge, or has a suggestion and hasn't answered. The slip has its name, the round, and room for an amount and whether it can stretch.
+- Until an open round's deadline, it asks for a reply just if the household has no pledge, or has a suggestion and hasn't answered. It does so by a slip, which has its name, the round, and room for an amount and whether it can stretch.
+- A household that has answered for itself this year gets no slip. Just where it would have had one, its letter says that one of its people has to sign in to change the pledge, and that the treasurer can arrange that.

@@ -42,8 +42,9 @@ These rules say what can't happen. That the treasurer can open a round, revise a
 **Proved of letters,** as the server sends them:
 - None is for a household that has left, and none has a note.
 - If the household has a pledge in the newest round, its letter has the same pledge as its card. It has the same suggestion too, unless the household has answered the open round.
-- Such a letter has a reply slip just if it has a suggestion and a round is open. A letter with no pledge has one just while a round is open.
-- A household whose last word this year is that it can't stretch gets no suggestion or slip.
+- Such a letter asks for a reply just if it has a suggestion and a round is open, before its deadline. A letter with no pledge asks just while one is.
+- A letter that asks has a slip just if the treasurer could record that household's answer at that moment, and otherwise says to sign in. A slip can still come back too late, or after the household has left or answered for itself.
+- A household whose last word this year is that it can't stretch gets no suggestion, and isn't asked for a reply.
 - The household's own part of a letter doesn't depend on any other household's pledge, apart from the three things that get out (below).
 
 The part that's the same in every letter is only tested: the budget, total, gap, deadline and even share, and that none of them gives away an open round's total. So is which households get a letter.

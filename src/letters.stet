@@ -19,16 +19,17 @@ pub data Letter {
   suggestion: Suggestion?,
   last_year: LastYear?,
   has_slip: Bool,
+  needs_sign_in: Bool,  // in place of a slip, whose answer couldn't be recorded
 }
 
 pub data Mailing { overall: Progress, letters: List<Letter> }
 
 // This is none until the year's first round has opened.
 export query to_print(staff: Staff, now: Now) -> Mailing? {
-  mailing(database.state(), database.members(), User.of_staff(staff), now)
+  mailing(database.state(), database.members(), staff, now)
 }
 
-fn mailing(db: State, accounts: members.Members, user: User, now: Moment) -> Mailing? {
+fn mailing(db: State, accounts: members.Members, staff: Staff, now: Moment) -> Mailing? {
   // Nobody is sent a slip that the treasurer couldn't record.
   claim if result is some(shown) {
     every it in shown.letters {
@@ -41,7 +42,7 @@ fn mailing(db: State, accounts: members.Members, user: User, now: Moment) -> Mai
   claim if result is some(shown) {
     every it in shown.letters {
       db.households.row(it.household_id)?.has_left == false
-        and letter(db, user, it.household_id) == it
+        and letter(db, staff, it.household_id, now) == it
     }
   }
 
@@ -55,46 +56,62 @@ fn mailing(db: State, accounts: members.Members, user: User, now: Moment) -> Mai
 
   Mailing {
     overall: try progress.of_year(db, year),
-    letters: offline.filter_map(household_id => letter(db, user, household_id)),
+    letters: offline.filter_map(household_id => letter(db, staff, household_id, now)),
   }
 }
 
-pub fn letter(db: State, user: User, household_id: Str) -> Letter? {
+pub fn letter(db: State, staff: Staff, household_id: Str, now: Moment) -> Letter? {
+  spec reader = User.of_staff(staff)
+  spec is_in_time =
+    db.open_round() is some(id) and db.rounds.row(id) is some(round) and now < round.closes_at
+
   claim if result is some(shown) {
     shown.household_id == household_id and (shown.pledge?.figures.note else "") == ""
   }
 
-  // It has the card's pledge and suggestion, and a slip just if there's something to answer.
+  // It has the card's pledge and suggestion, and asks for a reply just if there's something to
+  // answer.
   claim if result is some(shown)
-      and pledges.newest_in_year(db, user, db.current_year(), household_id) is some(card) {
+      and pledges.newest_in_year(db, reader, db.current_year(), household_id) is some(card) {
     shown.pledge == RoundPledge { ..card, figures: Figures { ..card.figures, note: "" } }
       and shown.suggestion
         == (if db.open_round() is not none and card.answered_by is not none {
           none
         } else {
-          pledges.suggestion(db, user, household_id)
+          pledges.suggestion(db, reader, household_id)
         })
-      and shown.has_slip == (db.open_round() is not none and shown.suggestion is not none)
+      and (shown.has_slip or shown.needs_sign_in) == (is_in_time and shown.suggestion is not none)
   }
 
   claim if result is some(shown) and shown.pledge is none {
-    shown.has_slip == (db.open_round() is not none)
+    (shown.has_slip or shown.needs_sign_in) == is_in_time
+  }
+
+  // It asks by a slip just if the treasurer could record the answer.
+  claim if result is some(shown)
+      and (shown.has_slip or shown.needs_sign_in)
+      and db.still_belongs(household_id) {
+    db.open_round() is some(id)
+      and shown.has_slip == recording.may_record(db, household_id, id, now)
+      and shown.needs_sign_in != shown.has_slip
   }
 
   // Nothing is asked of a household that can't stretch. Its pledge takes the even share's place.
   claim if result is some(shown)
-      and user.role >= Role.treasurer.rank()
+      and reader.role >= Role.treasurer.rank()
       and pledges.has_said_no(db, household_id) {
-    shown.suggestion is none and not shown.has_slip and shown.pledge is not none
+    shown.suggestion is none
+      and not shown.has_slip
+      and not shown.needs_sign_in
+      and shown.pledge is not none
   }
 
-  year = db.current_year()
-  is_open = db.open_round() is not none
+  (user, year, open) = (User.of_staff(staff), db.current_year(), db.open_round())
   latest = pledges.newest_in_year(db, user, year, household_id)
   last = if latest is none { last_pledge(db, user, household_id) } else { latest }
 
   // As on the card, a suggestion isn't put again once it has been answered.
-  has_answered = is_open and latest?.answered_by is not none
+  has_answered = open is not none and latest?.answered_by is not none
   suggestion = if has_answered { none } else { pledges.suggestion(db, user, household_id) }
   is_asked = if latest is none {
     last?.figures.stretch != :cannot_stretch
@@ -102,6 +119,8 @@ pub fn letter(db: State, user: User, household_id: Str) -> Letter? {
     suggestion is not none
   }
 
+  wants_reply = is_asked and open is some(id) and db.rounds.get(id)?.takes_answers(now) == true
+  has_own_answer = open is some(id) and db.has_own_answer(staff, id.year, household_id)
   Letter {
     household_id,
     household: try db.households.get(household_id)?.name,
@@ -109,7 +128,8 @@ pub fn letter(db: State, user: User, household_id: Str) -> Letter? {
     was_away: latest is none and last is not none,
     suggestion,
     last_year: pledges.last_year(db, user, household_id),
-    has_slip: is_open and is_asked,
+    has_slip: wants_reply and not has_own_answer,
+    needs_sign_in: wants_reply and has_own_answer,
   }
 }
 

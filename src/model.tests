@@ -8,7 +8,7 @@ import ./account { treasurer }
 import ./budget { budget_of }
 import ./households { household_id }
 import ./main { play }
-import ./people { invited }
+import ./people { invited, listed }
 import ./pledges { ours_of, pledge }
 import ./progress { NextRound, OpenRound }
 import ./recording { Recorded, entry_of, record_for }
@@ -158,6 +158,13 @@ test "any steps match a plain model, and just the right ones are refused" (steps
       take_step(edit model, shul, step)
       compare_all(model, shul)
     }
+
+    for name in names {
+      shul.office.send(Server.people.set_disabled(listed(name).id, true))
+    }
+
+    open(edit model, shul)
+    compare_letters(model, shul, [0, 1, 2, on_paper])
   })
 }
 
@@ -287,7 +294,7 @@ fn compare_all(model: Model, shul: Congregation) {
   expect shown.gap == max(0, model.target - total(model.last_closed()))
   ledger = shul.office.send(Server.ledger.of_round(none, none))
   expect shown.answered == if model.open is none { 0 } else { model.has_answered.count(it => it) }
-  compare_letters(model, shul)
+  compare_letters(model, shul, [on_paper])
   compare_billing(model, shul)
   compare_leavers(model, shul)
   for who, id in shul.household_ids {
@@ -338,19 +345,20 @@ fn compare_leavers(model: Model, shul: Congregation) {
   }
 }
 
-fn compare_letters(model: Model, shul: Congregation) {
+// `offline` are those who have nobody who can sign in.
+fn compare_letters(model: Model, shul: Congregation, offline: [Int]) {
   printed = shul.office.send(Server.letters.to_print())?.letters else []
-  expect printed.size == if model.round() == 0 or model.has_left[on_paper] { 0 } else { 1 }
-  letter = printed.first() else return
-  (is_open, said) = (model.open is not none, model.last_said[on_paper])
-  suggested = if is_open and model.has_answered[on_paper] {
-    none
-  } else {
-    model.suggestion(on_paper)
+  addressees = offline.filter(who => model.round() > 0 and not model.has_left[who])
+  expect printed.map(it => copy it.household_id)
+    == addressees.map(who => copy shul.household_ids[who])
+  for i, who in addressees {
+    (letter, is_open, said) = (printed[i], model.open is not none, model.last_said[who])
+    suggested = if is_open and model.has_answered[who] { none } else { model.suggestion(who) }
+    is_asked = is_open and (said is none or suggested is not none)
+    expect letter.pledge?.figures == said.map(it => it.figures())
+    expect letter.was_away == (said is not none and model.latest()[who] is none)
+    expect letter.suggestion?.amount == suggested
+    expect letter.has_slip == (is_asked and model.may_record(who))
+    expect letter.needs_sign_in == (is_asked and model.has_own_answer[who])
   }
-
-  expect letter.pledge?.figures == said.map(it => it.figures())
-  expect letter.was_away == (said is not none and model.latest()[on_paper] is none)
-  expect letter.suggestion?.amount == suggested
-  expect letter.has_slip == (is_open and (said is none or suggested is not none))
 }

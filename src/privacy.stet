@@ -3,7 +3,7 @@
 // alike, and compares a reply in one with the same reply in the other. Add one for each new export
 // that doesn't take `Staff`.
 import calls { Edit }
-import server/backend { Tx, User }
+import server/backend { Staff, Tx, User }
 import ./access
 import ./account
 import ./budget
@@ -147,13 +147,15 @@ pub fn answering_hides_other_pledges(
 pub fn letter_hides_other_pledges(
   one: State,
   other: State,
-  user: User,
+  staff: Staff,
   household: Text,
+  now: Moment,
 ) -> ProofOnly<Bool> fails nothing {
   proved require look_alike(one, other) and agree_on(one, other, household)
   proved require one.current_year() > 0  // Years count from 1.
   claim result
 
+  user = User.of_staff(staff)
   proof {
     same_rounds(one, other, one.current_year())
     same_history(one, other, user, one.current_year(), household)
@@ -164,12 +166,12 @@ pub fn letter_hides_other_pledges(
     pledges.last_year(one, user, household),
     pledges.last_year(other, user, household),
   )
-  (a, b) = (letters.letter(one, user, household), letters.letter(other, user, household))
+  (a, b) = (letters.letter(one, staff, household, now), letters.letter(other, staff, household, now))
   prove (a is none) == (b is none)
   prove identical(a?.household, b?.household)
   prove identical(a?.suggestion, b?.suggestion)
   prove identical(a?.last_year, b?.last_year)
-  prove a?.has_slip == b?.has_slip and a?.was_away == b?.was_away
+  prove a?.has_slip == b?.has_slip and a?.needs_sign_in == b?.needs_sign_in and a?.was_away == b?.was_away
   prove identical(a?.pledge, b?.pledge)
   proof_only(identical(a, b))
 }

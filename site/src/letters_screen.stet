@@ -60,6 +60,9 @@ view Sheet(letter: Letter, overall: Progress) {
       if letter.has_slip and overall.stage is :open(round) {
         <Slip household={letter.household} year={overall.name} round={round}/>
       }
+      if letter.needs_sign_in {
+        <p>"To change your pledge, one of your household's people has to sign in. The treasurer can arrange that."</p>
+      }
     </div>
   </article>
 }
