@@ -166,12 +166,15 @@ pub fn letter_hides_other_pledges(
     pledges.last_year(one, user, household),
     pledges.last_year(other, user, household),
   )
-  (a, b) = (letters.letter(one, staff, household, now), letters.letter(other, staff, household, now))
+  (a, b) =
+    (letters.letter(one, staff, household, now), letters.letter(other, staff, household, now))
   prove (a is none) == (b is none)
   prove identical(a?.household, b?.household)
   prove identical(a?.suggestion, b?.suggestion)
   prove identical(a?.last_year, b?.last_year)
-  prove a?.has_slip == b?.has_slip and a?.needs_sign_in == b?.needs_sign_in and a?.was_away == b?.was_away
+  prove a?.has_slip == b?.has_slip
+    and a?.needs_sign_in == b?.needs_sign_in
+    and a?.was_away == b?.was_away
   prove identical(a?.pledge, b?.pledge)
   proof_only(identical(a, b))
 }

@@ -61,7 +61,9 @@ view Sheet(letter: Letter, overall: Progress) {
         <Slip household={letter.household} year={overall.name} round={round}/>
       }
       if letter.needs_sign_in {
-        <p>"To change your pledge, one of your household's people has to sign in. The treasurer can arrange that."</p>
+        <p>
+          "To change your pledge, one of your household's people has to sign in. The treasurer can arrange that."
+        </p>
       }
     </div>
   </article>
