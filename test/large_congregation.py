@@ -1,6 +1,6 @@
 #!/usr/bin/env python3
 """Runs the built server through a round with two lists of 500 households, the longest that it takes."""
-import datetime, http.cookiejar, json, os, subprocess, time, urllib.request
+import datetime, http.cookiejar, json, os, re, subprocess, time, urllib.request
 
 URL = os.environ["URL"]
 browser = urllib.request.build_opener(
@@ -28,6 +28,7 @@ def run_a_round():
     rows = "\n".join(f"Family {n}\tPerson {n}\tperson{n}@example.com" for n in range(500))
     nothing = {"households": 0, "empty_households": 0, "people": 0, "already_here": 0, "known_households": 0}
     assert call("roster/invite_all", rows=rows) == nothing | {"households": 500, "people": 500}
+    assert call("roster/invite_all", rows=rows) == nothing | {"already_here": 500}
     rows = "\n".join(f"On paper {n}\t\t" for n in range(500))
     assert call("roster/invite_all", rows=rows) == nothing | {"households": 500, "empty_households": 500}
     assert call("roster/invite_all", rows=rows) == nothing | {"known_households": 500}
@@ -55,6 +56,29 @@ def run_a_round():
     [closed] = call("progress/current")["closed"]
     assert (closed["households"], closed["gap"]) == (1000, 401_000)
 
+    for entry in entries[400:]:
+        call("households/set_left", id=entry["id"], has_left=True)
+    assert call("ledger/leavers") == {"round": 1, "households": 499, "pledged": 499_000}
+    assert browser.open(f"{URL}/downloads/1/1", timeout=30).read().count(b",1000,Left") == 499
+
+
+def remove_the_treasurer():
+    """A second treasurer disables the first, who sent all 500 invitations."""
+    call("people/invite", profile={"name": "Tess", "role": "treasurer"}, email="tess@example.com")
+    call("reset/set_password", code=mailed_code("tess@example.com"), password="another long password")
+    call("account/sign_in", email="tess@example.com", password="another long password")
+    call("people/set_disabled", id=call("people/list")[0]["id"], is_disabled=True)
+    assert sum(it["status"] == "needs_invitation" for it in call("people/list")) == 500
+
+
+def mailed_code(address):
+    for _ in range(300):
+        with open("server.log") as printed:
+            if found := re.search(re.escape(address) + r".*?/reset#([\w-]+)", printed.read(), re.S):
+                return found[1]
+        time.sleep(0.1)
+    raise SystemExit("The invitation wasn't mailed.")
+
 
 settings = {
     "TREASURER_EMAIL": "treasurer@example.com",
@@ -66,6 +90,7 @@ with open("server.log", "w") as log:
     try:
         wait_until_serving()
         run_a_round()
+        remove_the_treasurer()
     finally:
         server.kill()
         server.wait()
