@@ -34,6 +34,7 @@
 
 h2 { font-family: var(--font-heading); font-size: 1.35rem }
 td { vertical-align: middle }
+td .badge { margin-inline-start: 0.25rem }  /* or it's pulled over the name before it */
 dialog [role=combobox] { width: 100% }
 .account { max-width: 9rem; overflow: hidden; text-overflow: ellipsis; white-space: nowrap }
 

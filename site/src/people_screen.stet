@@ -62,7 +62,7 @@ view StoppedInvitations(count: Int) {
 
   if count > 0 {
     <p class="alert warning">
-      "{count.with_noun("person needs", "people need")} a new invitation, since the last came from someone who may no longer be a treasurer. Invite them again, or withdraw it."
+      "{count.with_noun("person needs", "people need")} a new invitation, since theirs came from someone who may no longer be a treasurer. Invite them again, or withdraw it."
     </p>
   }
 }
