@@ -59,6 +59,7 @@ fn set_up_household(name: Str) -> Customer {
     (signed_in("old-{name}"), signed_in("left-{name}"), signed_in("gone-{name}"))
   expect signed_out.post("/_calls/sign_out", "").status() == 204
   leaver_id = listed("left-{name}").id
+  office.send(Server.people.set_disabled(leaver_id, false))  // An invitee can't be enabled.
   newcomer = Profile {
     name: "new-{name}",
     household_id: office.send(Server.households.add("new-{name}")),
