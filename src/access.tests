@@ -2,17 +2,21 @@ import calls { Edit, Seen }
 import server/access_test { Customer }
 import server/scenarios { TestClient, anonymous, wait }
 import server/two_worlds
-import ./account { signed_in, treasurer }
-import ./budget { budget_of }
-import ./households { household_id }
+import ./budget
+import ./helpers {
+  answering, at_limit, budget_of, close_round, day, id_of_household, invited, invited_as, listed,
+  mark_left, open_round, ours_of, overall, pledge, recording_for, signed_in, start_year, stretching,
+  treasurer,
+}
+import ./households
 import ./main { play }
-import ./people { Profile, invited, invited_as, listed }
-import ./pledges { answering, ours_of, pledge, three_pledges }
+import ./people { Profile }
+import ./pledges
 import ./progress { NextRound }
-import ./recording { Recorded, recording_for }
-import ./rounds { close_round, day, open_round, overall, start_year }
-import ./shares { at_limit, stretching }
+import ./recording { Recorded }
 import ./roster
+import ./rounds
+import ./scenes { three_pledges }
 
 with scenarios
 
@@ -36,8 +40,8 @@ fn play_with_open_round(scene: fn()) {
     for name in access_test.names {
       _ = (invited(name), invited("old-{name}"), invited("rabbi-{name}", :rabbi))
       _ = invited("gone-{name}")
-      treasurer().send(Server.households.set_left(household_id("gone-{name}"), true))
-      home = household_id(name)
+      mark_left("gone-{name}", true)
+      home = id_of_household(name)
       _ = invited_as(Profile { name: "left-{name}", role: :treasurer, household_id: home })
     }
 

@@ -1,17 +1,10 @@
 import test_tabs { css }
 import server/scenarios
-import ./account { treasurer }
+import ./helpers { budget_of, close_round, invited, overall, treasurer }
 import ./main { play }
-import ./people { invited }
-import ./pledges { three_pledges }
-import ./rounds { close_round, overall }
-import ../share/money { Dollars, Label, Line }
+import ./scenes { three_pledges }
 
 with scenarios
-
-pub fn budget_of(amount: Dollars, name: Label = "5788") -> Budget {
-  Budget { name, lines: [Line { id: 0, label: "Everything", amount }] }
-}
 
 test "the treasurer enters a budget, and a member reads it, largest line first" with test_tabs {
   play(() => {

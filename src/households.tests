@@ -1,23 +1,21 @@
 import test_tabs { css, role }
 import server/scenarios
-import ./account { treasurer }
-import ./main { play }
-import ./people { invited, listed }
-import ./pledges { answering, ours_of, three_pledges }
-import ./rounds { close_round, open_round, overall }
+import ./helpers {
+  add_household, at_limit, choose, close_round, id_of_household, invited, listed, mark_left,
+  open_round, ours_of, overall, stretching, treasurer,
+}
 import ./ledger
+import ./main { play }
 import ./notices
-import ./shares { at_limit, stretching }
+import ./people
+import ./pledges
+import ./scenes { three_pledges }
 
 with scenarios
 
-pub fn household_id(person: Str) -> Text {
-  copy (listed(person).profile.household_id else panic("they have none"))
-}
-
 test "the treasurer adds a household, invites its first person, and renames it" with test_tabs {
   play(() => {
-    _ = treasurer().send(Server.households.add("Levi"))
+    _ = add_household("Levi")
     tab = treasurer().open_tab("/households")
     tab.click("Add a household")
     tab.type("Household name", " levi ")
@@ -30,8 +28,7 @@ test "the treasurer adds a household, invites its first person, and renames it" 
     tab.click("Send invitation")
     expect tab.texts(css("tbody td")) == ["Adler", "Ann", "", "Levi", "Nobody invited yet", ""]
 
-    tab.click("Actions for Adler")
-    tab.click("Rename")
+    choose(tab, "Adler", "Rename")
     tab.type("Household name", "Levi")
     tab.click("Save")
     expect tab.has_text(css("form"), "There's already a household called Levi.")
@@ -74,18 +71,17 @@ test "a name is taken if it would look the same, however it's spaced" (
 test "a household that leaves stays in the closed rounds, and isn't in the next" with test_tabs {
   play(() => {
     (_, _, cy) = three_pledges()
-    expect treasurer().send(Server.households.set_left(household_id("cy"), true)) fails e
+    expect mark_left("cy", true) fails e
       and e.message == "cy has a pledge in the open round. Wait until that has closed."
     close_round()
     tab = treasurer().open_tab("/households")
-    tab.click("Actions for cy")
-    tab.click("Mark as left")
+    choose(tab, "cy", "Mark as left")
     tab.click("Yes, it has left")
     open_round()
     expect cy.open_tab("/")
       .is_visible("Your household is listed as having left. Please speak to the treasurer.")
     expect cy.send(
-      Server.pledges.answer(household_id("cy"), 1, 2, Edit.of(none, some(stretching(1))))
+      Server.pledges.answer(id_of_household("cy"), 1, 2, Edit.of(none, some(stretching(1))))
     ) fails e and e.kind is :forbidden
 
     close_round()
@@ -104,10 +100,6 @@ test "a household that's marked as left by mistake loses nothing if it's back be
     open_round()
     expect ours_of(cy).latest?.figures == stretching(3_000)
   })
-}
-
-fn mark_left(person: Str, has_left: Bool) {
-  treasurer().send(Server.households.set_left(household_id(person), has_left))
 }
 
 test "a household that's back during a round keeps its last pledge, and isn't asked for more"
@@ -149,7 +141,7 @@ test "a household that missed a round is told that its last pledge stands in the
 test "nobody else can list households or change one" {
   play(() => {
     ((other, _), _) = (invited("ann", each(:member, :rabbi)), invited("bo"))
-    id = household_id("bo")
+    id = id_of_household("bo")
     expect other.send(Server.households.list()) fails e and e.kind is :forbidden
     expect other.send(Server.people.list()) fails e and e.kind is :forbidden
     expect other.send(Server.households.add("Levi")) fails e and e.kind is :forbidden

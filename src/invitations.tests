@@ -8,27 +8,24 @@ import server/scenarios
 import server/scenarios {
   Checkpoint, TestClient, anonymous, checkpoint, kill, last_as_reply, set_peer, start, wait,
 }
-import ./account { mailed_code, signed_in, treasurer }
-import ./households { household_id }
-import ./ledger { five_households }
+import ./account
+import ./helpers {
+  change_profile, choose, id_of_household, invite, invited, listed, mailed_code, set_disabled,
+  signed_in, treasurer,
+}
 import ./main
 import ./main { play, usual_settings }
-import ./people { Profile, invited, listed }
+import ./people { Profile }
 import ./reset
 import ./roles { Role }
 import ./roster
+import ./scenes { five_households }
 import ./state
 import ./state { database, Name }
 
 with scenarios
 
-// These two return the code that's mailed.
-fn invite(sender: TestClient, profile: Profile) -> Text {
-  since = checkpoint()
-  sender.send(Server.people.invite(profile, "{profile.name}@example.com"))
-  mailed_code(profile.name, since)
-}
-
+// Returns the code that's mailed.
 fn invite_again(name: Str) -> Text {
   since = checkpoint()
   treasurer().send(Server.people.invite_again(listed(name).id))
@@ -53,28 +50,19 @@ fn forgot_password_mails(name: Str) -> Bool {
   not since.outgoing_calls("MAIL {name}@").is_empty()
 }
 
-fn set_disabled(name: Str, is_disabled: Bool) {
-  treasurer().send(Server.people.set_disabled(listed(name).id, is_disabled))
-}
-
-fn change_to(profile: Profile) {
-  person = listed(profile.name)
-  _ = treasurer().send(Server.people.update(person.id, Edit.of(person.profile, profile)))
-}
-
 // Tess, a second treasurer, invites t2 as a treasurer and t3 into Adler. Returns their codes.
 fn tess_invites_two() -> (Text, Text) {
   (_, (tess, _)) = (five_households(), invited("tess", :treasurer))
   (
     invite(tess, Profile { name: "t2", role: :treasurer }),
-    invite(tess, Profile { name: "t3", household_id: household_id("adler") }),
+    invite(tess, Profile { name: "t3", household_id: id_of_household("adler") }),
   )
 }
 
 test "disabling a treasurer stops their invitations for good, and nobody else's" {
   play(() => {
     (t2, t3) = tess_invites_two()
-    fay = invite(treasurer(), Profile { name: "fay", household_id: household_id("eisen") })
+    fay = invite(treasurer(), Profile { name: "fay", household_id: id_of_household("eisen") })
     set_disabled("tess", true)
     expect not gets_in(t2) and not gets_in(t3)
     kill()
@@ -96,15 +84,10 @@ test "making a treasurer a member stops the invitations that they were the last 
   play(() => {
     (t2, _) = tess_invites_two()
     t3 = invite_again("t3")
-    change_to(Profile { name: "tess", household_id: household_id("eisen") })
+    change_profile("tess", Profile { name: "tess", household_id: id_of_household("eisen") })
     expect not gets_in(t2)
     expect gets_in(t3)
   })
-}
-
-fn choose(tab: BrowserTab, name: Str, action: Str) {
-  tab.click("Actions for {name}")
-  tab.click(action)
 }
 
 fn needing_invitations(tab: BrowserTab) -> List<Text> {
@@ -116,7 +99,7 @@ test "the treasurer is told how many have stopped, and can invite them again or 
     with test_tabs {
   play(() => {
     _ = tess_invites_two()
-    _ = invite(treasurer(), Profile { name: "fay", household_id: household_id("eisen") })
+    _ = invite(treasurer(), Profile { name: "fay", household_id: id_of_household("eisen") })
     var tab = treasurer().open_tab("/people")
     expect tab.count(css("main .alert")) == 0
     if each(true, false) {
@@ -285,15 +268,16 @@ test "an invitation works just if its last sender has been a treasurer ever sinc
           _ = serving.swap_remove(sender)
         }
         :demote(sender) => {
-          change_to(Profile { name: sender.name, role: :rabbi })
+          change_profile(sender.name, Profile { name: sender.name, role: :rabbi })
           _ = serving.swap_remove(sender)
         }
         :restore(sender) => {
           set_disabled(sender.name, false)
-          change_to(Profile { name: sender.name, role: :treasurer })
+          change_profile(sender.name, Profile { name: sender.name, role: :treasurer })
           serving.add(sender)
         }
-        :change_role(guest) => change_to(Profile { name: guest.name, role: :rabbi })
+        :change_role(guest) =>
+          change_profile(guest.name, Profile { name: guest.name, role: :rabbi })
         :enable(guest) =>
           _ = treasurer().post_call(Server.people.set_disabled(listed(guest.name).id, false))
         :forget_password(guest) => _ = forgot_password_mails(guest.name)

@@ -1,22 +1,14 @@
 // What the treasurer is told of a household that pledged and then left.
 import test_tabs { css }
 import server/scenarios { TestClient }
-import ./account { treasurer }
-import ./budget { budget_of }
-import ./ledger { five_households }
+import ./helpers {
+  at_limit, close_round, invited, mark_left, open_round, ours_of, overall, pledge, start_next_year,
+  treasurer,
+}
 import ./main { play }
-import ./people { invited }
-import ./pledges { ours_of, pledge }
-import ./recording { id_of }
-import ./rounds { close_round, open_round, overall }
-import ./shares { at_limit }
-import ./households
+import ./scenes { five_households }
 
 with scenarios, test_tabs
-
-fn mark_left(household: Str, has_left: Bool) {
-  treasurer().send(Server.households.set_left(id_of(household), has_left))
-}
 
 fn notices(person: TestClient) -> List<Text> { person.open_tab("/").texts(css(".leavers")) }
 
@@ -75,7 +67,7 @@ test "an earlier year has the marks but no notice, and a household with no pledg
     _ = five_households()
     mark_left("eisen", true)
     expect notices(treasurer()) == [] and marked("/pledges") == []
-    treasurer().send(Server.budget.start_year(2, budget_of(11_000, name: "5789")))
+    start_next_year(11_000)
     mark_left("baum", true)
     expect notices(treasurer()) == [] and marked("/pledges?year=1") == ["baum"]
   })

@@ -1,17 +1,17 @@
 import calls { Edit }
 import test_tabs { BrowserTab, css, role }
 import server/scenarios { TestClient, anonymous, becomes_true, wait }
-import ./account { treasurer }
-import ./budget { budget_of }
-import ./main { play }
-import ./people { Profile, invited, listed }
-import ./pledges { pledge, three_pledges }
-import ./progress { comes_to_show }
-import ./recording { four_answers, four_households, record_for, take_back_for }
-import ./rounds { close_round, open_round, start_year }
-import ./roster
-import ./shares { Figures, at_limit, stretching }
+import ./budget
+import ./helpers {
+  at_limit, budget_of, change_profile, close_round, comes_to_show, invited, open_round, pledge,
+  record_for, start_next_year, start_year, stretching, take_back_for, treasurer,
+}
 import ./households
+import ./main { play }
+import ./people { Profile }
+import ./roster
+import ./scenes { five_households, four_households, three_pledges }
+import ./shares { Figures }
 
 with scenarios
 
@@ -92,13 +92,6 @@ test "nobody else can read the ledger or download it" with test_tabs {
     expect anonymous().get("/downloads/1/1").status() == 401
     expect other.open_tab("/pledges").texts(css("h1")) == ["You don't have permission to do that."]
   })
-}
-
-// Round 1 has closed with four answers, and Eisen has said nothing. Returns Adler, Baum and Eisen.
-pub fn five_households() -> (TestClient, TestClient, TestClient) {
-  ((adler, baum), (eisen, _)) = (four_answers(), invited("eisen"))
-  close_round()
-  (adler, baum, eisen)
 }
 
 // Checks or unchecks one of a filter's choices.
@@ -267,7 +260,7 @@ test "an earlier year has its sums too, and only for a treasurer" with test_tabs
   play(() => {
     (adler, (rabbi, _)) = (second_answers(), invited("rabbi", :rabbi))
     close_round()
-    treasurer().send(Server.budget.start_year(2, budget_of(11_000, name: "5789")))
+    start_next_year(11_000)
     address = "/pledges?year=1&round=2"
     expect sums(treasurer().open_tab(address)) == "5 households | Pledge $8,975 | Change −$125"
     for other in [adler, rabbi] {
@@ -281,11 +274,9 @@ test "an earlier year has its sums too, and only for a treasurer" with test_tabs
 test "a treasurer who is demoted stops seeing the sums" with test_tabs {
   play(() => {
     _ = five_households()
-    (other, id) = invited("tova", :treasurer)
-    tab = other.open_tab("/pledges")
+    tab = invited("tova", :treasurer).0.open_tab("/pledges")
     expect sums(tab) == "5 households | Pledge $8,500 | Suggested $5,500"
-    demotion = Edit.of(listed("tova").profile, Profile { name: "tova", role: :rabbi })
-    _ = treasurer().send(Server.people.update(id, demotion))
+    change_profile("tova", Profile { name: "tova", role: :rabbi })
     expect comes_to_sum(tab, "")
   })
 }

@@ -1,20 +1,18 @@
 import calls { Edit }
 import test_tabs { BrowserTab, css }
 import server/scenarios { anonymous, checkpoint }
-import ./account { mailed_code, treasurer }
-import ./budget { budget_of }
-import ./ledger { five_households }
+import ./budget
+import ./helpers {
+  at_limit, budget_of, close_round, comes_to_show, invited, mailed_code, mark_left, open_round,
+  pledge, record_for, set_disabled, start_next_year, start_year, stretching, take_back_for,
+  treasurer,
+}
 import ./letters
 import ./main { play }
-import ./people { invited, listed }
-import ./pledges { pledge }
-import ./progress { comes_to_show }
-import ./recording { four_answers, four_households, id_of, record_for, take_back_for }
-import ./rounds { close_round, open_round, start_year }
-import ./shares { Figures, at_limit, stretching }
-import ./households
-import ./roster
 import ./reset
+import ./roster
+import ./scenes { five_households, four_answers, four_households }
+import ./shares { Figures }
 
 with scenarios, test_tabs
 
@@ -37,10 +35,6 @@ fn slip(household: Str, round: Int, year: Str = "5788") -> List<Text> {
     "No, this is our limit",
     "This has to reach the treasurer before the round closes.",
   ]
-}
-
-fn mark_left(household: Str, has_left: Bool) {
-  treasurer().send(Server.households.set_left(id_of(household), has_left))
 }
 
 const recorded = "Recorded by Treasurer on Mar 1, 2027."
@@ -124,7 +118,7 @@ test "before a first pledge, a letter has the even share, last year's pledge and
 
     record_for("dorf", at_limit(500))
     close_round()
-    treasurer().send(Server.budget.start_year(2, budget_of(5_000, name: "5789")))
+    start_next_year(5_000)
     expect open_letters().is_visible("They can be printed once the year's first round has opened.")
     open_round()
     expect letter_to("dorf")[5].ends_with("Last year the treasurer recorded $500 for you.")
@@ -166,14 +160,14 @@ test "a household that can't stretch isn't asked afresh after missing a round" {
 
 test "a household has a letter just while none of its people can sign in, in order of name" {
   play(() => {
-    (_, ann_id) = invited("ann")
+    _ = invited("ann")
     start_year(10_000)
     open_round()
     expect open_letters().is_visible("Every household has someone who can sign in.")
     since = checkpoint()
     rows = "Fine,,\nEisen, Ed Eisen,\nEisen, Eve Eisen, eve@example.com\nÉban,,"
     _ = treasurer().send(Server.roster.invite_all(rows))
-    treasurer().send(Server.people.set_disabled(ann_id, true))
+    set_disabled("ann", true)
     expect addressees() == ["ann", "Éban", "Eisen", "Fine"]
     anonymous().send(Server.reset.set_password(mailed_code("eve", since), "a-password"))
     expect addressees() == ["ann", "Éban", "Fine"]
@@ -185,10 +179,7 @@ const sign_in_line = "To change your pledge, one of your household's people has 
 test "a household that has answered for itself is told to sign in, where it would have had a slip" {
   play(() => {
     _ = five_households()
-    for name in ["adler", "baum"] {
-      treasurer().send(Server.people.set_disabled(listed(name).id, true))
-    }
-
+    for name in ["adler", "baum"] { set_disabled(name, true) }
     expect not letter_to("adler").has(sign_in_line)  // No round is open.
     open_round()
     expect letter_to("adler")[5..] == [
@@ -208,7 +199,7 @@ test "a household that has answered for itself is told to sign in, where it woul
     record_for("cohen", stretching(4_125))
 
     close_round()
-    treasurer().send(Server.budget.start_year(2, budget_of(5_000, name: "5789")))
+    start_next_year(5_000)
     open_round()
     expect letter_to("adler")[6..] == slip("adler", 1, year: "5789")
     record_for("adler", stretching(1_200))

@@ -1,11 +1,10 @@
 // The menu that goes around every screen.
 import test_tabs { BrowserTab, css }
 import server/scenarios
-import ./ledger { five_households }
-import ./account { treasurer }
+import ./helpers { invited, treasurer }
 import ./main { play }
-import ./people { invited }
 import ./roles { Role }
+import ./scenes { five_households }
 
 with scenarios, test_tabs
 

@@ -4,18 +4,20 @@
 import calls { Edit, Seen }
 import server/scenarios
 import server/scenarios { TestClient, kill, start, wait }
-import ./account { treasurer }
-import ./budget { budget_of }
-import ./households { household_id }
-import ./main { play }
-import ./people { invited, listed }
-import ./pledges { ours_of, pledge }
-import ./progress { NextRound, OpenRound }
-import ./recording { Recorded, entry_of, record_for }
-import ./rounds { close_round, open_round, overall, start_year }
-import ./shares { Figures, at_limit, stretching }
+import ./budget
+import ./helpers {
+  add_household, at_limit, budget_of, close_round, entry_of, id_of_household, invited, open_round,
+  ours_of, overall, pledge, record_for, set_disabled, start_year, stretching, treasurer,
+}
+import ./households
 import ./ledger
 import ./letters
+import ./main { play }
+import ./pledges
+import ./progress { NextRound, OpenRound }
+import ./recording { Recorded }
+import ./rounds
+import ./shares { Figures }
 
 type Amount = Int where 0 <= it <= 600
 data Said { amount: Amount, can_stretch: Bool }
@@ -49,7 +51,7 @@ test "totals and suggestions match a plain model" (year: [Answers; 3]) with scen
   set_time_limit(3m)
   play(() => {
     members = ["ann", "bo", "cy"].map(name => invited(name).0)
-    _ = treasurer().send(Server.households.add("di"))
+    _ = add_household("di")
     start_year(first_budget)
     var standing: Answers = [none; 4]
     for answers in year {
@@ -148,8 +150,7 @@ test "any steps match a plain model, and just the right ones are refused" (steps
     shul = Congregation {
       office: treasurer(),
       members: names.map(name => invited(name).0),
-      household_ids: names.map(name => household_id(name))
-        + [treasurer().send(Server.households.add("di"))],
+      household_ids: names.map(name => id_of_household(name)) + [add_household("di")],
     }
 
     start_year(first_budget)
@@ -159,10 +160,7 @@ test "any steps match a plain model, and just the right ones are refused" (steps
       compare_all(model, shul)
     }
 
-    for name in names {
-      shul.office.send(Server.people.set_disabled(listed(name).id, true))
-    }
-
+    for name in names { set_disabled(name, true) }
     open(edit model, shul)
     compare_letters(model, shul, [0, 1, 2, on_paper])
   })

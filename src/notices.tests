@@ -1,15 +1,14 @@
 import calls { Edit }
 import test_tabs { css }
 import server/scenarios { Checkpoint, checkpoint, last_as_reply, set_peer, wait }
-import ./account { treasurer }
+import ./helpers {
+  add_household, at_limit, change_profile, close_round, id_of_household, invited, invited_as,
+  open_round, pledge, record_for, set_disabled, start_year, stretching, take_back_for, treasurer,
+}
 import ./main { play }
 import ./notices
-import ./people { Profile, invited, invited_as, listed }
-import ./pledges { pledge, three_pledges }
-import ./recording { record_for, take_back_for }
-import ./rounds { close_round, open_round, start_year }
-import ./shares { at_limit, stretching }
-import ./households { household_id }
+import ./people { Profile }
+import ./scenes { three_pledges }
 
 with scenarios
 
@@ -66,8 +65,8 @@ test "a reminder skips those who have answered or can't stretch, and goes once a
 
 test "a household whose people can't sign in isn't counted as reminded" {
   play(() => {
-    _ = (three_pledges(), treasurer().send(Server.households.add("Nobody yet")))
-    treasurer().send(Server.people.set_disabled(invited("di").1, true))
+    _ = (three_pledges(), add_household("Nobody yet"), invited("di"))
+    set_disabled("di", true)
     expect treasurer().send(Server.notices.remind()) == 0
   })
 }
@@ -97,8 +96,7 @@ test "a reminder that's held up doesn't follow someone into a household that can
     wait(1m)
     set_peer("smtp", :down)
     expect treasurer().send(Server.notices.remind()) == 2
-    (ann, moved) = (listed("ann"), Profile { name: "ann", household_id: household_id("bo") })
-    _ = treasurer().send(Server.people.update(ann.id, Edit.of(ann.profile, moved)))
+    change_profile("ann", Profile { name: "ann", household_id: id_of_household("bo") })
     wait(1m)
     since = checkpoint()
     set_peer("smtp", :ok)
@@ -111,10 +109,10 @@ test "a household's people hear when an answer is recorded, corrected or taken b
   play(() => {
     _ = (invited("ann"), invited("bo"), invited("rabbi", :rabbi))
     for name in ["cy", "di"] {
-      _ = invited_as(Profile { name, household_id: household_id("ann") })
+      _ = invited_as(Profile { name, household_id: id_of_household("ann") })
     }
 
-    treasurer().send(Server.people.set_disabled(listed("di").id, true))
+    set_disabled("di", true)
     start_year(10_000)
     open_round()
     wait(1m)
@@ -131,14 +129,13 @@ test "a household's people hear when an answer is recorded, corrected or taken b
 test "mail about a recorded answer goes after the close too, but not to someone who has moved" {
   play(() => {
     _ = (invited("ann"), invited("bo"))
-    _ = invited_as(Profile { name: "cy", household_id: household_id("ann") })
+    _ = invited_as(Profile { name: "cy", household_id: id_of_household("ann") })
     start_year(10_000)
     open_round()
     wait(1m)
     set_peer("smtp", :down)
     record_for("ann", stretching(900))
-    (cy, moved) = (listed("cy"), Profile { name: "cy", household_id: household_id("bo") })
-    _ = treasurer().send(Server.people.update(cy.id, Edit.of(cy.profile, moved)))
+    change_profile("cy", Profile { name: "cy", household_id: id_of_household("bo") })
     close_round()
     wait(1m)
     since = checkpoint()

@@ -1,6 +1,7 @@
 import test_tabs { css }
 import server/scenarios { TestClient, anonymous, checkpoint }
-import ./account { mailed_code, signed_in, treasurer }
+import ./account
+import ./helpers { add_household, choose, invited, listed, mailed_code, signed_in, treasurer }
 import ./households
 import ./main { play }
 import ./people
@@ -8,35 +9,10 @@ import ./reset
 
 with scenarios
 
-// Returns someone whom the treasurer has invited, and their account's id. A member gets a household
-// of their own, which has their name.
-pub fn invited(name: Name, role: Role = :member) -> (TestClient, Text) {
-  household_id: Text? = if role is :member {
-    treasurer().send(Server.households.add(name))
-  } else {
-    none
-  }
-
-  (invited_as(Profile { name, role, household_id }), listed(name).id)
-}
-
-pub fn invited_as(profile: Profile) -> TestClient {
-  since = checkpoint()
-  treasurer().send(Server.people.invite(profile, "{profile.name.lower_ascii()}@example.com"))
-  anonymous().send(Server.reset.set_password(mailed_code(profile.name, since), "a-password"))
-  signed_in(profile.name)
-}
-
-// What the treasurer's list says of someone.
-pub fn listed(name: Str) -> Listed {
-  everyone = treasurer().send(Server.people.list())
-  copy (everyone.first_where(it => it.email == "{name}@example.com") else panic("not listed"))
-}
-
 test "the treasurer invites someone to a household, changes their role, and disables them"
     with test_tabs {
   play(() => {
-    _ = treasurer().send(Server.households.add("Adler"))
+    _ = add_household("Adler")
     (office, since) = (treasurer().open_tab("/people"), checkpoint())
     office.click("Invite someone")
     office.type(css("dialog [type=email]"), "ann@example.com")
@@ -52,15 +28,13 @@ test "the treasurer invites someone to a household, changes their role, and disa
     anonymous().send(Server.reset.set_password(mailed_code("ann", since), "a-password"))
     ann = signed_in("ann")
     office.reload()
-    office.click("Actions for Ann")
-    office.click("Edit")
+    choose(office, "Ann", "Edit")
     office.type(css("dialog select"), "rabbi")
     office.click("Save")
     expect office.texts(css("tbody td"))[2..5] == ["", "Rabbi", "Active"]
     expect ann.send(Server.account.me()).role is :rabbi
 
-    office.click("Actions for Ann")
-    office.click("Disable account")
+    choose(office, "Ann", "Disable account")
     expect ann.send(Server.account.me()) fails e and e.kind is :signed_out
   })
 }

@@ -1,44 +1,21 @@
 import calls { ExportCall, Seen }
 import test_tabs { css }
 import server/scenarios { TestClient, wait }
-import ./account { treasurer }
-import ./budget { budget_of }
-import ./main { play }
-import ./people { invited }
-import ./pledges
-import ./rounds { close_round, current_round, day, open_round, overall, start_year }
-import ./shares { at_limit, stretching }
-import ./progress { comes_to_show }
 import ../share/money { Dollars }
+import ./budget
+import ./helpers {
+  answering, at_limit, budget_of, close_round, comes_to_show, day, invited, open_round, ours_of,
+  overall, pledge, start_next_year, start_year, stretching, treasurer,
+}
+import ./main { play }
+import ./pledges
+import ./progress
+import ./rounds
+import ./scenes { three_pledges }
 
 with scenarios
 
-pub fn ours_of(member: TestClient) -> OurPledges {
-  member.send(Server.pledges.ours()) else panic("they have no household")
-}
-
 fn suggested(member: TestClient) -> Int? { ours_of(member).suggestion?.amount }
-
-// The call that the member's form would send to the open round.
-pub fn answering(member: TestClient, figures: Figures) -> ExportCall<Figures?> {
-  (round, ours) = (current_round(), ours_of(member))
-  change = Edit.of(ours.latest?.figures, some(figures))
-  Server.pledges.answer(ours.household_id, round.year, round.number, change)
-}
-
-pub fn pledge(member: TestClient, figures: Figures) { _ = member.send(answering(member, figures)) }
-
-// The budget is $10,000, and the first round is open. Ann has pledged $1,000 and Cy $3,000, and
-// they can stretch. Bo has pledged $4,000, and can't.
-pub fn three_pledges() -> (TestClient, TestClient, TestClient) {
-  (ann, bo, cy) = (invited("ann").0, invited("bo").0, invited("cy").0)
-  start_year(10_000)
-  open_round()
-  pledge(ann, stretching(1_000))
-  pledge(bo, at_limit(4_000))
-  pledge(cy, stretching(3_000))
-  (ann, bo, cy)
-}
 
 test "rounds repeat until the pledges cover the budget" {
   play(() => {
@@ -115,7 +92,7 @@ test "a new year starts afresh" with test_tabs {
   play(() => {
     (_, bo, _) = three_pledges()
     close_round()
-    treasurer().send(Server.budget.start_year(2, budget_of(5_000, name: "5789")))
+    start_next_year(5_000)
     open_round()
     expect ours_of(bo).latest is none and ours_of(bo).last_year?.amount == 4_000
     expect bo.open_tab("/").has_text(css("main"), "Last year you pledged $4,000.")

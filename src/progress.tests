@@ -1,19 +1,14 @@
 // The first screen, as the treasurer and the rabbi use it.
 import test_tabs { BrowserTab, css, open_blank_tab }
 import server/scenarios { becomes_true }
-import ./account { sign_in_by_form, treasurer }
+import ./helpers {
+  close_round, comes_to_show, current_round, day, invited, open_round, pledge, sign_in_by_form,
+  start_year, stretching, treasurer,
+}
 import ./main { play }
-import ./people { invited }
-import ./pledges { pledge, three_pledges }
-import ./rounds { close_round, current_round, day, open_round, start_year }
-import ./shares { stretching }
+import ./scenes { three_pledges }
 
 with scenarios, test_tabs
-
-// Waits for the page to catch up with someone else's change.
-pub fn comes_to_show(tab: BrowserTab, text: Str) -> Bool {
-  becomes_true(15s, () => tab.has_text(css("body"), text))
-}
 
 test "the rabbi follows the rounds, and sees each total only once its round has closed" {
   play(() => {

@@ -1,82 +1,20 @@
 import calls { ExportCall }
 import test_tabs { BrowserTab, css }
 import server/scenarios { TestClient, wait }
-import ./account { treasurer }
-import ./budget { budget_of }
+import ./helpers {
+  at_limit, choose, close_round, comes_to_show, day, entry_of, figures_in, id_of_household, invited,
+  mark_left, open_round, ours_of, overall, pledge, record_for, recording_for, start_next_year,
+  stretching, take_back_for, taking_back, treasurer,
+}
+import ./households
 import ./ledger { Entry }
 import ./main { play }
-import ./people { invited }
-import ./pledges { ours_of, pledge }
+import ./progress
 import ./recording
-import ./rounds { close_round, current_round, open_round, overall, start_year }
-import ./shares { Stretch, at_limit, stretching }
-import ../share/money { Dollars }
-import ./progress { comes_to_show }
+import ./scenes { four_answers, four_households }
+import ./shares { Stretch }
 
 with scenarios
-
-// The budget is $10,000, and the first round is open. Adler and Baum can sign in, and Cohen and
-// Dorf have nobody.
-pub fn four_households() -> (TestClient, TestClient) {
-  (adler, baum) = (invited("adler").0, invited("baum").0)
-  for name in ["dorf", "cohen"] { _ = treasurer().send(Server.households.add(name)) }
-  start_year(10_000)
-  open_round()
-  (adler, baum)
-}
-
-// The same, once all four have answered. That comes to $8,500.
-pub fn four_answers() -> (TestClient, TestClient) {
-  (adler, baum) = four_households()
-  pledge(adler, stretching(1_000))
-  pledge(baum, at_limit(4_000))
-  record_for("cohen", stretching(3_000))
-  record_for("dorf", at_limit(500))
-  (adler, baum)
-}
-
-pub fn id_of(household: Str) -> Text {
-  listed = treasurer().send(Server.households.list())
-  copy (listed.first_where(it => it.name == household)?.id else panic("there's no such household"))
-}
-
-pub fn entry_of(household: Str) -> Entry {
-  entries = treasurer().send(Server.ledger.of_round(none, none))?.entries else []
-  copy (entries.first_where(it => it.household == household) else panic("it isn't listed"))
-}
-
-// The call that the treasurer's form would send to the open round.
-pub fn recording_for(household: Str, figures: Figures) -> ExportCall<Figures?> {
-  (round, entry) = (current_round(), entry_of(household))
-  Server.recording.record(
-    entry.id,
-    round.year,
-    round.number,
-    Edit.of(figures_in(entry), some(figures)),
-  )
-}
-
-fn figures_in(entry: Entry) -> Figures? {
-  Figures { amount: try Dollars.of(try entry.amount), stretch: try entry.stretch, note: entry.note }
-}
-
-pub fn record_for(household: Str, figures: Figures) {
-  _ = treasurer().send(recording_for(household, figures))
-}
-
-// The call that would take back the answer which the list shows for the open round.
-pub fn taking_back(household: Str) -> ExportCall<()> {
-  (round, entry) = (current_round(), entry_of(household))
-  Server.recording.take_back(Seen.of(Recorded {
-    household_id: entry.id,
-    year: round.year,
-    round: round.number,
-    amount: entry.amount else 0,
-    at: entry.recorded_by?.at else Moment.epoch(),
-  }))
-}
-
-pub fn take_back_for(household: Str) { treasurer().send(taking_back(household)) }
 
 fn answered_itself(household: Str) -> Text {
   "{household} has answered for itself this year, so only its own people can change its pledge."
@@ -117,7 +55,7 @@ test "nothing is recorded for a household that has answered for itself, until th
     expect ours_of(adler).latest?.figures == own
 
     close_round()
-    treasurer().send(Server.budget.start_year(2, budget_of(5_000, name: "5789")))
+    start_next_year(5_000)
     open_round()
     record_for("adler", stretching(950))
     expect ours_of(adler).latest?.figures == stretching(950)
@@ -139,11 +77,11 @@ test "nothing is recorded late, or for a household that has left" {
     _ = four_households()
     (for_cohen, for_dorf) =
       (recording_for("cohen", stretching(700)), recording_for("dorf", stretching(700)))
-    treasurer().send(Server.households.set_left(id_of("cohen"), true))
+    mark_left("cohen", true)
     expect treasurer().send(for_cohen) fails e
       and e.message == "cohen has left, so nothing can be recorded for it."
     if each(true, false) { close_round() } else { wait(169h) }
-    if each(true, false) { open_round(closes_at: rounds.day(14)) }
+    if each(true, false) { open_round(closes_at: day(14)) }
     expect treasurer().send(for_dorf) fails e
       and e.message == "Round 1 has closed, so this change wasn't saved."
     expect entry_of("dorf").amount is none
@@ -173,7 +111,7 @@ test "a first answer that's taken back leaves no pledge, so the household can le
   play(() => {
     _ = four_households()
     record_for("cohen", stretching(700))
-    leaving = Server.households.set_left(id_of("cohen"), true)
+    leaving = Server.households.set_left(id_of_household("cohen"), true)
     expect treasurer().send(leaving) fails e and e.kind is :invalid
     take_back_for("cohen")
     expect entry_of("cohen").status is :no_pledge and overall().answered == 0
@@ -264,7 +202,7 @@ test "a recorded pledge is still shown as one in later rounds, and the next year
       == [by_treasurer, "Kept from the round before. {by_treasurer}"]
 
     close_round()
-    treasurer().send(Server.budget.start_year(2, budget_of(5_000, name: "5789")))
+    start_next_year(5_000)
     open_round()
     expect comes_to_show(tab, "Last year the treasurer recorded $900 for you.")
   })
@@ -301,11 +239,6 @@ test "a card that's open goes back to asking when its answer is taken back" with
 }
 
 const amount_field = "Their pledge for the year"
-
-fn choose(office: BrowserTab, household: Str, item: Str) {
-  office.click("Actions for {household}")
-  office.click(item)
-}
 
 test "the treasurer records an answer, corrects it and takes it back" with test_tabs {
   play(() => {
@@ -381,7 +314,7 @@ test "a form that's already open is refused with the reason, and no choice to ke
       "answer" => pledge(adler, stretching(1_200))
       "leave" => {
         take_back_for("adler")
-        treasurer().send(Server.households.set_left(id_of("adler"), true))
+        mark_left("adler", true)
       }
       else => {
         close_round()

@@ -1,10 +1,10 @@
 import calls { Edit }
 import test_tabs { css }
 import server/scenarios { checkpoint, wait }
-import ./account { mailed_code, treasurer }
+import ./helpers { id_of_household, invited, mailed_code, treasurer }
+import ./households
 import ./main { play }
-import ./people { invited }
-import ./recording { id_of }
+import ./people
 import ./roster
 
 with scenarios
@@ -178,7 +178,7 @@ test "an old list is refused once one of its households has been renamed" {
   play(() => {
     (office, rows) = (treasurer(), "Katz,Ruth,ruth@example.com")
     _ = office.send(Server.roster.invite_all(rows))
-    _ = office.send(Server.households.rename(id_of("Katz"), Edit.of("Katz", "Katz-Gold")))
+    _ = office.send(Server.households.rename(id_of_household("Katz"), Edit.of("Katz", "Katz-Gold")))
     expect office.send(Server.roster.invite_all(rows)) fails e and e.message == left_out(1, "Katz")
   })
 }

@@ -1,50 +1,18 @@
 import calls { Edit }
-import time
 import server/scenarios { anonymous, kill, start, wait }
-import ./account { treasurer }
-import ./budget { budget_of }
-import ./households
+import ./budget
+import ./helpers {
+  add_household, budget_of, close_round, current_round, day, invited, next_round, open_round,
+  overall, start_year, treasurer,
+}
 import ./main { play }
-import ./people { invited }
 import ./progress { Progress }
 import ./rounds
-import ../share/money { Dollars }
 
 with scenarios
 
-// A scene starts on Monday 2027-03-01, just after 09:00 UTC. This gives 09:00 on a later day.
-pub fn day(number: Int) -> Moment {
-  (time.parse("2027-03-01T09:00:00Z") else panic("that's a time")) + 24h * number
-}
-
-pub fn overall() -> Progress {
-  treasurer().send(Server.progress.current()) else panic("there's no budget")
-}
-
-pub fn start_year(amount: Dollars) {
-  treasurer().send(Server.budget.start_year(1, budget_of(amount)))
-}
-
-pub fn next_round() -> NextRound {
-  :awaiting(next) = overall().stage else panic("no round can be opened")
-  next
-}
-
-pub fn current_round() -> OpenRound {
-  :open(round) = overall().stage else panic("no round is open")
-  round
-}
-
-pub fn open_round(closes_at: Moment = day(7)) {
-  treasurer().send(Server.rounds.open(Seen.of(next_round()), closes_at))
-}
-
-pub fn close_round() {
-  treasurer().send(Server.rounds.close_now(Seen.of(current_round())))
-}
-
 fn open_first_round() {
-  _ = treasurer().send(Server.households.add("Adler"))
+  _ = add_household("Adler")
   start_year(900)
   open_round(closes_at: day(1))
 }
@@ -82,7 +50,7 @@ test "a round needs households, and a deadline that's still to come" {
   play(() => {
     start_year(900)
     expect open_round() fails e and e.message == "Add some households before you open a round."
-    _ = treasurer().send(Server.households.add("Adler"))
+    _ = add_household("Adler")
     expect open_round(closes_at: day(0)) fails e and e.field == "closes_at"
   })
 }

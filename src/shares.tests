@@ -1,7 +1,5 @@
 import ../share/money { max_dollars }
-
-pub fn stretching(amount: Dollars) -> Figures { Figures { amount, stretch: :can_stretch } }
-pub fn at_limit(amount: Dollars) -> Figures { Figures { amount, stretch: :cannot_stretch } }
+import ./helpers { at_limit, stretching }
 
 fn shares_of(budget: Dollars, pledges: [Figures]) -> List<Int> {
   totals = add_up(pledges)

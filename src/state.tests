@@ -1,7 +1,6 @@
 // These tests break each rule in `State.rules` on purpose. The mutations never do, so nothing else
 // would notice if a rule were weakened or removed.
-import ./budget { budget_of }
-import ./shares { at_limit, stretching }
+import ./helpers { at_limit, budget_of, stretching }
 
 const first = RoundId { year: 1, number: 1 }
 const second = RoundId { year: 1, number: 2 }

@@ -5,24 +5,28 @@ import tasks
 import test_tabs { css }
 import server/scenarios
 import server/scenarios { kill, set_peer, start, wait }
-import ./account { treasurer }
-import ./budget { budget_of }
-import ./households { household_id }
-import ./main { play }
-import ./people { Profile, invited, invited_as, listed }
-import ./pledges { answering, ours_of, pledge, three_pledges }
-import ./progress { NextRound, OpenRound, comes_to_show }
-import ./recording { entry_of, record_for, recording_for, taking_back }
-import ./rounds { close_round, current_round, day, open_round, overall, start_year }
-import ./shares { at_limit, stretching }
+import ./budget
+import ./helpers {
+  add_household, answering, at_limit, budget_of, change_profile, close_round, comes_to_show,
+  current_round, day, entry_of, id_of_household, invited, invited_as, next_round, open_round,
+  ours_of, overall, pledge, record_for, recording_for, start_year, stretching, taking_back,
+  treasurer,
+}
+import ./households
 import ./ledger
+import ./main { play }
+import ./people { Profile }
+import ./pledges
+import ./progress { NextRound, OpenRound }
+import ./rounds
+import ./scenes { three_pledges }
 
 with scenarios
 
 test "partners share one pledge, and neither overwrites the other unawares" with test_tabs {
   play(() => {
     (ann, _, _) = three_pledges()
-    tab = invited_as(Profile { name: "al", household_id: household_id("ann") }).open_tab("/")
+    tab = invited_as(Profile { name: "al", household_id: id_of_household("ann") }).open_tab("/")
     expect tab.is_visible("Private to ann, al, and the treasurer")
     tab.click("Change our pledge")
     tab.type("Our pledge for the year", "1200")
@@ -155,7 +159,7 @@ test "a round opens once and keeps every pledge, even if the server crashes or i
     (_, bo, _) = three_pledges()
     close_round()
     same_call = treasurer().with_header("idempotency-key", "second-round")
-    opening = Server.rounds.open(Seen.of(rounds.next_round()), day(7))
+    opening = Server.rounds.open(Seen.of(next_round()), day(7))
     simulate_every_fault(() => { _ = same_call.post_call(opening) })
     same_call.send(opening)
     kill()
@@ -184,11 +188,10 @@ test "a round closes at its deadline with the right total, whatever fails just t
 test "someone who moves to another household, or becomes the rabbi, stops seeing their old figures" {
   play(() => {
     (ann, _, _) = three_pledges()
-    new_home = treasurer().send(Server.households.add("On her own"))
+    new_home = add_household("On her own")
     moved =
       each(Profile { name: "ann", household_id: new_home }, Profile { name: "ann", role: :rabbi })
-    _ = treasurer()
-      .send(Server.people.update(listed("ann").id, Edit.of(listed("ann").profile, moved)))
+    change_profile("ann", moved)
     expect ann.send(Server.pledges.ours())?.latest is none
     close_round()
     expect overall().pledged == 8_000
@@ -198,7 +201,7 @@ test "someone who moves to another household, or becomes the rabbi, stops seeing
 test "what someone typed for one household isn't saved for the one that they're moved to"
     with test_tabs {
   play(() => {
-    ((ann, ann_id), (bo, _)) = (invited("ann"), invited("bo"))
+    ((ann, _), (bo, _)) = (invited("ann"), invited("bo"))
     start_year(10_000)
     open_round()
     tab = ann.open_tab("/")
@@ -211,8 +214,7 @@ test "what someone typed for one household isn't saved for the one that they're 
       tab.click("Send our pledge")
     }
 
-    moved = Profile { name: "ann", household_id: household_id("bo") }
-    _ = treasurer().send(Server.people.update(ann_id, Edit.of(listed("ann").profile, moved)))
+    change_profile("ann", Profile { name: "ann", household_id: id_of_household("bo") })
     wait(20s)
     expect ours_of(bo).latest is none
     expect tab.is_visible("Private to ann, bo, and the treasurer")
@@ -224,15 +226,9 @@ test "what someone typed for one household isn't saved for the one that they're 
 test "a treasurer who joins a household pledges like anyone else" with test_tabs {
   play(() => {
     _ = three_pledges()
-    (office, me) = (treasurer(), listed("treasurer"))
-    at_home = Profile {
-      name: "Tova",
-      role: :treasurer,
-      household_id: office.send(Server.households.add("Tova's")),
-    }
-
-    _ = office.send(Server.people.update(me.id, Edit.of(me.profile, at_home)))
-    tab = office.open_tab("/")
+    home = add_household("Tova's")
+    change_profile("treasurer", Profile { name: "Tova", role: :treasurer, household_id: home })
+    tab = treasurer().open_tab("/")
     tab.type("Our pledge for the year", "2000")
     tab.click("No, this is our limit")
     tab.click("Send our pledge")
