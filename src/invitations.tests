@@ -1,4 +1,4 @@
-// What becomes of a waiting invitation when the treasurer who sent it goes.
+// What becomes of an invitation, above all when the treasurer who sent it goes.
 import calls { Edit }
 import tasks
 import test_tabs { BrowserTab, css }
@@ -19,7 +19,7 @@ import ./people { Profile }
 import ./reset
 import ./roles { Role }
 import ./roster
-import ./scenes { five_households }
+import ./scenes { five_households, whole_congregation }
 import ./state
 import ./state { database, Name }
 
@@ -145,6 +145,40 @@ test "a stopped invitation's address can't be invited as someone else" {
       and e.message == "That address's invitation has stopped. Press “Invite again” under People."
     expect treasurer().send(Server.roster.invite_all("adler, Someone, t3@example.com")).people == 0
     expect listed("t3").status is :needs_invitation
+  })
+}
+
+test "only a waiting invitation is sent again, and a withdrawn one frees its address"
+    with test_tabs {
+  play(() => {
+    (_, office) = (whole_congregation(), treasurer())
+    first_link = invite(office, Profile { name: "fay", household_id: id_of_household("eisen") })
+    fay = listed("fay").id
+    expect set_disabled("fay", false) fails e
+      and e.message == "They haven't accepted an invitation. Invite them again instead."
+    expect office.send(Server.people.invite_again(listed("adler").id)) fails e
+      and e.message == "They've already accepted their invitation."
+    office.send(Server.people.withdraw(fay))
+    expect office.send(Server.people.invite_again(fay)) fails e
+      and e.message == "That invitation has been withdrawn."
+
+    new_link = invite(office, Profile { name: "fay", household_id: id_of_household("dorf") })
+    expect not gets_in(first_link) and gets_in(new_link)
+    expect signed_in("fay").open_tab("/").texts(css("[aria-label='Your pledge'] h2")) == ["dorf"]
+  })
+}
+
+test "with a mail setting missing, nobody can be invited, but a household can be pasted" {
+  play(() => {
+    _ = whole_congregation()
+    start(["SITE_URL="])
+    (office, refusal) = (treasurer(), "This site can't send email yet.")
+    expect office.send(
+      Server.people.invite(Profile { name: "Abe", role: :rabbi }, "abe@example.com")
+    ) fails e and e.message == refusal
+    expect office.send(Server.roster.invite_all("Gold,,\nKatz,Ruth,ruth@example.com")) fails e
+      and e.message == refusal
+    expect office.send(Server.roster.invite_all("Gold,,")).households == 1
   })
 }
 

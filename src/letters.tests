@@ -4,14 +4,14 @@ import server/scenarios { anonymous, checkpoint }
 import ./budget
 import ./helpers {
   at_limit, budget_of, close_round, comes_to_show, invited, mailed_code, mark_left, open_round,
-  pledge, record_for, set_disabled, start_next_year, start_year, stretching, take_back_for,
+  ours_of, pledge, record_for, set_disabled, start_next_year, start_year, stretching, take_back_for,
   treasurer,
 }
 import ./letters
 import ./main { play }
 import ./reset
 import ./roster
-import ./scenes { five_households, four_answers, four_households }
+import ./scenes { five_households, four_answers, four_households, whole_congregation }
 import ./shares { Figures }
 
 with scenarios, test_tabs
@@ -155,6 +155,36 @@ test "a household that can't stretch isn't asked afresh after missing a round" {
     ]
     open_round()
     expect letter_to("dorf")[5] == "$500" and not letter_to("dorf").has(slip("dorf", 3)[0])
+  })
+}
+
+test "a household that missed a round isn't asked for more until it has been counted again" {
+  play(() => {
+    (adler, _, _) = whole_congregation()
+    mark_left("cohen", true)
+    open_round()
+    close_round()
+    mark_left("cohen", false)
+    expect letter_to("cohen")[3..] == [
+      "Round 3 hasn't opened yet.",
+      "Your pledge",
+      "Your household was away for round 2, so its last pledge of $3,000 wasn't counted.",
+      recorded,
+    ]
+
+    open_round()
+    expect letter_to("cohen")[5..] == [
+      "$3,000",
+      "for the year. It's recorded that you could stretch.",
+      recorded,
+      "Your pledge stands unless you change it.",
+    ]
+    expect ours_of(adler).suggestion?.amount == 5_500
+
+    close_round()
+    open_round()
+    expect letter_to("cohen")[8] == "Could you stretch to $4,125?"
+    expect letter_to("cohen")[11..] == slip("cohen", 4)
   })
 }
 

@@ -2,13 +2,13 @@ import calls { Edit }
 import test_tabs { css }
 import server/scenarios { Checkpoint, checkpoint, last_as_reply, set_peer, wait }
 import ./helpers {
-  add_household, at_limit, change_profile, close_round, id_of_household, invited, invited_as,
+  add_household, at_limit, change_profile, close_round, day, id_of_household, invited, invited_as,
   open_round, pledge, record_for, set_disabled, start_year, stretching, take_back_for, treasurer,
 }
 import ./main { play }
 import ./notices
 import ./people { Profile }
-import ./scenes { three_pledges }
+import ./scenes { three_pledges, whole_congregation }
 
 with scenarios
 
@@ -165,6 +165,62 @@ test "a recorded answer stops a reminder, until it's taken back" {
     wait(1m)
     since = checkpoint()
     expect treasurer().send(Server.notices.remind()) == 1 and mailed(since) == ["ann"]
+  })
+}
+
+// Every mail that a step sends, as its reader and its subject.
+fn mail_from(step: fn()) -> List<Text> {
+  wait(1m)
+  since = checkpoint()
+  step()
+  wait(1m)
+  everyone = treasurer().send(Server.people.list()).map(it => Text(it.profile.name.lower_ascii()))
+  mails = everyone.sorted().flat_map(name => {
+    since.outgoing_calls("MAIL {name}@").map(it => Text("{name}: {it.header("subject")}"))
+  })
+
+  expect mails.size == since.outgoing_calls("MAIL").size
+  mails
+}
+
+fn to_each(names: [Text], subject: Str) -> List<Text> { names.map(it => "{it}: {subject}") }
+
+fn send_reminder() { _ = treasurer().send(Server.notices.remind()) }
+
+test "a reminder that goes to nobody doesn't use up the day's" with test_tabs {
+  play(() => {
+    (adler, _, eisen) = whole_congregation()
+    open_round()
+    pledge(adler, stretching(1_375))
+    pledge(eisen, stretching(100))
+    tab = treasurer().open_tab("/")
+    expect tab.has_text(css("main"), "3 households have yet to answer.")
+    expect mail_from(() => {
+      tab.click("Send a reminder")
+      expect tab.has_text(css("body"), "No reminder was sent")
+    }) == []
+
+    _ = invited("fried")
+    expect mail_from(() => send_reminder()) == ["fried: Round 2 of the dues for 5788 is still open"]
+    expect Clock.now() < day(0) + 1h
+  })
+}
+
+test "each mail about a round has its own readers and subject, and each round its own reminder" {
+  play(() => {
+    _ = whole_congregation()
+    expect mail_from(() => open_round())
+      == to_each(["adler", "baum", "eisen"], "Round 2 of the dues for 5788 is open")
+    expect mail_from(() => send_reminder())
+      == to_each(["adler", "eisen"], "Round 2 of the dues for 5788 is still open")
+    everyone: List<Text> = ["adler", "baum", "eisen", "rabbi", "treasurer"]
+    expect mail_from(() => close_round())
+      == to_each(everyone, "Round 2 of the dues for 5788 has closed")
+
+    open_round()
+    expect mail_from(() => send_reminder())
+      == to_each(["adler", "eisen"], "Round 3 of the dues for 5788 is still open")
+    expect Clock.now() < day(0) + 1h
   })
 }
 

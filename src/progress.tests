@@ -2,11 +2,11 @@
 import test_tabs { BrowserTab, css, open_blank_tab }
 import server/scenarios { becomes_true }
 import ./helpers {
-  close_round, comes_to_show, current_round, day, invited, open_round, pledge, sign_in_by_form,
-  start_year, stretching, treasurer,
+  at_limit, close_round, comes_to_show, current_round, day, invited, open_round, pledge, record_for,
+  sign_in_by_form, start_year, stretching, treasurer,
 }
 import ./main { play }
-import ./scenes { three_pledges }
+import ./scenes { three_pledges, whole_congregation }
 
 with scenarios, test_tabs
 
@@ -68,6 +68,32 @@ test "the treasurer opens a round, moves its deadline and closes it" {
     tab.click("Close now")
     tab.click("Close the round")
     expect tab.is_visible("Waiting for round 2")
+  })
+}
+
+test "once everyone has answered there's nobody to remind, and covering the budget ends the rounds" {
+  play(() => {
+    (adler, baum, eisen) = whole_congregation()
+    open_round()
+    pledge(adler, stretching(1_375))
+    pledge(baum, at_limit(4_000))
+    pledge(eisen, at_limit(0))
+    record_for("cohen", stretching(4_125))
+    record_for("dorf", at_limit(500))
+    tab = treasurer().open_tab("/")
+    expect tab.has_text(css("main"), "Every household has answered.")
+    expect not tab.is_visible("Send a reminder")
+
+    tab.click("Close now")
+    tab.click("Close the round")
+    expect tab.is_visible("No more rounds are needed")
+    tab.click("See the pledges")
+    expect tab.has_text(css("main"), "Round 2 closed with $10,000 pledged.")
+    tab.click("Letters to print")
+    for household in ["cohen", "dorf"] {
+      letter = css("[aria-label='Letter to {household}']")
+      expect tab.has_text(letter, "The budget is covered. Todah rabbah to every household!")
+    }
   })
 }
 

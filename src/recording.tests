@@ -11,7 +11,7 @@ import ./ledger { Entry }
 import ./main { play }
 import ./progress
 import ./recording
-import ./scenes { four_answers, four_households }
+import ./scenes { four_answers, four_households, whole_congregation }
 import ./shares { Stretch }
 
 with scenarios
@@ -289,6 +289,37 @@ test "the form begins with the standing pledge, and not the suggestion" with tes
     expect office.value(amount_field) == "3000" and office.is_checked("Yes, suggest a new figure")
     office.click("Record")
     expect entry_of("cohen").status is :recorded and overall().answered == 1
+  })
+}
+
+// Sends the open form with a note that's one character too long, and then with the longest.
+fn try_longest_note(tab: BrowserTab, household: Str, field: Str, button: Str) {
+  tab.type(field, "n".repeat(501))
+  tab.click(button)
+  expect tab.is_visible("Keep the note to 500 characters.") and entry_of(household).note == ""
+  tab.type(field, "n".repeat(500))
+  tab.click(button)
+  expect entry_of(household).note == "n".repeat(500)
+}
+
+test "only a household's own form has quick choices and a monthly figure, and both limit the note"
+    with test_tabs {
+  play(() => {
+    (adler, _, _) = whole_congregation()
+    open_round()
+    tab = adler.open_tab("/")
+    tab.click("Stretch to $1,375")
+    expect tab.is_visible("That's about $115 a month.")
+    expect tab.texts(css("form legend")) == ["If we're short, could you stretch further?"]
+    try_longest_note(tab, "adler", "A note for the treasurer (optional)", "Send our pledge")
+
+    office = treasurer().open_tab("/pledges")
+    choose(office, "cohen", "Record an answer")
+    expect office.is_focused(amount_field)
+    expect office.texts(css("dialog form button")) == ["Cancel", "Record"]
+    expect not office.has_text(css("dialog form"), "a month")
+    expect office.texts(css("dialog legend")) == ["If we're short, could they stretch further?"]
+    try_longest_note(office, "cohen", "A note, which they can read (optional)", "Record")
   })
 }
 

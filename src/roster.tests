@@ -1,11 +1,12 @@
 import calls { Edit }
 import test_tabs { css }
 import server/scenarios { checkpoint, wait }
-import ./helpers { id_of_household, invited, mailed_code, treasurer }
+import ./helpers { id_of_household, invited, mailed_code, mark_left, treasurer }
 import ./households
 import ./main { play }
 import ./people
 import ./roster
+import ./scenes { whole_congregation }
 
 with scenarios
 
@@ -50,6 +51,30 @@ test "a row with no address adds its household and no person, and only once" wit
         == ["Eisen", "Eve Eisen", "Fine", "Nobody invited yet"]
       expect treasurer().send(Server.people.list()).size == 2
     }
+  })
+}
+
+test "the summary counts each kind of row, and a household that has left stays so" with test_tabs {
+  play(() => {
+    _ = whole_congregation()
+    mark_left("baum", true)
+    rows: List<Text> = [
+      "Katz,Ruth,ruth@example.com",
+      "katz,Dan,dan@example.com",
+      "Gold,,",
+      "Cohen,,",
+      "cohen,,",
+      "Baum,Bo,baum@example.com",
+    ]
+    tab = treasurer().open_tab("/households")
+    tab.click("Paste a list")
+    tab.type("Rows", rows.join("\n"))
+    tab.click("Send invitations")
+    expect tab.is_visible(
+      "Added 2 households, 1 with nobody in it, and invited 2 people. Skipped 1 who already had an account. Skipped 2 rows whose household was already here."
+    )
+    expect tab.texts(css("tbody td:first-child"))
+      == ["adler", "baum Left", "cohen", "dorf", "eisen", "Gold", "Katz"]
   })
 }
 

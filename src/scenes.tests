@@ -43,3 +43,9 @@ pub fn five_households() -> (TestClient, TestClient, TestClient) {
   close_round()
   (adler, baum, eisen)
 }
+
+// The same, with a rabbi.
+pub fn whole_congregation() -> (TestClient, TestClient, TestClient) {
+  _ = invited("rabbi", :rabbi)
+  five_households()
+}
