@@ -1,7 +1,7 @@
 // What goes in the letters that the treasurer prints, for households with nobody who can sign in.
 import server/backend { Now, Staff, User }
 import server/members
-import ./notices
+import ./account
 import ./pledges
 import ./pledges { LastYear, RoundPledge }
 import ./progress
@@ -49,9 +49,7 @@ fn mailing(db: State, accounts: members.Members, staff: Staff, now: Moment) -> M
   year = db.current_year()
   if db.newest_round(year) is none { return none }
   offline = db.households.all().keys().filter(household_id => {
-    db.still_belongs(household_id)
-      and not db.people_in(household_id)
-        .any(it => accounts.get(it) is some(account) and notices.can_sign_in(account))
+    db.still_belongs(household_id) and not account.anyone_can_sign_in(db, accounts, household_id)
   })
 
   Mailing {

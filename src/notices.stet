@@ -6,8 +6,8 @@ import smtp
 import server/backend { Staff, Tx, User }
 import server/jobs
 import server/mail
-import server/members
 import ./access
+import ./account
 import ./mail_settings { Mailer }
 import ./pledges
 import ./roles
@@ -51,8 +51,7 @@ export mutation remind(staff: Staff, edit db: State, edit tx: Tx) -> Int {
 
   waiting = db.households.all().keys().filter(household_id => {
     db.still_belongs(household_id)
-      and db.people_in(household_id)
-        .any(it => tx.members.get(it) is some(account) and can_sign_in(account))
+      and account.anyone_can_sign_in(db, tx.members, household_id)
       and has_something_to_answer(db, User.of_staff(staff), id, household_id)
   })
 
@@ -79,10 +78,12 @@ pub fn send_queued() {
 }
 
 fn send(mailer: Mailer, site_url: Href, notice: Notice) {
-  account = database.members().get(notice.person_id) else return
-  if not can_sign_in(account) { return }
-  (subject, body) = wording(database.state(), notice, account.role, Clock.now()) else return
-  address = smtp.Address.parse_international(account.name) else return
+  member = database.members().get(notice.person_id) else return
+
+  // Every notice leads to the sign-in form, so it's no use to anyone else.
+  if not account.can_sign_in(member) { return }
+  (subject, body) = wording(database.state(), notice, member.role, Clock.now()) else return
+  address = smtp.Address.parse_international(member.name) else return
   message = smtp.Mail {
     sender: smtp.Mailbox { name: "", address: mailer.sender },
     to: [smtp.Mailbox { name: "", address }],
@@ -92,9 +93,6 @@ fn send(mailer: Mailer, site_url: Href, notice: Notice) {
 
   with mail.Transport = mailer.relay { jobs.require_sent(mail.try_send("", message)) }
 }
-
-// Every notice leads to the sign-in form, so it's no use to anyone else.
-pub fn can_sign_in(account: members.Member) -> Bool { not account.disabled and not account.invited }
 
 // Returns the subject and the text, or none if the notice isn't for this person. That's decided as
 // it's sent, since a mail that was held up may no longer be true.
