@@ -1,6 +1,7 @@
 // What goes in the letters that the treasurer prints, for households with nobody who can sign in.
 import server/backend { Now, Staff, User }
 import server/members
+import ../share/asking
 import ./account
 import ./pledges
 import ./pledges { LastYear, RoundPledge }
@@ -104,35 +105,83 @@ pub fn letter(db: State, staff: Staff, household_id: Str, now: Moment) -> Letter
       and shown.pledge is not none
   }
 
-  (user, year, open) = (User.of_staff(staff), db.current_year(), db.open_round())
-  latest = pledges.newest_in_year(db, user, year, household_id)
-  last = if latest is none { last_pledge(db, user, household_id) } else { latest }
+  user = User.of_staff(staff)
+  position = position_of(db, user, household_id)
 
   // As on the card, a suggestion isn't put again once it has been answered.
-  has_answered = open is not none and latest?.answered_by is not none
-  suggestion = if has_answered { none } else { pledges.suggestion(db, user, household_id) }
-  is_asked = if latest is none {
-    last?.figures.stretch != :cannot_stretch
+  is_answered = db.open_round() is not none and position.has_answered()
+  suggestion = if is_answered { none } else { pledges.suggestion(db, user, household_id) }
+  reply = if position.is_asked(suggestion) {
+    way_to_reply(db, staff, household_id, now)
   } else {
-    suggestion is not none
+    none
   }
 
-  wants_reply = is_asked and open is some(id) and db.rounds.get(id)?.takes_answers(now) == true
-  has_own_answer = open is some(id) and db.has_own_answer(staff, id.year, household_id)
   Letter {
     household_id,
     household: try db.households.get(household_id)?.name,
-    pledge: last.map(it => RoundPledge { ..it, figures: Figures { ..it.figures, note: "" } }),
-    was_away: latest is none and last is not none,
+    pledge: position.pledge().map(without_note),
+    was_away: position is :away(_),
     suggestion,
     last_year: pledges.last_year(db, user, household_id),
-    has_slip: wants_reply and not has_own_answer,
-    needs_sign_in: wants_reply and has_own_answer,
+    has_slip: reply == :by_slip,
+    needs_sign_in: reply == :by_signing_in,
   }
 }
 
-// A household that was away for the newest round may have a pledge in an earlier one.
-pub fn last_pledge(db: State, user: User, household_id: Str) -> RoundPledge? {
+fn without_note(pledge: RoundPledge) -> RoundPledge {
+  RoundPledge { ..pledge, figures: Figures { ..pledge.figures, note: "" } }
+}
+
+type Reply = by_slip | by_signing_in
+
+// This is none unless a round is taking answers. A slip is no use once the household has answered
+// for itself, since the treasurer couldn't record it.
+fn way_to_reply(db: State, staff: Staff, household_id: Str, now: Moment) -> Reply? {
+  id = try db.open_round()
+  if db.rounds.get(id)?.takes_answers(now) != true { return none }
+  if db.has_own_answer(staff, id.year, household_id) { :by_signing_in } else { :by_slip }
+}
+
+// Where a household stands in the year's newest round. One that was away for it has its pledge from
+// an earlier round.
+type Position = no_pledge | counted(RoundPledge) | away(RoundPledge)
+
+fn position_of(db: State, user: User, household_id: Str) -> Position {
+  if pledges.newest_in_year(db, user, db.current_year(), household_id) is some(pledge) {
+    return :counted(pledge)
+  }
+
+  if pledge_from_any_round(db, user, household_id) is some(pledge) {
+    :away(pledge)
+  } else {
+    :no_pledge
+  }
+}
+
+fn Position.pledge(self) -> RoundPledge? {
+  match self {
+    :no_pledge => none
+    :counted(pledge) | :away(pledge) => pledge
+  }
+}
+
+fn Position.has_answered(self) -> Bool {
+  self is :counted(pledge) and pledge.answered_by is not none
+}
+
+// share/asking.stet says how this differs from the card and a reminder.
+fn Position.is_asked(self, suggestion: Suggestion?) -> Bool {
+  if self is :away(pledge) and pledge.figures.stretch is :cannot_stretch { return false }
+  asking.has_something_to_answer(
+    has_pledge: self is :counted(_),
+    has_answered: @has_answered(),
+    has_suggestion: () => suggestion is not none,
+  )
+}
+
+// The most recent of the household's pledges this year, whichever round that's in.
+pub fn pledge_from_any_round(db: State, user: User, household_id: Str) -> RoundPledge? {
   claim if user.role >= Role.treasurer.rank() and pledges.has_said_no(db, household_id) {
     result?.figures.stretch == :cannot_stretch
   }

@@ -6,6 +6,7 @@ import smtp
 import server/backend { Staff, Tx, User }
 import server/jobs
 import server/mail
+import ../share/asking
 import ./access
 import ./account
 import ./mail_settings { Mailer }
@@ -39,8 +40,7 @@ pub fn queue(edit tx: Tx, topic: Topic, id: RoundId, person_ids: [Text]) {
   }
 }
 
-// Nudges the households that have something to answer, and returns how many there are. One that
-// can't stretch has no suggestion, so it's left in peace.
+// Nudges the households that have something to answer, and returns how many there are.
 export mutation remind(staff: Staff, edit db: State, edit tx: Tx) -> Int {
   id = db.open_round() else fail calls.invalid("No round is open.")
   round = db.rounds.get(id) else panic("it's open")
@@ -52,7 +52,7 @@ export mutation remind(staff: Staff, edit db: State, edit tx: Tx) -> Int {
   waiting = db.households.all().keys().filter(household_id => {
     db.still_belongs(household_id)
       and account.anyone_can_sign_in(db, tx.members, household_id)
-      and has_something_to_answer(db, User.of_staff(staff), id, household_id)
+      and is_asked(db, User.of_staff(staff), id, household_id)
   })
 
   for household_id in waiting { queue(edit tx, :reminder, id, db.people_in(household_id)) }
@@ -60,15 +60,19 @@ export mutation remind(staff: Staff, edit db: State, edit tx: Tx) -> Int {
   waiting.size
 }
 
-fn has_something_to_answer(db: State, user: User, id: RoundId, household_id: Str) -> Bool {
+fn is_asked(db: State, user: User, id: RoundId, household_id: Str) -> Bool {
   claim if db.saved_pledge(id, household_id) is none { result }
   claim if db.visible_figures(user, id, household_id) is not none
       and pledges.has_said_no(db, household_id) {
     not result
   }
 
-  pledge = db.pledge(user, id, household_id) else return true
-  pledge.answer is none and pledges.suggestion(db, user, household_id) is not none
+  pledge = db.pledge(user, id, household_id)
+  asking.has_something_to_answer(
+    has_pledge: pledge is not none,
+    has_answered: pledge?.answer is not none,
+    has_suggestion: () => pledges.suggestion(db, user, household_id) is not none,
+  )
 }
 
 // Runs until the server stops. `account_mail.send_links` logs what's wrong with the settings.

@@ -226,8 +226,8 @@ proof fn same_history(one: State, other: State, user: User, year: Int, household
     pledges.suggestion(other, user, household),
   )
   claim identical(
-    letters.last_pledge(one, user, household),
-    letters.last_pledge(other, user, household),
+    letters.pledge_from_any_round(one, user, household),
+    letters.pledge_from_any_round(other, user, household),
   )
 
   same_rounds(one, other, year)

@@ -1,6 +1,7 @@
 // A household's own card: where its pledge stands, and what's suggested to it.
 import icons { Icon }
 import locale
+import ../../share/asking
 import ../../src/pledges { AnsweredBy, LastYear, OurPledges, RoundPledge }
 import ../../src/progress { OpenRound, Progress }
 import ../../src/shares
@@ -41,8 +42,11 @@ pub fn recorded_line(by: AnsweredBy) -> Text {
 // The form only opens by itself for a household that has something to answer. One that can't
 // stretch isn't even shown an empty field, since that would be asking.
 view DuringRound(ours: OurPledges, overall: Progress, round: OpenRound) {
-  live is_asked =
-    ours.latest is none or (ours.latest?.answered_by is none and ours.suggestion is not none)
+  live is_asked = asking.has_something_to_answer(
+    has_pledge: ours.latest is not none,
+    has_answered: ours.latest?.answered_by is not none,
+    has_suggestion: () => ours.suggestion is not none,
+  )
   var is_editing = @is_asked
 
   // It has something to answer again if a recorded answer is taken back.
