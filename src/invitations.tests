@@ -26,7 +26,7 @@ import ./state { database, Name }
 with scenarios
 
 // Returns the code that's mailed.
-fn invite_again(name: Str) -> Text {
+fn new_link_for(name: Str) -> Text {
   since = checkpoint()
   treasurer().send(Server.people.invite_again(listed(name).id))
   mailed_code(name, since)
@@ -73,7 +73,7 @@ test "disabling a treasurer stops their invitations for good, and nobody else's"
     expect not forgot_password_mails("t2") and not forgot_password_mails("t3")
     expect gets_in(fay)
 
-    (new_t2, new_t3) = (invite_again("t2"), invite_again("t3"))
+    (new_t2, new_t3) = (new_link_for("t2"), new_link_for("t3"))
     expect not gets_in(t2) and not gets_in(t3)
     expect gets_in(new_t2) and gets_in(new_t3)
     expect signed_in("t2").send(Server.account.me()).role is :treasurer
@@ -83,7 +83,7 @@ test "disabling a treasurer stops their invitations for good, and nobody else's"
 test "making a treasurer a member stops the invitations that they were the last to send" {
   play(() => {
     (t2, _) = tess_invites_two()
-    t3 = invite_again("t3")
+    t3 = new_link_for("t3")
     change_profile("tess", Profile { name: "tess", household_id: id_of_household("eisen") })
     expect not gets_in(t2)
     expect gets_in(t3)
@@ -216,7 +216,7 @@ test "an invitation whose sender isn't known stops, since they may have gone alr
     start(["OLD_EMAIL=old@example.com"])
     expect not gets_in(t2) and not forgot_password_mails("t2")
     expect listed("t2").status is :needs_invitation and listed("t3").status is :active
-    expect gets_in(invite_again("t2"))
+    expect gets_in(new_link_for("t2"))
   })
 }
 

@@ -3,9 +3,8 @@
 //
 // Nothing here sets a password or an address, since whoever can do that can sign in as anyone.
 // People choose their own passwords, by a link that's mailed to them.
-//
-// An invitation is stopped by disabling the account that it's for. That ends its link, and no mail
-// goes to a disabled account, whether it was already queued or is asked for later.
+part invitations
+
 import calls { Edit }
 import fields
 import server/backend { After, Staff, Tx }
@@ -66,17 +65,18 @@ fn listing(db: State, accounts: [members.Member], my_id: Str) -> List<Listed> {
       household: db.households.get(profile.household_id else "")?.name else "",
       profile,
       email: account.name,
-      status: status_of(account.invited, account.disabled),
+      status: status_of(account),
       is_me: account.id == my_id,
     }
   })
 }
 
-table status_of(is_invited: Bool, is_disabled: Bool) -> Status {
-  false | false => :active
-  false | true  => :disabled
-  true  | false => :invited
-  true  | true  => :needs_invitation
+fn status_of(account: members.Member) -> Status {
+  match invitation_of(account) {
+    :waiting => :invited
+    :stopped => :needs_invitation
+    :accepted => if account.disabled { :disabled } else { :active }
+  }
 }
 
 fn profile_of(db: State, account: members.Member) -> Profile? {
@@ -86,86 +86,6 @@ fn profile_of(db: State, account: members.Member) -> Profile? {
     role: roles.with_rank(account.role),
     household_id: person.household_id,
   }
-}
-
-// Adds someone, and mails them a link.
-// Checking the mail settings needs a port, which a transaction can't use. So this returns `After`,
-// and Invitation's `save` is the transaction.
-export mutation invite(_: Staff, profile: Profile, email: Text) -> After<Invitation, ()> {
-  account_mail.check_can_send()
-  After(Invitation { profile, email })
-}
-
-data Invitation { profile: Profile, email: Text }
-
-Invitation is backend.Change {
-  fn save(self, staff: Staff, edit db: State, edit tx: Tx) {
-    add_invitee(staff, edit db, edit tx, @profile, @email)
-  }
-}
-
-pub fn add_invitee(staff: Staff, edit db: State, edit tx: Tx, profile: Profile, email: Str) {
-  // Nobody who is already here is renamed or moved by someone else's invitation.
-  claim if succeeds {
-    every id: Text {
-      (old db).people.row(id) is none or db.people.row(id) == (old db).people.row(id)
-    }
-  }
-
-  if tx.members.by_name(email) is some(holder) and holder.invited and holder.disabled {
-    fail calls.invalid("That address's invitation has stopped. Press “Invite again” under People.")
-  }
-
-  // This refuses an address that's in use, but not one whose invitation is still waiting.
-  account = password_reset.invite(edit tx, email, members.as_staff(staff), database)
-  if db.people.has(account.id) {
-    fail calls.invalid(
-      "That address has already been invited. You can edit that person under People."
-    )
-  }
-
-  members.set_role(edit tx, account.id, profile.role.rank(), members.as_staff(staff), database)
-  save_person(edit db, account.id, profile, invited_by: staff.id)
-}
-
-// Sends a new link, which ends the old one.
-export mutation invite_again(staff: Staff, edit db: State, edit tx: Tx, id: Text) {
-  account = account_with_id(tx, id)
-  if not account.invited {
-    fail calls.invalid("They've already accepted their invitation.")
-  }
-
-  if account.disabled {
-    members.enable(edit tx, id, members.as_staff(staff), database)
-  }
-
-  _ = password_reset.invite(edit tx, account.name, members.as_staff(staff), database)
-  _ = db.people.update(id, person => { person.invited_by = staff.id })
-}
-
-// Stops each waiting invitation unless its sender is known, and is a treasurer who can sign in.
-// Call this in any change that disables someone or changes their role.
-fn stop_orphaned_invitations(db: State, edit tx: Tx, permission: members.Permission) {
-  orphans = tx.members.list().items.filter(account => {
-    account.invited and not account.disabled and not has_serving_sender(db, tx.members, account.id)
-  })
-
-  for account in orphans { members.disable(edit tx, account.id, permission, database) }
-}
-
-fn has_serving_sender(db: State, accounts: members.Members, id: Str) -> Bool {
-  db.people.get(id)?.invited_by is some(sender_id)
-    and accounts.get(sender_id) is some(sender)
-    and not sender.disabled
-    and roles.with_rank(sender.role) is :treasurer
-}
-
-// Whoever sent an invitation under an earlier version may have gone already, so this can't wait for
-// the next treasurer to go.
-pub fn stop_invitations_of_unknown_senders() {
-  database.change(rules.no_caller(), (db, tx) => {
-    stop_orphaned_invitations(db, edit tx, members.allowed_by_app())
-  })
 }
 
 fn account_with_id(tx: Tx, id: Str) -> members.Member {
@@ -208,12 +128,6 @@ fn save_person(edit db: State, id: Str, profile: Profile, invited_by: Text?) {
   }
 }
 
-// Removes someone who hasn't accepted, which ends their link and frees their address.
-export mutation withdraw(staff: Staff, edit db: State, edit tx: Tx, id: Text) {
-  members.withdraw_invitation(edit tx, id, members.as_staff(staff), database)
-  db.people.remove(id)
-}
-
 // Someone who is disabled is signed out and can't sign in. Their household's pledge stays.
 export mutation set_disabled(
   staff: Staff,
@@ -225,10 +139,8 @@ export mutation set_disabled(
   if is_disabled {
     members.disable(edit tx, id, members.as_staff(staff), database)
     stop_orphaned_invitations(db, edit tx, members.as_staff(staff))
-  } else if tx.members.get(id)?.invited == true {
-    // Enabling would let a stopped invitation's mail go, or "Forgot your password?" send another.
-    fail calls.invalid("They haven't accepted an invitation. Invite them again instead.")
   } else {
+    check_not_an_invitee(tx, id)
     members.enable(edit tx, id, members.as_staff(staff), database)
   }
 }
