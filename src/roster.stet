@@ -4,6 +4,7 @@ import csv
 import email { Email }
 import unicode
 import server/backend { After, Staff, Tx }
+import server/members
 import ./account_mail
 import ./households
 import ./people { Profile }
@@ -34,11 +35,25 @@ export mutation invite_all(_: Staff, rows: Text) -> After<Roster, Added> {
 
 data Roster { rows: List<Row> }
 
+// What becomes of a row.
+type Outcome = invited(Invitee) | added | skipped(Skip) | refused
+type Skip = address_in_use | household_was_here
+
 // A row never joins a household that was already here. If it only had the same surname, a stranger
 // would see that household's figures.
+fn outcome_of(row: Row, was_here: Bool, accounts: members.Members) -> Outcome {
+  match row.invitee {
+    none if was_here => :skipped(:household_was_here)
+    none => :added
+    some(invitee) if accounts.by_name(invitee.address) is not none => :skipped(:address_in_use)
+    some(_) if was_here => :refused
+    some(invitee) => :invited(invitee)
+  }
+}
+
 Roster is backend.Change {
   fn save(self, staff: Staff, edit db: State, edit tx: Tx) -> Added {
-    var new_ids = Map<Text, Text>(), invited = 0, skipped = List<Row>(), known_households = 0
+    var homes = Homes.before_list(db), outcomes = List<Outcome>()
     for row in @rows {
       // A list only adds households, which the proofs of the rules need to know.
       invariant every id: Text {
@@ -46,53 +61,73 @@ Roster is backend.Change {
           or ((old db).households.row(id) is none and db.households.row(id)?.has_left == false)
       }
 
-      name_key = households.name_key(row.household)
-      if row.invitee is some(invitee) {
-        if tx.members.by_name(invitee.address) is not none {
-          skipped.push(row)
-          continue
+      outcome = outcome_of(row, homes.was_here(row.household), tx.members)
+      match outcome {
+        :invited(invitee) => {
+          household_id = homes.add_once(edit db, edit tx, row.household)
+          profile = Profile { name: invitee.name, household_id }
+          people.add_invitee(staff, edit db, edit tx, profile, invitee.address)
         }
-
-        if not new_ids.has(name_key) { new_ids[name_key] = add_household(edit db, edit tx, row) }
-        profile = Profile { name: invitee.name, household_id: new_ids.get(name_key) }
-        people.add_invitee(staff, edit db, edit tx, profile, invitee.address)
-        invited += 1
-      } else if not new_ids.has(name_key) {
-        new_ids[name_key] = households.insert(edit db, edit tx, row.household) catch _ {
-          known_households += 1  // It only fails if the name is taken.
-          continue
-        }
+        :added => _ = homes.add_once(edit db, edit tx, row.household)
+        :skipped(_) => {}
+        :refused => fail already_a_household(row)
       }
+
+      outcomes.push(outcome)
     }
 
-    check_none_left_out(db, skipped)
+    // A skipped row is refused after all if its household is missing. That's only known now, since
+    // a later row may add it.
+    if @rows.first_where(it => not homes.is_here(it.household)) is some(row) {
+      fail would_be_left_out(row)
+    }
+
     Added {
-      households: new_ids.size,
-      empty_households: new_ids.count((_, id) => db.people_in(id).is_empty()),
-      people: invited,
-      already_here: skipped.size,
-      known_households,
+      households: homes.new_ids.size,
+      empty_households: homes.new_ids.count((_, id) => db.people_in(id).is_empty()),
+      people: outcomes.count(it => it is :invited(_)),
+      already_here: outcomes.count(it => it is :skipped(:address_in_use)),
+      known_households: outcomes.count(it => it is :skipped(:household_was_here)),
     }
   }
 }
 
-// This comes last, since a later row may add a skipped row's household.
-fn check_none_left_out(db: State, skipped: [Row]) {
-  here = Set.of(db.households.all().map(it => households.name_key(it.value().name)))
-  row = skipped.first_where(it => not here.has(households.name_key(it.household))) else return
-  fail refusal(
+// The households that are here, by `households.name_key`: those from before the list, even if they
+// have left, and the ids of those that it has added.
+data Homes { earlier: Set<Text>, new_ids: Map<Text, Text> = Map() }
+
+fn Homes.before_list(db: State) -> Homes {
+  Homes { earlier: Set.of(db.households.all().map(it => households.name_key(it.value().name))) }
+}
+
+fn Homes.was_here(self, name: Str) -> Bool { @earlier.has(households.name_key(name)) }
+
+fn Homes.is_here(self, name: Str) -> Bool {
+  key = households.name_key(name)
+  @earlier.has(key) or @new_ids.has(key)
+}
+
+// Adds a household unless an earlier row has, and returns its id.
+fn Homes.add_once(edit self, edit db: State, edit tx: Tx, name: Name) -> Text {
+  key = households.name_key(name)
+  if @new_ids.get(key) is some(id) { return id }
+  id = households.insert(edit db, edit tx, name)
+  @new_ids[key] = id
+  id
+}
+
+fn already_a_household(row: Row) -> calls.CallError {
+  refusal(
     row.line,
-    "that address is already in use, so {row.household} would be left out. Leave the address blank, or use another.",
+    "{row.household} is already a household. Invite this person from its menu, or use another name.",
   )
 }
 
-fn add_household(edit db: State, edit tx: Tx, row: Row) -> Text {
-  households.insert(edit db, edit tx, row.household) catch _ {
-    fail refusal(
-      row.line,
-      "{row.household} is already a household. Invite this person from its menu, or use another name.",
-    )
-  }
+fn would_be_left_out(row: Row) -> calls.CallError {
+  refusal(
+    row.line,
+    "that address is already in use, so {row.household} would be left out. Leave the address blank, or use another.",
+  )
 }
 
 fn parse(text: Str) -> List<Row> {

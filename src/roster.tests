@@ -1,7 +1,7 @@
 import calls { Edit }
 import test_tabs { css }
 import server/scenarios { checkpoint, wait }
-import ./helpers { id_of_household, invited, mailed_code, mark_left, treasurer }
+import ./helpers { add_household, id_of_household, invited, mailed_code, mark_left, treasurer }
 import ./households
 import ./main { play }
 import ./people
@@ -104,7 +104,7 @@ test "a stray space doesn't split a couple into two households that look the sam
   play(() => {
     rows = "Levi family\tDina\tdina@example.com\nLevi  family\tOri\tori@example.com"
     expect treasurer().send(Server.roster.invite_all(rows)).households == 1
-    expect treasurer().send(Server.households.add("Levi\u{a0}family")) fails e
+    expect add_household("Levi\u{a0}family") fails e
       and e.message.starts_with("There's already a household called")
   })
 }
