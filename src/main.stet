@@ -30,7 +30,7 @@ claim never uses private_rows.read_as except [
 ]
 
 // How a household stands goes only into the mail to its own people.
-claim never uses state.State.standing except [notices.wording]
+claim never uses state.State.standing except [notices.mail_for]
 
 fn main() {
   system.private_file_modes()  // so that this machine's other users can't read what it saves

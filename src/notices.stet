@@ -12,7 +12,8 @@ import ./account
 import ./mail_settings { Mailer }
 import ./pledges
 import ./roles
-import ./state { database, Round, RoundId, State }
+import ./roles { Role }
+import ./state { database, Round, RoundId, Standing, State }
 
 // What the treasurer did to a household's answer.
 pub table Deed | verb: Str {
@@ -86,7 +87,7 @@ fn send(mailer: Mailer, site_url: Href, notice: Notice) {
 
   // Every notice leads to the sign-in form, so it's no use to anyone else.
   if not account.can_sign_in(member) { return }
-  (subject, body) = wording(database.state(), notice, member.role, Clock.now()) else return
+  (subject, body) = mail_for(database.state(), notice, member.role, Clock.now()) else return
   address = smtp.Address.parse_international(member.name) else return
   message = smtp.Mail {
     sender: smtp.Mailbox { name: "", address: mailer.sender },
@@ -100,7 +101,7 @@ fn send(mailer: Mailer, site_url: Href, notice: Notice) {
 
 // Returns the subject and the text, or none if the notice isn't for this person. That's decided as
 // it's sent, since a mail that was held up may no longer be true.
-fn wording(db: State, notice: Notice, rank: Int, now: Moment) -> (Text, Text)? {
+fn mail_for(db: State, notice: Notice, rank: Int, now: Moment) -> (Text, Text)? {
   // Whoever it was queued for, a reminder never reaches a household that can't stretch.
   claim every household: Text {
     if notice.topic is :reminder
@@ -120,31 +121,58 @@ fn wording(db: State, notice: Notice, rank: Int, now: Moment) -> (Text, Text)? {
   round = try db.rounds.get(id)
   title = "Round {id.number} of the dues for {(try db.years.get(id.year)).budget.name}"
   household_id = access.household_of(db, notice.person_id, rank)
-  if notice.topic is :closed {
-    if household_id is none and roles.with_rank(rank) is :member { return none }
-    return ("{title} has closed", "Sign in to see the total, and whether it covers the budget.")
-  }
+  standing = household_id.map(it => db.standing(id, it))
+  reader = Reader { role: roles.with_rank(rank), household_id, standing }
+  if not may_get(reader, notice.topic, round.takes_answers(now)) { return none }
+  wording(notice.topic, title, has_pledge: standing != :no_pledge, left: round.closes_at - now)
+}
 
-  // This stays true after the round has closed, but isn't for someone who has moved since.
-  if notice.topic is :recording(recorded_for, deed) {
-    if household_id != recorded_for { return none }
-    return (
+// ## Who gets which mail
+
+// Someone as they are when a mail is sent. If they answer for a household, `standing` is how that
+// stands in the mail's round.
+data Reader { role: Role, household_id: Text?, standing: Standing? }
+
+fn may_get(reader: Reader, topic: Topic, is_in_time: Bool) -> Bool {
+  match topic {
+    :opened => is_in_time and reader.has_yet_to_answer()
+    :reminder => is_in_time and reader.has_yet_to_answer() and not reader.is_spared()
+    :closed => reader.role is not :member or reader.household_id is not none
+
+    // This stays true after the round has closed, but isn't for someone who has moved since.
+    :recording(household_id, _) => reader.household_id == household_id
+  }
+}
+
+fn Reader.has_yet_to_answer(self) -> Bool { @standing is some(:no_pledge | :kept(_)) }
+
+// A household that can't stretch hears that a round is open, but is never nudged. No reminder is
+// queued for one, but a reader's household, or its pledge, may have changed while the mail waited.
+fn Reader.is_spared(self) -> Bool { @standing == :kept(:cannot_stretch) }
+
+// ## What it says
+
+// Returns the subject and the text.
+fn wording(topic: Topic, title: Str, has_pledge: Bool, left: Duration) -> (Text, Text) {
+  match topic {
+    :opened => ("{title} is open", call_to_answer(has_pledge, left))
+    :reminder => ("{title} is still open", call_to_answer(has_pledge, left))
+    :closed => ("{title} has closed", "Sign in to see the total, and whether it covers the budget.")
+    :recording(_, deed) => (
       "{title}: an answer was {deed.verb} for you",
       "The treasurer has {deed.verb} an answer for your household. Sign in to check where your pledge stands.",
     )
   }
+}
 
-  standing = db.standing(id, try household_id)
-  if not round.takes_answers(now) or standing is :answered { return none }
-  if notice.topic is :reminder and standing is :kept(:cannot_stretch) { return none }
-  closing = "The round closes in {time_left(round.closes_at - now)}."
-  body: Text = if standing is :no_pledge {
-    "Your household can now privately pledge what it's able to give. {closing}"
+fn call_to_answer(has_pledge: Bool, left: Duration) -> Text {
+  opening = if has_pledge {
+    "Your last pledge stands unless you change it."
   } else {
-    "Your last pledge stands unless you change it. {closing}"
+    "Your household can now privately pledge what it's able to give."
   }
 
-  (if notice.topic is :opened { "{title} is open" } else { "{title} is still open" }, body)
+  "{opening} The round closes in {time_left(left)}."
 }
 
 // The server doesn't know its readers' time zone, so it says how long is left. That's rounded down,

@@ -249,4 +249,29 @@ test "no mail has a figure in it" {
   })
 }
 
+test "who gets each kind of mail" {
+  kinds: List<(Text, Topic)> = [
+    ("opened", :opened),
+    ("reminder", :reminder),
+    ("closed", :closed),
+    ("ours", :recording("adler", :recorded)),
+    ("theirs", :recording("baum", :recorded)),
+  ]
+  (role, standing, in_time, late) = each<(Role, Standing?, Str, Str)>(
+    (:member, some(:no_pledge), "opened reminder closed ours", "closed ours"),
+    (:member, some(:kept(:can_stretch)), "opened reminder closed ours", "closed ours"),
+    (:member, some(:kept(:cannot_stretch)), "opened closed ours", "closed ours"),
+    (:member, some(:answered), "closed ours", "closed ours"),
+    (:member, none, "", ""),  // Their household has left.
+    (:rabbi, none, "closed", "closed"),
+    (:treasurer, none, "closed", "closed"),
+    (:treasurer, some(:no_pledge), "opened reminder closed ours", "closed ours"),
+  )
+  reader = Reader { role, household_id: standing.map(_ => Text("adler")), standing }
+  for (is_in_time, expected) in [(true, in_time), (false, late)] {
+    received = kinds.filter(((_, topic)) => may_get(reader, topic, is_in_time))
+    expect received.map(it => copy it.0).join(" ") == expected
+  }
+}
+
 expect [119m, 2h, 47h, 71h].map(time_left) == ["under two hours", "2 hours", "47 hours", "2 days"]
