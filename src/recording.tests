@@ -294,10 +294,10 @@ test "the form begins with the standing pledge, and not the suggestion" with tes
 
 // Sends the open form with a note that's one character too long, and then with the longest.
 fn try_longest_note(tab: BrowserTab, household: Str, field: Str, button: Str) {
-  tab.type(field, "n".repeat(501))
+  tab.paste(field, "n".repeat(501))
   tab.click(button)
   expect tab.is_visible("Keep the note to 500 characters.") and entry_of(household).note == ""
-  tab.type(field, "n".repeat(500))
+  tab.press_in(field, "backspace")
   tab.click(button)
   expect entry_of(household).note == "n".repeat(500)
 }

@@ -4,7 +4,8 @@ import ../../share/money { Dollars }
 import ../../src/pledges { OurPledges }
 import ../../src/progress { OpenRound }
 import ../../src/shares { Suggestion }
-import ./amounts { DollarsInput, dollars }
+import ./amounts { dollars }
+import ./answer_fields { AnswerFields }
 
 // A household that has already gone as far as its suggestion isn't asked again.
 pub fn open_suggestion(ours: OurPledges) -> Suggestion? {
@@ -41,43 +42,7 @@ pub view PledgeForm(ours: OurPledges, round: OpenRound, on.done) {
         }
       </div>
     }
-    <div>
-      <label>
-        "Our pledge for the year"
-        <DollarsInput aria-label="Our pledge for the year" amount={edit @draft.amount}/>
-        if @draft.amount.value() is some(amount) and amount >= 12 {
-          <small>"That's about {dollars((amount + 6) / 12)} a month."</small>
-        }
-      </label>
-    </div>
-    <fieldset class="choices">
-      <legend>"If we're short, could you stretch further?"</legend>
-      <label>
-        <input
-          type="radio"
-          name="stretch"
-          value="can_stretch"
-          required
-          checked={edit @draft.stretch}
-        />
-        "Yes, suggest a new figure"
-      </label>
-      <label>
-        <input
-          type="radio"
-          name="stretch"
-          value="cannot_stretch"
-          required
-          checked={edit @draft.stretch}
-        />
-        "No, this is our limit"
-      </label>
-    </fieldset>
-    <div>
-      <label>
-        "A note for the treasurer (optional)" <textarea value={edit @draft.note}></textarea>
-      </label>
-    </div>
+    <AnswerFields figures={edit @draft} writer={:household}/>
     <footer>
       if ours.latest is not none {
         <button type="button" on.click={on.done()}>"Cancel"</button>

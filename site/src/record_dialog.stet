@@ -3,7 +3,7 @@ import editing { Draft }
 import widgets/dialog
 import ../../src/recording
 import ../../src/shares { Figures }
-import ./amounts { DollarsInput }
+import ./answer_fields { AnswerFields }
 import ./layout { DialogButtons }
 
 // This is fixed when the dialog opens, so what's typed can't land in a later round.
@@ -44,40 +44,7 @@ view RecordForm(subject: Subject, standing: Figures?, on.done) {
       on.done()
     }
   >
-    <div>
-      <label>
-        "Their pledge for the year"
-        <DollarsInput aria-label="Their pledge for the year" amount={edit @draft.amount} autofocus/>
-      </label>
-    </div>
-    <fieldset>
-      <legend>"If we're short, could they stretch further?"</legend>
-      <label>
-        <input
-          type="radio"
-          name="stretch"
-          value="can_stretch"
-          required
-          checked={edit @draft.stretch}
-        />
-        "Yes, suggest a new figure"
-      </label>
-      <label>
-        <input
-          type="radio"
-          name="stretch"
-          value="cannot_stretch"
-          required
-          checked={edit @draft.stretch}
-        />
-        "No, this is their limit"
-      </label>
-    </fieldset>
-    <div>
-      <label>
-        "A note, which they can read (optional)" <textarea value={edit @draft.note}></textarea>
-      </label>
-    </div>
+    <AnswerFields figures={edit @draft} writer={:treasurer}/>
     <DialogButtons accept="Record" on.cancel={on.done()}/>
   </form>
 }
