@@ -11,7 +11,7 @@ import ../../src/shares { Stretch }
 import ./amounts { dollars }
 import ./layout { Shell }
 import ./ledger_sums { Sums, change_shown }
-import ./pledge_card { recorded_line }
+import ./pledge_parts { recorded_line }
 import ./record_dialog { RecordDialog, Subject }
 
 view LedgerScreen(year: Int? = none, edit round: Size? = none) at "/pledges" in Shell {

@@ -5,8 +5,8 @@ import ../../src/letters { Letter }
 import ../../src/progress { OpenRound, Progress }
 import ./amounts { dollars }
 import ./layout { Shell }
-import ./pledge_card { Away, Guidance, Offer, Standing, recorded_line }
-import ./progress_card { when }
+import ./moments { when }
+import ./pledge_parts { Away, Guidance, Offer, Standing, recorded_line }
 
 view LettersScreen() at "/pledges/letters" in Shell {
   live found = await Server.letters.to_print()

@@ -1,12 +1,1 @@
 .private { display: flex; gap: 0.4rem; align-items: center; font-size: 0.875rem }
-
-.suggestion {
-  padding: 0.875rem 1rem;
-  border-inline-start: 4px solid var(--gold);
-  border-radius: var(--radius);
-  background: color-mix(in oklab, var(--gold) 14%, var(--card));
-}
-.suggestion p { font: 1.35rem var(--font-heading) }
-.suggestion small { color: inherit }
-
-.note { white-space: pre-line; overflow-wrap: anywhere }

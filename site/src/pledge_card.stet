@@ -2,11 +2,11 @@
 import icons { Icon }
 import locale
 import ../../share/asking
-import ../../src/pledges { AnsweredBy, LastYear, OurPledges, RoundPledge }
+import ../../src/pledges { OurPledges, RoundPledge }
 import ../../src/progress { OpenRound, Progress }
-import ../../src/shares
 import ./amounts { dollars }
 import ./pledge_form { PledgeForm, open_suggestion }
+import ./pledge_parts { Away, Guidance, Offer, Standing, recorded_line }
 
 pub view PledgeCard(ours: OurPledges, overall: Progress) {
   <section class="card stack" aria-label="Your pledge">
@@ -33,10 +33,6 @@ pub view PledgeCard(ours: OurPledges, overall: Progress) {
     }
     if ours.rounds.size > 1 { <History rounds={ours.rounds}/> }
   </section>
-}
-
-pub fn recorded_line(by: AnsweredBy) -> Text {
-  "Recorded by {by.name} on {locale.moment_date(by.at)}"
 }
 
 // The form only opens by itself for a household that has something to answer. One that can't
@@ -70,7 +66,7 @@ view DuringRound(ours: OurPledges, overall: Progress, round: OpenRound) {
     if ours.latest is none {
       <Guidance last_year={ours.last_year} overall={overall}/>
     } else {
-      <Suggestion ours={ours} overall={overall}/>
+      <OpenOffer ours={ours} overall={overall}/>
     }
     <PledgeForm ours={ours} round={round} on.done={@is_editing = false}/>
   }
@@ -80,7 +76,7 @@ view BetweenRounds(ours: OurPledges, overall: Progress) {
   if ours.latest is some(pledge) {
     <Standing pledge={pledge}/>
     if overall.stage is :covered { <p>"These are your dues for {overall.name}. Thank you."</p> }
-    <Suggestion ours={ours} overall={overall}/>
+    <OpenOffer ours={ours} overall={overall}/>
   } else if ours.rounds.last() is some(pledge) {
     <Away pledge={pledge} overall={overall}/>
   } else if not overall.closed.is_empty() {
@@ -97,66 +93,10 @@ view BetweenRounds(ours: OurPledges, overall: Progress) {
   }
 }
 
-pub view Away(pledge: RoundPledge, overall: Progress) {
-  newest = if overall.stage is :open(round) { round.number } else { overall.closed.size }
-
-  <p>
-    "Your household was away for round {newest}, so its last pledge of {dollars(pledge.figures.amount)} wasn't counted."
-  </p>
-}
-
-pub view Standing(pledge: RoundPledge) {
-  live is_own = pledge.recorded_by is none
-
-  <hgroup>
-    <p class="figure">{dollars(pledge.figures.amount)}</p>
-    <p>
-      if @is_own { "for the year. You said" } else { "for the year. It's recorded" }
-      match pledge.figures.stretch {
-        :can_stretch => " that you could stretch."
-        :cannot_stretch => " that you can't stretch, so you won't be asked for more."
-      }
-    </p>
-  </hgroup>
-  if not pledge.figures.note.is_blank() {
-    <p class="note muted">
-      "{if @is_own { "Your note" } else { "The treasurer's note" }}: “{pledge.figures.note}”"
-    </p>
-  }
-}
-
-pub view Guidance(last_year: LastYear?, overall: Progress) {
-  <p>
-    if overall.stage is not :covered { "Name the dues that are right for you. " }
-    "Shared evenly, the budget would be "
-    <strong>{dollars(overall.budget.ceil_div(max(1, overall.households)))}</strong>
-    " a household. Some of us will give more, and some less."
-    if last_year is some(last) {
-      if last.was_recorded {
-        " Last year the treasurer recorded {dollars(last.amount)} for you."
-      } else {
-        " Last year you pledged {dollars(last.amount)}."
-      }
-    }
-  </p>
-}
-
-view Suggestion(ours: OurPledges, overall: Progress) {
+view OpenOffer(ours: OurPledges, overall: Progress) {
   if open_suggestion(ours) is some(suggestion) and ours.latest is some(pledge) {
     <Offer suggestion={suggestion} pledged={pledge.figures.amount} overall={overall}/>
   }
-}
-
-pub view Offer(suggestion: shares.Suggestion, pledged: Int, overall: Progress) {
-  is_unchanged = pledged == suggestion.amount - suggestion.share
-  more: Text = if is_unchanged { "more" } else { "more than in round {overall.closed.size}" }
-
-  <div class="suggestion">
-    <p>"Could you stretch to " <strong>{dollars(suggestion.amount)}</strong> "?"</p>
-    <small>
-      "That's {dollars(suggestion.share)} {more}, which is your share of the {dollars(overall.gap)} gap. It's only a suggestion."
-    </small>
-  </div>
 }
 
 view History(rounds: List<RoundPledge>) {

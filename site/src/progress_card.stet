@@ -4,6 +4,7 @@ import locale
 import extra/data_table
 import ../../src/progress { ClosedRound, OpenRound, Progress }
 import ./amounts { dollars, percent }
+import ./moments { when }
 
 pub view StageBadge(overall: Progress) {
   match overall.stage {
@@ -69,11 +70,6 @@ view Turnout(overall: Progress, round: OpenRound) {
     </div>
     <p class="muted">"It closes on {when(round.closes_at)}."</p>
   </div>
-}
-
-// A moment in the reader's own time zone, such as "Monday, March 8, 2027 at 9:00 AM".
-pub fn when(moment: Moment) -> Text {
-  "{locale.moment_date(moment, :full)} at {locale.moment_time(moment)}"
 }
 
 pub view RoundsTable(rounds: List<ClosedRound>) {
