@@ -10,7 +10,7 @@ import ./progress { Progress }
 import ./recording
 import ./roles { Role }
 import ./shares { Figures, Suggestion }
-import ./state { database, State }
+import ./state { database, RoundId, State }
 
 pub data Letter {
   key household_id: Text,
@@ -105,14 +105,14 @@ pub fn letter(db: State, staff: Staff, household_id: Str, now: Moment) -> Letter
       and shown.pledge is not none
   }
 
-  user = User.of_staff(staff)
+  (user, open) = (User.of_staff(staff), db.open_round())
   position = position_of(db, user, household_id)
 
   // As on the card, a suggestion isn't put again once it has been answered.
-  is_answered = db.open_round() is not none and position.has_answered()
+  is_answered = open is not none and position.has_answered()
   suggestion = if is_answered { none } else { pledges.suggestion(db, user, household_id) }
-  reply = if position.is_asked(suggestion) {
-    way_to_reply(db, staff, household_id, now)
+  reply = if open is some(id) and position.is_asked(suggestion) {
+    way_to_reply(db, staff, household_id, id, now)
   } else {
     none
   }
@@ -120,7 +120,7 @@ pub fn letter(db: State, staff: Staff, household_id: Str, now: Moment) -> Letter
   Letter {
     household_id,
     household: try db.households.get(household_id)?.name,
-    pledge: position.pledge().map(without_note),
+    pledge: position.pledge_without_note(),
     was_away: position is :away(_),
     suggestion,
     last_year: pledges.last_year(db, user, household_id),
@@ -129,16 +129,11 @@ pub fn letter(db: State, staff: Staff, household_id: Str, now: Moment) -> Letter
   }
 }
 
-fn without_note(pledge: RoundPledge) -> RoundPledge {
-  RoundPledge { ..pledge, figures: Figures { ..pledge.figures, note: "" } }
-}
-
 type Reply = by_slip | by_signing_in
 
-// This is none unless a round is taking answers. A slip is no use once the household has answered
-// for itself, since the treasurer couldn't record it.
-fn way_to_reply(db: State, staff: Staff, household_id: Str, now: Moment) -> Reply? {
-  id = try db.open_round()
+// This is none after the round's deadline. A slip is no use once the household has answered for
+// itself, since the treasurer couldn't record it.
+fn way_to_reply(db: State, staff: Staff, household_id: Str, id: RoundId, now: Moment) -> Reply? {
   if db.rounds.get(id)?.takes_answers(now) != true { return none }
   if db.has_own_answer(staff, id.year, household_id) { :by_signing_in } else { :by_slip }
 }
@@ -159,10 +154,10 @@ fn position_of(db: State, user: User, household_id: Str) -> Position {
   }
 }
 
-fn Position.pledge(self) -> RoundPledge? {
+fn Position.pledge_without_note(self) -> RoundPledge? {
   match self {
     :no_pledge => none
-    :counted(pledge) | :away(pledge) => pledge
+    :counted(it) | :away(it) => RoundPledge { ..it, figures: Figures { ..it.figures, note: "" } }
   }
 }
 
