@@ -1,100 +1,111 @@
 # Dues We Choose Ourselves
 
-A synagogue's households name their own dues in private rounds, until together they cover the year's budget. The treasurer enters the budget and opens a round. When it closes, everyone sees the total and the gap, and each household that could stretch is offered its share of that gap. For households that don't sign in, the treasurer prints letters and records the answers that come back, both from the Pledges screen. A line under its list adds up the rows that match the search and the filters. NOTES.md has the rules and the open questions.
+This web app lets a synagogue's households name their own dues. The treasurer enters the year's budget and opens a round, and each household privately pledges what it can, and says whether it could stretch further. When the round closes, everyone sees the total and the gap. If money is short, each household that could stretch is offered its share of the gap, and another round follows, until the pledges cover the budget.
 
-## Starting it
-It's written in Stet, and needs Node 22.15 or later for `stet run --watch` and the tests.
+Only the treasurer sees other households' figures, and the rabbi sees only the overall progress. For a household that doesn't sign in, the treasurer prints a letter and records the answer that comes back. [NOTES.md](NOTES.md) has the rules that this page doesn't give.
 
-    TREASURER_EMAIL=you@example.com TREASURER_PASSWORD='choose a long one' stet run --watch
+## Try a first round
+You need Stet, the language that the app is written in, and Node 22.15 or later. In this folder, start the server:
 
-Sign in at http://127.0.0.1:8081. Enter a budget, add households or paste a list of them, and open a round. Invitations are printed in the terminal until mail is set up. The server also starts with no settings, but then nobody can sign in.
+    TREASURER_EMAIL=treasurer@example.com TREASURER_PASSWORD='choose a long one' stet run
 
-Pasting a list again adds nothing. But a list is refused if a row's address is in use and its household would be left out, so **an old list may be refused after a household is renamed.** Put the new name in that row, or remove the row.
+It saves in the folder data/, and the example assumes that there's nothing there yet. No mail is set up, so each one is printed in the terminal. The server also starts without those two settings, but then nobody can sign in.
 
-    stet prove              # proves the claims
-    stet test --scripts     # runs the tests, and then the built server
-    stet accept             # records the saved types, after they change
+1. **Sign in** at http://127.0.0.1:8080, with that address and password.
+2. **Enter the budget.** Press "Enter the budget". Type `5788` as the year, and `Building` and `10000` in the first line. Press "Start the year".
+3. **Add the households.** Under Households, press "Paste a list", paste these rows, and press "Send invitations". Miriam will sign in for the Adlers, and the others will answer on paper.
 
-Start reading at src/state.stet and src/rules.stet for the data, src/shares.stet for the arithmetic, and src/access.stet and src/saved_pledges.stet for who sees what. The page is in site/src/.
+   ```
+   Adler, Miriam Adler, miriam@example.com
+   Baum,,
+   Cohen,,
+   Dorf,,
+   ```
+
+4. **Open the round.** Under Overview, leave the deadline as it is, and press "Open round 1".
+5. **Pledge as Miriam.** Find the link in her invitation in the terminal, and open it in a private window. Choose a long password, and sign in with it as `miriam@example.com`. Type `1000`, choose "Yes, suggest a new figure", and press "Send our pledge".
+6. **Record the other answers.** Back in the treasurer's window, go to Pledges, and choose "Record an answer" from the menu at the end of each row. Record `4000` and "No" for Baum, `3000` and "Yes" for Cohen, and `500` and "No" for Dorf.
+7. **Close the round.** Under Overview, press "Close now", and then "Close the round".
+
+Everyone's overview now shows **$8,500** pledged, and a gap of **$1,500**. Miriam is asked "Could you stretch to $1,375?", and the treasurer sees these figures under Pledges:
+
+| Household | Pledge | Suggested | Can stretch |
+|-|-|-|-|
+| Adler | $1,000 | $1,375 | Yes |
+| Baum | $4,000 | | No |
+| Cohen | $3,000 | $4,125 | Yes |
+| Dorf | $500 | | No |
+
+Cohen pledged three times what Adler did, so its share of the gap is three times as large. Baum and Dorf aren't asked for more. From here you would open round 2, and press "Letters to print" under Pledges for the households that don't sign in. Once a round has closed, that screen also has "Download for billing".
+
+## Limits to know about
+- **Nothing warns of a mistyped pledge, however large.** If $500 is entered as $50,000, it can cover the budget and end the rounds, so look through Pledges before a round closes.
+- **Mail can be promised when none can go.** With a mail setting missing, "Invite again" ends the old link, and a reminder is accepted, though neither mail goes until the setting is back.
+- **In a small group, a figure can be worked out,** since totals and suggestions are exact. With two households, each can subtract its own. If only one answers a round, or one leaves and nobody answers, the change in the total is that household's. A household's suggestion also tells it about what all who could stretch pledged together.
+- **Timing isn't private.** An open page sees the number who have answered go up as someone answers, and down as an answer is taken back, though it doesn't see whose.
+- **The treasurer is trusted.** They choose who is in each household, so they could join one and answer for it, under any name, and that would count as its own answer. Whoever runs the server can read its files.
+- **Accepted invitations outlast the treasurer who sent them.** Any treasurer can demote or disable another, which stops only their waiting invitations. So when a treasurer goes, look through People for anyone who shouldn't be there.
+- **A slip can come back when it can no longer be recorded,** because it's late, or because the household has since left or answered for itself.
+- **An old list may be refused after a household is renamed.** Put the new name in that row, or remove the row. Otherwise, pasting a list again adds nothing.
 
 ## What's proved, and what's only tested
-Here a *card* is what a household sees of its own pledge, and *the list* is the treasurer's list of pledges.
+What's *proved* has been shown by the compiler to hold in every case. What's *only tested* has been tried on examples, many of them generated.
 
-**Proved of every change to the saved data** (src/rules.stet), and checked as each is made:
+In short, the rules that guard saved pledges, the arithmetic of totals and suggestions, and who can read a household's figures are proved. Signing in, invitations, pasted lists, the billing file and nearly all of the page are only tested.
+
+Every proof trusts sign-in to say who is asking, and takes Stet's own libraries at their word. Apart from one about the People screen, none says anything of a call that crashes. Below, a *card* is what a household sees of its own pledge, and *the list* is the treasurer's list of pledges.
+
+### Rounds and saved pledges
+These are proved of every change to the saved data, and src/rules.stet has a few more. They say nothing of data that was saved before a rule was added.
 - No pledge changes after its round's deadline or close, and a closed round never changes.
-- Only a household's own people change its pledge, unless the treasurer records an answer or takes a recorded one back. The rabbi never does, and the pledge of a household that has left never changes. An answer names the person who sent it, and when.
-- Once a household has answered for itself in a year, nothing is recorded or taken back for it that year.
-- An answer from outside the household is marked as recorded, and so is every copy of it in later rounds. Taking one back leaves an exact copy of the household's last pledge of the year, or none if it had none.
-- A new round begins with an exact copy of each household's last pledge of the year, unless it has left. One that comes back before the open round's deadline gets that copy then.
-- A round closes with a total that's the sum of its pledges, one for each household.
-- A round opens only in the newest year, when none is open and the last one fell short. The budget doesn't change while one is open, and an earlier year's never does.
-- A year that has had a round is never removed, and nor is a household that has pledged. A household can't leave while it has a pledge in the open round.
-- Only the treasurer changes budgets, households, who is in them, or rounds, except that a round closes itself at its deadline.
+- Only a household's own people change its pledge, unless the treasurer records an answer or takes one back. That's ruled out once the household has answered for itself that year, and a recorded pledge stays marked as one.
+- A new round begins with each household's last pledge of the year, unless it has left, and closes with a total that's the sum of its pledges.
+- A round opens only when none is open and any last one fell short, and the budget doesn't change while it's open.
+- Only the treasurer changes budgets, households, who is in them, or rounds, except that a round can close itself at its deadline.
 
-These rules say what can't happen. That the treasurer can open a round, revise a budget and so on is only tested, as is that a round does close at its deadline. They say nothing of data that was saved before a rule was added.
+It's also proved that an answer, whether a household's own or a recorded one, is accepted just when it's allowed, is saved as it was sent, and touches no other pledge. The overview is sent the total that was saved at the last close, and the gap that it leaves.
 
-**Proved of answering:** a household's answer is accepted just if it comes from one of its people, it's in time, the household hasn't left, and the pledge hasn't changed since their form began. It's saved as it was sent, as the household's own, and no other pledge is touched.
+**Only tested:** The treasurer can open a round, revise a budget and take an answer back, and a round does close at its deadline. A closed round shows the right date and number of households.
 
-**Proved of recording:** an answer is accepted just if it's in time, the household hasn't left or answered for itself this year, and the pledge hasn't changed since the form began. It's saved as it was sent, and marked as recorded. Taking back has the same limits on time and household, and removes only the answer that the treasurer was looking at. Neither touches another pledge. That an answer can be taken back at all is only tested.
-- If a pledge was recorded, the list is told when, and never gets it as "Answered". A card is told the same of its newest pledge.
-- Mail about a recording is written only for that household's people.
-
-**Proved of letters,** as the server sends them:
-- None is for a household that has left, and none has a note.
-- If the household has a pledge in the newest round, its letter has the same pledge as its card. It has the same suggestion too, unless the household has answered the open round.
-- Such a letter asks for a reply just if it has a suggestion and a round is open, before its deadline. A letter with no pledge asks just while one is.
-- A letter that asks has a slip just if the treasurer could record that household's answer at that moment, and otherwise says to sign in. A slip can still come back too late, or after the household has left or answered for itself.
-- A household whose last word this year is that it can't stretch gets no suggestion, and isn't asked for a reply.
-- The household's own part of a letter doesn't depend on any other household's pledge, apart from the three things that get out (below).
-
-The part that's the same in every letter is only tested: the budget, total, gap, deadline and even share, and that none of them gives away an open round's total. So is which households get a letter.
-
-**Proved of suggestions,** as the server sends them to a card, and to the list for the newest round:
-- A household whose last word this year is that it can't stretch gets no suggestion. No reminder is written for one whose pledge in that round says so.
-- Nobody gets one before a round has closed, or once the budget is covered.
-- Otherwise each household that pledged over $0 and can stretch, both at the last close and now, gets one. Its share is its exact proportion of the gap, rounded up to the dollar.
+### Suggestions
+These are proved of what the server sends to a card, and to the list for the newest round.
+- A household whose last word this year is that it can't stretch gets no suggestion. Nor does anyone before a round has closed, or once the budget is covered.
+- Otherwise, each household that pledged over $0 and can stretch, both at the last close and now, is offered its exact proportion of the gap, rounded up to the dollar.
 - If there are any such shares, together they cover the gap, with under a dollar a household over. That no longer holds if one of those households has since left, or said that it can't stretch.
 
-That the list has no suggestions in earlier rounds, or for a household that has left, is only tested.
+**Only tested:** The list has no suggestions in earlier rounds, or for a household that has left.
 
-**Proved of households that have left:** a row of the list is sent as "Left" just if its household has now left. The treasurer is sent a notice just if no round is open and such a household has a pledge in this year's last round. The notice's number and sum are only tested, as is the billing file's "Status".
-
-**Proved of the overview:** it lists every closed round of the year and no open one. Its total is the one saved at the last close, and its gap is what that leaves of the budget. It calls the budget covered just when no round is open and that total reaches it.
-
-**Proved of the line under the list of pledges** (site/src/ledger_sums.stet), given the rows that match, the columns that are showing and whether the round is open:
-- There's a line just if a row matches. It counts those rows, and each of its sums is exactly that of their figures.
-- A column has a sum just if it's showing and isn't blank in every row, except that Pledge and Change have none in an open round. There, the line depends only on how many rows match and on their suggestions.
-
-So the adding is proved, and most of what goes into it is only tested: that the list has every household, each row's Change and "Can stretch", which rows match on every page, which columns are showing, and whether the round is open. How the sums are written is only tested too.
-
-**Proved of people:** an invitation never renames or moves anyone who is already here. The People screen is sent everyone whose account and name the server has read, and an invitation that arrives meanwhile can't crash it.
-
-**Proved of privacy:**
-- A pledge's figures can be read only for the treasurer, or for its household's own people unless it has left. The compiler checks that nothing else looks at them but closing a round, choosing a household's own mail, and the rules on saved data.
-- What a member or the rabbi gets from the overview, earlier years, the budget, their account, their own card or an answer doesn't depend on any other household's pledge: not its figures, who gave or recorded it or when, or whether there is one. That includes refusals.
+### Privacy
+These are proved.
+- A pledge's figures can be read only for the treasurer, or for its household's own people unless it has left. Nothing else looks at them but closing a round, choosing a household's own mail, and the rules on saved data.
+- What a member or the rabbi gets from the overview, earlier years, the budget, their account, their own card or an answer doesn't depend on any other household's pledge. Nor does a household's own part of a letter. Three things do get out: how many households answered each round, each closed round's total, and what a suggestion reveals (see the limits above).
 - The list is sent no total for an open round.
-- Three things do get out: how many households answered each round, each closed round's total, and, to a household that could stretch, **what all who could stretch pledged together,** which it can work out from its suggestion. In a small group these can give a figure away (NOTES.md).
 
-Who has answered, and when, is proved private only in those six replies and a letter's own part (src/privacy.stet). Anywhere else, including code that's added later, it's only tested. Timing isn't private: an open page sees the count go up as someone answers, and down as an answer is taken back.
+**Only tested:** No other reply gives away who has answered or when, and code that's added later has no such proof either. Only a treasurer gets the list, the letters and the rest of the treasurer's screens, and gets every household's figures there.
 
-Apart from the one on the People screen, no proof says anything of a call that crashes. All of them trust sign-in to say who is asking, and take Stet's own libraries at their word.
+### Letters and mail
+These are proved of what the server sends.
+- No letter has a note, or is for a household that has left. If a household has a pledge in the newest round, its letter has the same one as its card, and the same suggestion unless it has answered the open round.
+- A letter has a slip only if the treasurer could record that household's answer at that moment.
+- A household whose last word this year is that it can't stretch isn't asked for a reply. No reminder is written for one whose pledge in that round says so.
+- Mail about a recorded answer is written only for that household's people.
 
-**Also only tested:**
-- That only a treasurer gets the list, its sums and marks, the notice of households that have left, the letters and the rest of the treasurer's screens, and that they get every household's figures there.
-- That no reply at all gives a secret away, by comparing each in two congregations that differ only in that secret.
-- Signing in, giving roles, invitations, pasted lists, that households' names differ, and the billing file.
-- The notes in the list, a card's earlier rounds and last year's pledge, and the name that's shown for whoever answered or recorded.
-- How many households a closed round had, and when it closed.
-- Who is mailed, and that no mail has a figure in it.
-- That a former treasurer's waiting invitations stop, against a plain model, with restarts, held-up mail and races.
-- Whole years of steps in any order, against a plain model.
-- Races, in a sample of orders, the People screen while invitations come and go on the built server, and each single crash or disk fault as a round opens or reaches its deadline.
-- Everything else on the page, including that it shows what it was sent, words a recorded pledge as one, and prints no menus. That each letter begins a new sheet was only checked by hand, in Chromium.
+**Only tested:** The right households get a letter, and the right people get each mail. No mail has a figure in it. The part that's the same in every letter has the right budget, total, gap, deadline and even share, and doesn't give away an open round's total. That each letter begins a new sheet was only checked by hand, in Chromium.
 
-The treasurer is trusted. They choose who is in each household, so could join one and answer for it, under any name, and that would count as its own answer. Any treasurer can demote or disable another, which stops the waiting invitations that they sent. **Invitations that were already accepted stay,** so when a treasurer goes, look through People for anyone who shouldn't be there. Whoever runs the server can read its files.
+### The treasurer's screens
+These are proved.
+- Each sum under the list is exactly that of the rows that it's given, and an open round has no sum of Pledge or Change.
+- A row of the list is sent as "Left" just if its household has now left, and a recorded pledge is never sent as "Answered". The treasurer is sent a notice just if no round is open and a household that has left is counted in this year's last round.
+- An invitation never renames or moves anyone who is already here, and one that arrives while the People screen is being read can't crash it.
 
-## Stet's parts
-The page uses the starter's look, data_table, dialog, toasts, tabs, menus, combobox and icons. It leaves out sortable, since budget lines are shown largest first, and tooltips, since every hint is written out for people on phones. The bars are plain CSS, as there's no part for charts.
+**Only tested:** Most of what goes into a sum isn't proved: that the list has every household, each row's Change and "Can stretch", which rows and columns are showing, and whether the round is open. Nor are the notice's number and sum, or the billing file.
+
+### Everything else is only tested
+- That includes signing in, roles, invitations and their stopping, pasted lists, and that households' names differ.
+- It includes the notes in the list, a card's earlier rounds and last year's pledge, and the name that's shown for whoever answered or recorded.
+- It includes the rest of the page: that it shows what it was sent, words a recorded pledge as one, and prints no menus.
+
+The tests compare whole years of random steps with a plain model, and compare every reply in two congregations that differ only in a secret. They try races in a sample of orders, and each single crash or disk fault as a round opens or reaches its deadline.
 
 ## Putting it online
 Stet's pages are experimental.
@@ -105,3 +116,13 @@ For a hosting service, run `stet release --verify --target x86_64-linux-gnu` and
 - DATA is the folder that it saves in, which has to be on a disk that lasts. After the first start, set DATA_THERE=1, so that it won't start empty if that disk is missing. Back it up with `out/backup --from FOLDER --to NEW_FOLDER`, and never with cp.
 - TREASURER_EMAIL and TREASURER_PASSWORD add a treasurer. Use an address that's yours, since its mail can reset the password. If no treasurer can sign in, a new address adds another.
 - SMTP is the mail relay's HOST:PORT, and SMTP_LOGIN is user:password@HOST if it needs a login. MAIL_FROM is the sender's address, and SITE_URL is where a mail's links lead. Nobody can be invited without them. To try a built server, set SMTP=log, and it prints the mail.
+
+## Changing it
+[AGENTS.md](AGENTS.md) says what to watch for. Start reading at src/state.stet and src/rules.stet for the data, src/shares.stet for the arithmetic, and src/access.stet and src/saved_pledges.stet for who sees what. The page is in site/src/.
+
+    stet run --watch        # serves it at http://127.0.0.1:8081, and follows your edits
+    stet prove              # proves the claims
+    stet test --scripts     # runs the tests, and then the built server
+    stet accept             # records the saved types, after they change
+
+The page uses the starter's look, data_table, dialog, toasts, tabs, menus, combobox and icons. It leaves out sortable, since budget lines are shown largest first, and tooltips, since every hint is written out for people on phones. The bars are plain CSS, as there's no part for charts.
