@@ -27,6 +27,8 @@ Pledges:
 16. A letter has no other household's figures. When it's printed with a slip, the treasurer can record that household's answer.
 
 ## Other rules that people will notice
+These are the ones that neither SPEC.md nor README.md gives.
+
 Answering:
 
 - Amounts are whole US dollars. A pledge may be $0, and may go down as well as up.
@@ -34,14 +36,14 @@ Answering:
 - During a round, everyone sees how many households have answered, and nothing about its money. The treasurer sees each figure.
 - "Can't stretch" lasts until the household's next answer says otherwise, or the year ends. If nobody can stretch, the treasurer can trim the budget or open another round.
 - Before its first pledge, a household counts as $0, and is shown the budget divided evenly and what it pledged last year.
-- A suggestion comes from the last closed round, and a household that had no pledge there, or one of $0, gets none. It goes as soon as the household says that it can't stretch. One that newly says it can is included after the next close, and until then the others' shares stay as they are.
+- A suggestion comes from the last closed round. So when a household changes its mind about stretching, the others' shares stay as they are until the next close.
 - A suggestion has no upper limit. The treasurer sees how large they are before opening the next round.
 - A household has something to answer just if it has no pledge, or has a suggestion and hasn't answered the open round. Only then does its card open the form, a reminder go to it, or its letter ask for a reply.
 - During a round, neither a letter nor the card repeats a suggestion that has been answered with less, though the card does once someone goes to change the pledge.
 
 Rounds and years:
 
-- Every round has a deadline, and closes by itself then. Until that, the treasurer can move it or close the round early. Nobody is mailed when it moves. The page warns of a Friday or a Saturday.
+- Until a round's deadline, the treasurer can move it or close the round early. Nobody is mailed when it moves. The page warns of a Friday or a Saturday.
 - The budget can be revised between rounds. The gap and the suggestions follow it, so trimming it can end the rounds and raising it can restart them. Closed rounds keep the budget that they had. To mend a covered year, raise the budget, hold a round, and put the budget back.
 - A new year can be started between rounds, once the current one has had a round, and forgets every pledge and every "can't stretch". A year that has had none can be discarded, and an earlier year's budget can't be revised.
 
@@ -49,7 +51,7 @@ Households and people:
 
 - No two households have the same name, whatever its case, spacing or invisible marks.
 - A household can be marked as left, unless it has a pledge in the open round. It isn't carried into the next, and its members see nothing more. If it comes back, its last pledge of the year counts again from the open round, or else from the next.
-- While no round is open, the treasurer's overview says how many households that have left are counted in this year's last round, if any are, and what they pledged in it together. One that pledged $0 is among them, and one with no pledge isn't.
+- The notice on the treasurer's overview says how many households that have left are counted in this year's last round, and what they pledged in it together. One that pledged $0 is among them, and one with no pledge isn't.
 - Someone who is moved to another household sees its figures, past ones included, and no longer sees the old one's. An answer that they had typed for the old one isn't saved. A household isn't told when its people change, even if the treasurer joins it.
 - Each person needs an address of their own. One whose invitation is waiting or has stopped can't be invited as someone else.
 - When someone is disabled or stops being a treasurer, each waiting invitation that they were the last to send stops, even if its mail hasn't gone. Editing an invitee doesn't count as sending. An invitation whose sender isn't known stops as the server starts.
@@ -62,14 +64,13 @@ Households and people:
 
 Mail:
 
-- Households are mailed when a round opens, and everyone when it closes. No mail has a figure in it, and only people who can sign in get any about a round.
+- Households are mailed when a round opens, and everyone when it closes. Only people who can sign in get mail about a round.
 - The treasurer can send a reminder once in 24 hours for each round. One that goes to nobody doesn't count. If it's held up, it doesn't reach someone who has since moved to a household that can't stretch.
 - A household's people are mailed when an answer is recorded, corrected or taken back. If that's held up, it still goes after the close, but not to someone who has since moved.
 
 The list of pledges:
 
-- In any round of any year, the row of a household that has now left is marked "Left".
-- A line under it says how many households match the search and the filters, with labeled sums of Pledge, Change and Suggested. There's no line when no row matches, and an open round has no sum of Pledge or Change, however it's filtered.
+- In any round of any year, a line under the list says how many households match the search and the filters, with labeled sums of Pledge, Change and Suggested. There's no line when no row matches.
 - Blank cells add nothing. A column has no sum if it's hidden, or blank in every matching row. A pledge of $0 isn't blank, and a change of $0 is.
 - Change has its sign, and changes that cancel out come to $0. A first pledge has no change, and a household that has left has no row in later rounds, so that sum may not be the difference between two rounds' totals.
 - "Can stretch" can be filtered to Yes or No, together with the search and "Answer". A household with no pledge is neither.
@@ -84,7 +85,7 @@ Recorded answers:
 
 Letters:
 
-- Once the year's first round has opened, there's a letter for each household that hasn't left and has nobody who can sign in, which someone who is disabled or only invited can't. They're in order of name, each begins a new sheet, and the menus don't print.
+- Once the year's first round has opened, there's a letter for each household that hasn't left and has nobody who can sign in, which someone who is disabled or only invited can't. They're in order of name.
 - A letter gives the household's name, the year, the budget, any last closed round's total, the gap to the budget as it is now, and any open round's deadline, in the treasurer's time zone.
-- It gives the pledge and the suggestion as the card would, or before a first pledge, the even share and last year's pledge. Once the budget is covered, it gives the dues. It never has a note.
+- Before a first pledge, it gives the even share and last year's pledge. Once the budget is covered, it gives the dues.
 - It asks for a reply only until the open round's deadline. It does so by a slip, which has the household's name, the round, and room for an amount and whether it can stretch. A household that has answered for itself this year is told instead that one of its people has to sign in, and that the treasurer can arrange that.
